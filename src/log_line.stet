@@ -1,0 +1,43 @@
+// What one line of the log means.
+import ./motion { Height, Reading, Time }
+import ./weight { Weight }
+
+pub table Kind | title: Str {
+  warmup       | "warm-up"
+  work         | "work"
+}
+
+pub type Line = reading(Reading) | next_set(Kind, Weight) | comment
+
+pub table Problem | message: Str {
+  not_a_reading   | "expected seconds and meters"
+  bad_time        | "the time isn't a count of seconds"
+  bad_height      | "the height isn't within 10 meters"
+  bad_load        | "expected a load in kilograms"
+}
+
+const separators = ascii_set(", \t")
+
+// Reads "12.34 1.402", "12.34,1.402", "warmup 60", "work 100", a blank line or a # comment.
+pub fn parse(bytes: [u8]) -> Line {
+  content = bytes.cut('#').0.trim()
+  if content.is_empty() { return :comment }
+
+  text = content.utf8() else fail Problem.not_a_reading
+  fields = text.split_in(separators).filter(field => not field.is_empty())
+  [first, second] = fields else fail Problem.not_a_reading
+  if Kind.from_name(first) is some(kind) {
+    return :next_set(kind, weight.parse(second) else fail Problem.bad_load)
+  }
+
+  seconds = first.to_float() else fail Problem.not_a_reading
+  meters = second.to_float() else fail Problem.not_a_reading
+  :reading(Reading {
+    time: parse_time(seconds) else fail Problem.bad_time,
+    height: parse_height(meters) else fail Problem.bad_height,
+  })
+}
+
+fn parse_time(seconds: F64) -> Time? { Time.of(try (seconds * 1000.0).round().to_int()) }
+
+fn parse_height(meters: F64) -> Height? { Height.of(try (meters * 1000.0).round().to_int()) }

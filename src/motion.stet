@@ -1,0 +1,29 @@
+// What the sensor measures, and the upward movements that are made of it. Everything is a whole
+// number of millimeters or milliseconds, so that speeds can be compared exactly.
+
+// Milliseconds on the log's clock, which may count from 1970.
+pub type Time = Int where 0 <= it <= 10_000_000_000_000
+
+// Millimeters from wherever the sensor was zeroed. A log that goes past ten meters is in the wrong
+// unit.
+pub type Height = Int where -10_000 <= it <= 10_000
+
+// Meters per second, for showing and for fitting a line. The stop call doesn't use it.
+pub type Speed = Decimal(3)
+
+pub data Reading { time: Time, height: Height }
+
+// The bar going up from one reading to a later one.
+pub data Rise { start: Reading, end: Reading }
+  where start.time < end.time and start.height < end.height
+
+pub fn Rise.distance(self) -> Int { @end.height - @start.height }
+
+pub fn Rise.duration(self) -> Int { @end.time - @start.time }
+
+// The mean speed, rounded down.
+pub fn Rise.speed(self) -> Speed { Speed.units(@distance() * 1000 / @duration()) }
+
+pub fn Rise.is_faster_than(self, other: Rise) -> Bool {
+  @distance() * other.duration() > other.distance() * @duration()
+}
