@@ -1,0 +1,165 @@
+import ./lifter { Lifter }
+
+fn repetitions(readings: [Reading], range: Range = 300) -> List<Rise> {
+  var detector = Detector.new(range, readings[0]), reps = List<Rise>()
+  for reading in readings[1..] { record(edit reps, detector.add(reading)) }
+  record(edit reps, detector.end_stroke())
+  reps
+}
+
+fn record(edit reps: List<Rise>, finding: Finding?) {
+  match finding else return {
+    :counted(rep) => reps.push(rep)
+    :extended(rep) => reps[reps.size - 1] = rep
+  }
+}
+
+// Each move is millimeters and milliseconds.
+fn after_moves(moves: [(Int, Int)], range: Range = 300) -> List<Rise> {
+  var athlete = Lifter.new(1000)
+  athlete.wait(500)
+  for (mm, ms) in moves { athlete.move_by(mm, ms) }
+  repetitions(athlete.readings, range)
+}
+
+// The readings are a second apart.
+fn at_heights(heights: [Int], range: Range = 300) -> List<Rise> {
+  repetitions(
+    List.filled_by(heights.size, i => Reading { time: 1000 * i, height: heights[i] }),
+    range,
+  )
+}
+
+test "squats are counted and timed, at any rate of readings and through noise" {
+  (interval_ms, noise_mm) = (each(1, 10, 33), each(0, 3))
+  var athlete = Lifter.new(1400, interval_ms, noise_mm)
+  up_times = [700, 900, 1400, 3000]
+  athlete.walk_out()
+  for up_ms in up_times { athlete.squat(600, up_ms) }
+  athlete.walk_in()
+
+  reps = repetitions(athlete.readings)
+  expect reps.size == 4
+  for i, rep in reps {
+    // The slow moments at each end aren't timed, so it's a little faster than the whole movement.
+    // Noise can make a reading at rest look like part of the lift, at either end.
+    whole_ms = up_times[i].round_up(interval_ms)
+    slack_ms = if noise_mm > 0 { 2 * interval_ms } else { 0 }
+    expect 600_000 / (whole_ms + slack_ms) <= rep.speed().units <= 690_000 / whole_ms
+  }
+}
+
+test "a deadlift is timed from when it leaves the floor" {
+  pull = (550, 1000)
+  [alone] = after_moves([pull]) else panic("one pull")
+  [late] = after_moves([(0, 9000), (15, 200), (-15, 200), (0, 2000), pull]) else panic("one pull")
+  expect late.duration() == alone.duration() and late.distance() == alone.distance()
+}
+
+test "a dropped bar's bounce isn't part of the next pull" {
+  bounce = each(100, 105, 250)
+  reps =
+    after_moves([(550, 1000), (-550, 330), (bounce, 200), (-bounce, 200), (0, 900), (550, 1000)])
+  expect reps.size == 2 and reps[0].speed() == reps[1].speed()
+}
+
+test "walking out and back isn't a repetition, even at the shortest range" {
+  var athlete = Lifter.new(1400, noise_mm: 3)
+  athlete.walk_out()
+  athlete.walk_in()
+  expect repetitions(athlete.readings, 100).is_empty()
+}
+
+test "a grip adjustment after a repetition doesn't change its speed" {
+  squat = [(-600, 1000), (600, 900)]
+  expect after_moves(squat + [(0, each(300, 3000)), (80, 300)]) == after_moves(squat)
+}
+
+test "a grip adjustment doesn't complete a short repetition" {
+  expect after_moves([(-280, 700), (280, 700), (0, 400), (80, 300)]).is_empty()
+}
+
+test "the required range counts, and a millimeter less doesn't" {
+  expect at_heights([1000, 700, 1000]).size == 1
+  expect at_heights([1000, 701, 1000]).is_empty()
+  expect at_heights([1000, 700, 1000, 701, 1000, 700, 1000]).size == 2
+}
+
+test "short movements don't add up" {
+  expect after_moves([(250, 500), (-150, 500), (250, 500)]).is_empty()
+  expect after_moves([(200, 500), (0, 60_000), (200, 500)]).is_empty()
+}
+
+test "a pause makes one repetition, which includes the pause" {
+  (first, pause_ms, sag) = (each(150, 350, 550), each(300, 2000, 15_000), each(0, 40))
+  reps = after_moves([(first, 600), (-sag, pause_ms), (700 - first + sag, 600)])
+  expect reps.size == 1
+  expect reps[0].distance() >= 690 and reps[0].duration() > pause_ms + 1000
+}
+
+test "nor does a very long pause or a deep sag make two" {
+  expect after_moves([(400, 600), (each(0, -290), each(1000, 600_000)), (400, 600)]).size == 1
+}
+
+test "touch-and-go repetitions are all counted" {
+  expect after_moves([
+    (-400, 400),
+    (400, 400),
+    (-400, 400),
+    (400, 400),
+    (-400, 400),
+    (400, 400),
+  ]).size == 3
+}
+
+test "a repetition is found a quarter of a second after it ends" {
+  var athlete = Lifter.new(1400)
+  athlete.squat(600, 900)
+  var detector = Detector.new(300, athlete.readings[0]), delays = List<Int>()
+  for reading in athlete.readings[1..] {
+    if detector.add(reading) is some(:counted(rep)) { delays.push(reading.time - rep.end.time) }
+  }
+
+  expect delays == [250]
+}
+
+type Depth = Int where 450 <= it <= 800
+type ShortDepth = Int where 0 <= it <= 390
+type Pace = Int where 300 <= it <= 3000
+type Hop = Int where 0 <= it <= 90
+
+type Move =
+  | full(Depth, Pace)
+  | paused(Depth, Pace)
+  | short(ShortDepth, Pace)
+  | regrip(Hop)
+  | stand(Pace)
+
+test "in any mix of movements, just the full ones are counted" (moves: List<Move>, seed: u64) {
+  var athlete = Lifter.new(1400, interval_ms: 20, noise_mm: 2, seed: seed), full_count = 0
+  athlete.walk_out()
+  for move in moves {
+    match move {
+      :full(depth, ms) => athlete.squat(depth, ms)
+      :short(depth, ms) => athlete.squat(depth, ms)
+      :stand(ms) => athlete.wait(ms)
+      :paused(depth, ms) => {
+        athlete.move_by(-depth, 1000)
+        athlete.move_by(depth / 2, 500)
+        athlete.wait(ms)
+        athlete.move_by(depth - depth / 2, 500)
+        athlete.wait(700)
+      }
+      :regrip(mm) => {
+        athlete.move_by(mm, 200)
+        athlete.move_by(-mm, 200)
+        athlete.wait(300)
+      }
+    }
+
+    if move is :full(_, _) | :paused(_, _) { full_count += 1 }
+  }
+
+  athlete.walk_in()
+  expect repetitions(athlete.readings, 400).size == full_count
+}
