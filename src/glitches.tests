@@ -1,0 +1,29 @@
+// Each reading is milliseconds and millimeters, and follows one of 1400 mm at 5000 ms.
+fn verdicts(readings: [(Int, Int)]) -> List<Verdict> {
+  var filter = Filter.new(Reading { time: 5000, height: 1400 }), all = List<Verdict>()
+  for (time, height) in readings { all.push(filter.judge(Reading { time, height })) }
+  all
+}
+
+test "a falling bar and a gap in the log are believed" {
+  expect verdicts([(5010, 1330), (5020, 1260), (90_000, 200)]) == [:good, :good, :good]
+}
+
+test "a spike is left out" {
+  expect verdicts([(5010, each(0, 1700, 9999)), (5020, 1405)]) == [:glitch, :good]
+}
+
+test "a dropout is left out until the bar is seen again" {
+  expect verdicts([(5010, 0), (5500, 0), (5900, 0), (5910, 1100)])
+    == [:glitch, :glitch, :glitch, :good]
+}
+
+test "a time that repeats or goes back is left out" {
+  expect verdicts([(5000, 1401), (10, 1402), (5010, 1402)]) == [:repeated_time, :glitch, :good]
+}
+
+test "a new zero or a new clock begins a new recording after a second" {
+  expected: List<Verdict> = [:glitch, :glitch, :new_recording, :good]
+  expect verdicts([(5010, 0), (6000, 0), (6010, 0), (6020, 0)]) == expected
+  expect verdicts([(0, 1400), (990, 1400), (1000, 1400), (1010, 1400)]) == expected
+}
