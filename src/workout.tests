@@ -1,0 +1,105 @@
+import ./lifter { Lifter }
+
+fn new_workout() -> Workout { Workout.new(300, 20s, 20) }
+
+fn Workout.read_all(edit self, readings: [Reading]) {
+  for reading in readings { @apply(:reading(reading)) }
+}
+
+fn Workout.rep_counts(self) -> List<Int> { @sets.map(set => set.reps.size) }
+
+// Each set is the milliseconds that its squats take to come up.
+fn squats(sets: [List<Int>], rest_ms: Int = 30_000) -> List<Reading> {
+  var athlete = Lifter.new(1400, interval_ms: 20)
+  for i, up_times in sets {
+    if i > 0 { athlete.wait(rest_ms) }
+    athlete.walk_out()
+    for up_ms in up_times { athlete.squat(600, up_ms) }
+    athlete.walk_in()
+  }
+
+  athlete.readings
+}
+
+// Each pair is seconds and millimeters.
+fn by_the_second(log: [(Int, Int)]) -> List<Reading> {
+  log.map(((second, height)) => Reading { time: 1000 * second, height })
+}
+
+fn after(readings: [Reading]) -> Workout {
+  var workout = new_workout()
+  workout.read_all(readings)
+  workout
+}
+
+test "a rest separates two sets, and a few breaths don't" {
+  sets: List<List<Int>> = [[800, 800, 800], [900, 900]]
+  expect after(squats(sets)).rep_counts() == [3, 2]
+  expect after(squats(sets, rest_ms: 8000)).rep_counts() == [5]
+}
+
+test "a set ends during the rest, and a walk-out doesn't begin one" {
+  expect after(squats([[800]])).is_set_open
+  workout = after(squats([[800], []]))
+  expect workout.rep_counts() == [1] and not workout.is_set_open
+}
+
+test "each set is called against its own best" {
+  workout = after(squats([[600, 640, 800], [1000, 1060]]))
+  expect workout.sets.map(set => set.stop_call()) == [2, none]
+  expect workout.sets[1].best() == workout.sets[1].reps[0]
+}
+
+test "a repetition that's paused past the range is still one" {
+  var athlete = Lifter.new(200)
+  athlete.wait(500)
+  for _ in 0..2 {
+    athlete.move_by(350, 600)
+    athlete.wait(2000)
+  }
+
+  workout = after(athlete.readings)
+  expect workout.rep_counts() == [1] and workout.sets[0].reps[0].distance() > 690
+}
+
+test "a load in the log ends the set, and stays for the sets after it" {
+  var workout = after(squats([[800]]))
+  workout.apply(:next_set(:work, 100))
+  expect not workout.is_set_open
+
+  workout.end_recording()
+  workout.read_all(squats([[900], [900]]))
+  heavy = Plan { kind: :work, load: 100 }
+  expect workout.sets.map(set => set.plan) == [Plan {}, heavy, heavy]
+}
+
+test "a new percentage applies to the open set, and not to those that are over" {
+  // In each set, the second repetition is a sixth slower than the first.
+  log: List<(Int, Int)> = [(0, 1000), (1, 400), (2, 1000), (3, 500), (4, 1000), (5, 1000)]
+  var workout = after(by_the_second(log + log.map(((second, height)) => (second + 60, height))))
+  workout.set_stop_percent(10)
+  expect workout.sets.map(set => set.stop_call()) == [none, 1]
+}
+
+test "a wild reading anywhere changes no count and calls no set" {
+  var readings = squats([[800, 800]])
+  readings[each(1..readings.size / 7) * 7].height = each(0, 5000)
+  workout = after(readings)
+  expect workout.rep_counts() == [2] and workout.sets[0].stop_call() is none
+  expect workout.glitch_count == 1
+}
+
+test "the workout carries on when the logger starts its clock again" {
+  expect after(squats([[800, 800]]) + squats([[900]])).rep_counts() == [2, 1]
+}
+
+test "a repetition just before a long gap in the log stays in its set" {
+  log: List<(Int, Int)> = [(0, 1000), (1, 400), (2, 1000), (3, 400), (4, 1000), (90, 1000)]
+  workout = after(by_the_second(log))
+  expect workout.rep_counts() == [2] and not workout.is_set_open
+}
+
+test "no lines make it panic" (lines: List<Line>) {
+  var workout = new_workout()
+  for line in lines { workout.apply(line) }
+}
