@@ -1,0 +1,45 @@
+// Chooses the next weight.
+import ./motion { Speed }
+import ./plates { Loading, Rack }
+import ./profile
+import ./weight { Kg, Weight }
+import ./workout { LiftSet }
+
+pub type Target = Speed where 0 < it <= 10
+
+pub data Goal {
+  // How fast the best repetition of a work set should be.
+  target: Target,
+  cap: Weight?,
+  // The most to add to the heaviest load so far. A line through light warm-ups can be far out.
+  jump: Weight,
+}
+
+// What keeps the suggestion from being heavier.
+pub type Limit = target | cap | jump
+
+pub data Suggestion { loading: Loading, speed: Speed, limit: Limit }
+
+pub type Advice =
+  | load(Suggestion)
+  | needs_cap
+  | needs_warmups
+  | no_slowing
+  | bar_is_too_heavy(Limit)
+
+pub fn advise(sets: [LiftSet], rack: Rack, goal: Goal) -> Advice {
+  claim if result is :load(next) { plates.is_even(next.loading, rack.bar, rack.stock) }
+  claim if result is :load(next) { goal.cap is some(most) and next.loading.total <= most }
+
+  cap = goal.cap else return :needs_cap
+  points = profile.warmup_points(sets)
+  if points.size < 2 { return :needs_warmups }
+  line = profile.fit(points) else return :no_slowing
+
+  heaviest = sets.filter_map(set => set.plan.load).max() else panic("the warm-ups have loads")
+  at_target = line.heaviest_at(goal.target, cap)
+  allowed: Kg = min(at_target, heaviest + goal.jump)
+  limit: Limit = if allowed == cap { :cap } else if allowed == at_target { :target } else { :jump }
+  loading = rack.heaviest_up_to(allowed) else return :bar_is_too_heavy(limit)
+  :load(Suggestion { loading, speed: line.speed_at(loading.total), limit })
+}

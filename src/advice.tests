@@ -1,0 +1,75 @@
+import ./log_line { Kind }
+import ./motion { Reading, Rise }
+import ./workout { Plan }
+
+// Speeds are in millimeters per second.
+fn lifted(load: Weight?, speeds: [Int], kind: Kind = :warmup) -> LiftSet {
+  start = Reading { time: 0, height: 0 }
+  reps = speeds.map(height => Rise { start, end: Reading { time: 1000, height } })
+  LiftSet { plan: Plan { kind, load }, stop_percent: 20, reps }
+}
+
+// These are on a line that reaches 0.5 m/s at 100 kg.
+fn warmups() -> List<LiftSet> { [lifted(20, [1200, 1300]), lifted(60, [900, 850])] }
+
+fn gym() -> Rack {
+  Rack.new(20, plates.parse_stock("20x4,10x2,5x2,2.5x2") else panic("it's valid"))
+}
+
+fn outcome(
+  sets: [LiftSet],
+  target: Target = 0.5,
+  cap: Weight = 200,
+  jump: Weight = 100,
+) -> (Kg, Limit)? {
+  :load(next) = advise(sets, gym(), Goal { target, cap, jump }) else return none
+  (next.loading.total, next.limit)
+}
+
+test "it suggests the load that should move at the target" {
+  expect advise(warmups(), gym(), Goal { target: 0.5, cap: 200, jump: 100 }) == :load(Suggestion {
+    loading: Loading { total: 100, side: [20, 20] },
+    speed: 0.5,
+    limit: :target,
+  })
+}
+
+test "it rounds down to the plates" { expect outcome(warmups(), target: 0.501) == (95, :target) }
+
+test "it stops at the cap, or below it if that can't be loaded" {
+  expect outcome(warmups(), cap: 90) == (90, :cap)
+  expect outcome(warmups(), cap: 89.99) == (85, :cap)
+}
+
+test "it stays under the cap even if more has been lifted" {
+  expect outcome(warmups(), cap: 40) == (40, :cap)
+}
+
+test "it adds no more than the jump to the heaviest set" {
+  expect outcome(warmups(), jump: 20) == (80, :jump)
+  expect outcome(warmups() + [lifted(70, [800], :work)], jump: 20) == (90, :jump)
+}
+
+test "work sets, lazy sets and sets with no load don't bend the line" {
+  other = each(lifted(90, [200], :work), lifted(20, [600]), lifted(none, [200]))
+  expect outcome(warmups() + [other]) == (100, :target)
+}
+
+test "it says why there's no suggestion" {
+  goal = Goal { target: 0.5, cap: 200, jump: 20 }
+  expect advise(warmups(), gym(), Goal { ..goal, cap: none }) == :needs_cap
+  expect advise([lifted(20, [900]), lifted(20, [800])], gym(), goal) == :needs_warmups
+  expect advise([lifted(20, [900]), lifted(40, [950])], gym(), goal) == :no_slowing
+  expect advise(warmups(), gym(), Goal { ..goal, cap: 15 }) == :bar_is_too_heavy(:cap)
+  expect advise(warmups(), gym(), Goal { ..goal, target: 1.4 }) == :bar_is_too_heavy(:target)
+}
+
+type Pace = Int where 1 <= it <= 3000
+
+test "a suggestion is never expected to be slower than the target" (
+  lifts: [(Weight, Pace)],
+  goal: Goal,
+) {
+  sets = lifts.map(((load, speed)) => lifted(load, [speed]))
+  if advise(sets, gym(), goal) is :load(next) { expect next.speed >= goal.target }
+}
