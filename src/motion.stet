@@ -27,3 +27,6 @@ pub fn Rise.speed(self) -> Speed { Speed.units(@distance() * 1000 / @duration())
 pub fn Rise.is_faster_than(self, other: Rise) -> Bool {
   @distance() * other.duration() > other.distance() * @duration()
 }
+
+// Writes a speed to the nearest hundredth, as in "0.75".
+pub fn format(speed: Speed) -> Text { (F64(speed.units) / 1000.0).to_fixed(2) }

@@ -1,0 +1,65 @@
+// Passes the log's lines to the workout, and keeps track of how the log is doing.
+import ./follower { News }
+import ./log_line { Problem }
+import ./workout { Workout }
+
+// Some loggers write nothing while the bar is still, so silence has to end a stroke too. This is
+// long enough not to cut one in two just because the logger writes in batches.
+const quiet_after = 2s
+
+pub type Status = quiet | live | catching_up | unreadable(Text)
+
+pub data BadLine { number: Size, problem: Problem }
+
+pub type Feed {
+  pub readonly status: Status = :quiet,
+  pub readonly bad_line_count: Size = 0,
+  pub readonly last_bad_line: BadLine? = none,
+  line_number: Size = 0,
+  heard_at: Duration = 0s,
+}
+
+pub fn Feed.new() -> Feed { Feed {} }
+
+// `now` is how long the program has been running.
+pub fn Feed.receive(edit self, news: News, now: Duration, edit workout: Workout) {
+  if news.is_rewritten {
+    self = Feed.new()
+    workout.end_recording()
+  }
+
+  for line in news.lines { @read_line(line, edit workout) }
+
+  if news.has_more or not news.lines.is_empty() {
+    @heard_at = now
+    @status = if news.has_more { :catching_up } else { :live }
+    return
+  }
+
+  silence = now - @heard_at
+  @status = if @line_number > 0 and silence < quiet_after { :live } else { :quiet }
+  if silence >= quiet_after {
+    workout.end_stroke()
+    if silence >= workout.rest { workout.end_set() }
+  }
+}
+
+pub fn Feed.receive_failure(edit self, reason: Str, now: Duration, edit workout: Workout) {
+  @receive(News {}, now, edit workout)
+  @status = :unreadable(reason)
+}
+
+fn Feed.read_line(edit self, bytes: [u8], edit workout: Workout) {
+  @line_number += 1
+  line = log_line.parse(bytes) catch problem {
+    is_header = @line_number == 1 and problem is :not_a_reading
+    if not is_header {
+      @bad_line_count += 1
+      @last_bad_line = BadLine { number: @line_number, problem }
+    }
+
+    return
+  }
+
+  workout.apply(line)
+}

@@ -1,0 +1,27 @@
+fn news_of(text: Str) -> News { News { lines: text.lines().map(line => copy line.bytes) } }
+
+test "a header is passed over, and other bad lines are counted and skipped" {
+  var feed = Feed.new(), workout = Workout.new(300, 20s, 20)
+  feed.receive(news_of("time,height\n0,1\n1,0.4\noops\n2,1000\n2,1\n3,1"), 0s, edit workout)
+  expect feed.bad_line_count == 2
+  expect feed.last_bad_line == BadLine { number: 5, problem: :bad_height }
+  expect workout.rep_count() == 1
+}
+
+test "silence finishes the last repetition, and then the set" {
+  var feed = Feed.new(), workout = Workout.new(300, 20s, 20)
+  feed.receive(news_of("0 1\n1 0.4\n2 1"), 5s, edit workout)
+  feed.receive(News {}, 6s, edit workout)
+  expect feed.status is :live and workout.rep_count() == 0
+  feed.receive(News {}, 7s, edit workout)
+  expect feed.status is :quiet and workout.rep_count() == 1 and workout.is_set_open
+  feed.receive_failure("it's gone", 25s, edit workout)
+  expect feed.status is :unreadable(_) and not workout.is_set_open
+}
+
+test "a rewritten log keeps today's sets, and no lift spans the two logs" {
+  var feed = Feed.new(), workout = Workout.new(300, 20s, 20)
+  feed.receive(news_of("0 1\n1 0.4\n2 1\n3 0.4"), 0s, edit workout)
+  feed.receive(News { ..news_of("4 1\n5 1"), is_rewritten: true }, 1s, edit workout)
+  expect workout.rep_count() == 1 and not workout.is_set_open
+}

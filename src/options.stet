@@ -1,0 +1,45 @@
+// The command line.
+import cli
+import ./advice { Goal, Target }
+import ./app { App }
+import ./plates { Rack }
+import ./slowdown { Percent }
+import ./weight { Weight }
+import ./workout { Workout }
+
+type Centimeters = Int where 10 <= it <= 1000
+type Rest = Duration where it >= 1s, "has to be a second or more"
+
+// Follows a log of bar height, and calls the set when the bar has slowed.
+pub data Options {
+  log: cli.File,  // has a line for each reading, with seconds and meters
+  stop: Percent = 20,  // call the set at this loss of speed
+  range: Centimeters = 30,  // how far the bar has to rise for a repetition
+  rest: Rest = 20s,  // a set ends after this long with no repetition
+  cap: Weight?,  // never suggest more than this
+  target: Target = 0.5,  // suggest a weight that should move at this speed
+  jump: Weight = 20,  // the most to suggest above today's heaviest set
+  bar: Weight = 20,  // what the empty bar weighs
+  plates: Text = "25x4,20x4,15x2,10x2,5x2,2.5x2,1.25x2",  // each weight of plate, and how many
+}
+
+pub Options is cli.Cli {
+  log as "LOG",
+  stop as "--stop PERCENT",
+  range as "--range CM",
+  cap as "--cap KG",
+  target as "--target M/S",
+  jump as "--jump KG",
+  bar as "--bar KG",
+  plates as "--plates LIST"
+}
+
+pub fn Options.new_app(self) -> App {
+  stock = plates.parse_stock(@plates)
+    else fail cli.invalid("barslows", "--plates takes weights and counts, such as 20x4,10x2,2.5x2")
+  App {
+    workout: Workout.new(10 * @range, @rest, @stop),
+    rack: Frozen.of(Rack.new(@bar, stock)),
+    goal: Goal { target: @target, cap: @cap, jump: @jump },
+  }
+}
