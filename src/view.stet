@@ -2,19 +2,88 @@
 import extra/term_ui as ui
 import extra/tui { Style }
 import ./app { App }
+import ./large_text
 import ./motion
+import ./slowdown
+import ./speed_bars
 import ./weight
 import ./workout { LiftSet, Plan }
+
+const side_columns = 35
 
 const muted = Style { dim: true }
 const warning = Style { color: :yellow, bold: true }
 
 // This runs again after every key or timer, so it only changes the state inside a handler.
 pub fn show(edit app: App) {
-  set_list(app)
+  ui.row(height: :fill, gap: 1, () => {
+    ui.column(width: :fill, () => lifting(app))
+    ui.column(width: :fixed(side_columns), () => set_list(app))
+  })
+
   log_status(app)
   if ui.is_pressed(:char('q'), help: "quit") { ui.quit() }
   ui.key_help()
+}
+
+fn lifting(app: App) {
+  set = app.workout.sets.last() else return welcome(app)
+  ui.row(() => {
+    ui.label(
+      "Set {app.workout.sets.size} · {set.plan.kind.title} · {load_text(set.plan)}",
+      style: Style { bold: true },
+    )
+    ui.spacer()
+    ui.label("stop at -{set.stop_percent}%", style: Style { color: :red })
+  })
+
+  if app.workout.is_set_open {
+    live_banner(set)
+  } else {
+    banner("REST", summary(set), Style { color: :cyan })
+  }
+
+  ui.canvas((edit frame) => speed_bars.draw(edit frame, set))
+}
+
+fn welcome(app: App) {
+  ui.label("When the Bar Slows", style: Style { bold: true })
+  banner("0.00", "waiting for the first repetition", muted)
+  ui.text(
+    "A repetition has to rise {app.workout.range / 10} cm. The set is called when one is {app.workout.stop_percent}% slower than the best before it."
+  )
+}
+
+fn live_banner(set: LiftSet) {
+  if set.stop_call() is some(at) {
+    lost = slowdown.percent_lost(set.reps[at], slowdown.running_best(set.reps)[at])
+    style = Style { color: :numbered(231), background: :red, bold: true }
+    return banner("STOP", "STOP: rep {at + 1} was {lost}% slower", style)
+  }
+
+  lost = slowdown.percent_lost(set.last_rep(), set.best())
+  caption = "m/s · rep {set.reps.size}" + if lost > 0 { " · {lost}% slower" } else { "" }
+  banner(motion.format(set.last_rep().speed()), caption, Style {
+    color: speed_bars.color_for(lost, set.stop_percent),
+  })
+}
+
+fn summary(set: LiftSet) -> Text {
+  call = if set.stop_call() is some(at) { " · called at rep {at + 1}" } else { "" }
+  "{set.reps.size.with_noun("rep", "reps")} · best {motion.format(set.best().speed())} m/s{call}"
+}
+
+fn banner(headline: Str, caption: Str, style: Style) {
+  ui.column(height: :percent(36), style: style, () => {
+    ui.canvas((edit frame) => {
+      for row in 0..frame.rows { frame.put(0, row, " ".repeat(frame.columns), style) }
+      large_text.draw(edit frame, headline, style)
+    })
+
+    ui.label(caption, style: style, align: :center)
+  })
+
+  ui.label("")
 }
 
 fn set_list(app: App) {

@@ -52,3 +52,26 @@ test "the status line says how the log is doing" {
   expect display.text()
     .contains("live  bar at 1.42 m  1 bad line (line 2: the height isn't within 10 meters)")
 }
+
+test "the banner follows a set from its first repetition to the rest after it" {
+  var display = Display.new()
+  expect display.text().contains("waiting for the first repetition")
+  display.lift(["1", "0.801"])
+  expect display.text().contains("rep 2 · 19% slower") and not display.text().contains("STOP")
+  display.lift(["0.8"])
+  expect display.text().contains("STOP: rep 3 was 20% slower")
+  display.lift(["0.95"])
+  expect display.text().contains("STOP: rep 3 was 20% slower")
+  display.log("60 0")
+  expect display.text().contains("4 reps · best 1.00 m/s · called at rep 3")
+}
+
+test "a screen of any size can be drawn" (columns: u8, rows: u8) {
+  var display = Display.new((Int(columns), Int(rows)))
+  _ = display.frame()
+  for (load, speed) in [(20, "1.3"), (60, "0.9")] {
+    display.log("warmup {load}")
+    display.lift([speed, "0.4"])
+    _ = display.frame()
+  }
+}
