@@ -1,5 +1,5 @@
 // Everything that the screen shows, and what the coach can do to it. There are no ports here.
-import ./advice { Goal }
+import ./advice { Advice, Goal }
 import ./feed { Feed }
 import ./follower { News }
 import ./plates { Rack }
@@ -18,3 +18,5 @@ pub fn App.receive(edit self, news: News, now: Duration) { @feed.receive(news, n
 pub fn App.receive_failure(edit self, reason: Str, now: Duration) {
   @feed.receive_failure(reason, now, edit @workout)
 }
+
+pub fn App.advice(self) -> Advice { advice.advise(@workout.sets, @rack, @goal) }

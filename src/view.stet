@@ -4,10 +4,10 @@ import extra/tui { Style }
 import ./app { App }
 import ./large_text
 import ./motion
+import ./plan_panels
 import ./slowdown
 import ./speed_bars
-import ./weight
-import ./workout { LiftSet, Plan }
+import ./workout { LiftSet }
 
 const side_columns = 35
 
@@ -18,7 +18,7 @@ const warning = Style { color: :yellow, bold: true }
 pub fn show(edit app: App) {
   ui.row(height: :fill, gap: 1, () => {
     ui.column(width: :fill, () => lifting(app))
-    ui.column(width: :fixed(side_columns), () => set_list(app))
+    ui.column(width: :fixed(side_columns), () => plan_panels.show(app))
   })
 
   log_status(app)
@@ -30,7 +30,7 @@ fn lifting(app: App) {
   set = app.workout.sets.last() else return welcome(app)
   ui.row(() => {
     ui.label(
-      "Set {app.workout.sets.size} · {set.plan.kind.title} · {load_text(set.plan)}",
+      "Set {app.workout.sets.size} · {set.plan.kind.title} · {set.plan.load_text()}",
       style: Style { bold: true },
     )
     ui.spacer()
@@ -85,22 +85,6 @@ fn banner(headline: Str, caption: Str, style: Style) {
 
   ui.label("")
 }
-
-fn set_list(app: App) {
-  sets = app.workout.sets
-  ui.panel("Sets", height: :fill, () => ui.with_size((_, rows) => {
-    for at in max(sets.size - rows, 0)..sets.size { ui.label(set_row(at, sets[at])) }
-  }))
-}
-
-fn set_row(at: Int, set: LiftSet) -> Text {
-  number = "{at + 1}".pad_start(2)
-  reps = "×{set.reps.size}".pad_end(3)
-  call = if set.stop_call() is none { "" } else { "STOP" }
-  "{number} {set.plan.kind.title.pad_end(7)} {load_text(set.plan).pad_start(8)} {reps} {motion.format(set.best().speed())} {call}"
-}
-
-fn load_text(plan: Plan) -> Text { "{plan.load.map(load => weight.format(load)) else "?"} kg" }
 
 fn log_status(app: App) {
   ui.row(gap: 2, () => {

@@ -75,3 +75,24 @@ test "a screen of any size can be drawn" (columns: u8, rows: u8) {
     _ = display.frame()
   }
 }
+
+// These warm-ups are on a line that reaches 0.5 m/s at 100 kg.
+fn warmed_up() -> Display {
+  var display = Display.new()
+  display.log("warmup 20")
+  display.lift(["1.3"])
+  display.log("warmup 60")
+  display.lift(["0.9"])
+  display
+}
+
+test "two warm-ups bring a suggestion, with its plates" {
+  var fresh = Display.new(), display = warmed_up()
+  expect fresh.text().contains("Warm up at two different loads")
+  expect display.text().contains("100 kg at about 0.50 m/s")
+  expect display.text().contains("each side: 20×2 ")
+  display.app.goal.cap = 89
+  expect display.text().contains("85 kg at about 0.65 m/s")
+  expect display.text().contains("held to the cap")
+  expect display.text().contains("each side: 20 10 2.5 ")
+}

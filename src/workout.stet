@@ -9,6 +9,10 @@ import ./weight { Weight }
 // What's on the bar. The load is none until the coach or the log gives one.
 pub data Plan { kind: Kind = :warmup, load: Weight? = none }
 
+pub fn Plan.load_text(self) -> Text {
+  if @load is some(load) { "{weight.format(load)} kg" } else { "? kg" }
+}
+
 pub data LiftSet { plan: Plan, stop_percent: Percent, reps: List<Rise> } where reps.size > 0
 
 pub fn LiftSet.stop_call(self) -> Size? { slowdown.stop_call(@reps, @stop_percent) }

@@ -1,0 +1,93 @@
+// The panels beside the bars: what to lift next, why, and what's been lifted.
+import extra/term_ui as ui
+import extra/tui { Color, Run, Style }
+import ./advice { Advice, Goal, Limit, Suggestion }
+import ./app { App }
+import ./motion
+import ./plates { Loading }
+import ./profile { Point }
+import ./profile_plot
+import ./weight { Weight }
+import ./workout { LiftSet }
+
+const muted = Style { dim: true }
+
+pub fn show(app: App) {
+  next = app.advice()
+  ui.panel("Suggested weight", height: :fixed(6), () => match next {
+    :load(suggestion) => suggested_weight(suggestion, app.goal)
+    :needs_cap => ui.text("Set a cap to get suggestions.", style: muted)
+    :needs_warmups => ui.text("Warm up at two different loads first.", style: muted)
+    :no_slowing =>
+      ui.text("The heavier warm-ups weren't slower. Try another, at full effort.", style: muted)
+    :bar_is_too_heavy(limit) =>
+      ui.text("Even the empty bar is too heavy for {limit_text(limit, app.goal)}.")
+  })
+
+  ui.panel("Load and speed", height: :fill, () => ui.canvas((edit frame) => {
+    profile_plot.draw(edit frame, profile.warmup_points(app.workout.sets), suggested_point(next))
+  }))
+
+  ui.panel("Sets", height: :fill, () => ui.with_size((_, rows) => {
+    sets = app.workout.sets
+    for at in max(sets.size - rows, 0)..sets.size { ui.label(set_row(at, sets[at])) }
+  }))
+}
+
+fn suggested_point(next: Advice) -> Point? {
+  :load(suggestion) = next else return none
+  Point { load: suggestion.loading.total, speed: suggestion.speed }
+}
+
+fn suggested_weight(suggestion: Suggestion, goal: Goal) {
+  ui.styled_text([
+    Run {
+      text: "{weight.format(suggestion.loading.total)} kg",
+      style: Style { color: :cyan, bold: true },
+    },
+    Run { text: " at about {motion.format(suggestion.speed)} m/s" },
+  ])
+  ui.label("held to {limit_text(suggestion.limit, goal)}", style: muted)
+  ui.styled_text(plate_runs(suggestion.loading))
+}
+
+fn limit_text(limit: Limit, goal: Goal) -> Text {
+  match limit {
+    :target => "the {motion.format(goal.target)} m/s target"
+    :cap => "the cap"
+    :jump => "a {weight.format(goal.jump)} kg jump"
+  }
+}
+
+fn plate_runs(loading: Loading) -> List<Run> {
+  if loading.side.is_empty() { return [Run { text: "the empty bar" }] }
+
+  var runs: List<Run> = [Run { text: "each side:" }]
+  for same in loading.side.chunks_by(plate => plate) {
+    count = if same.size > 1 { "×{same.size}" } else { "" }
+    runs.push(Run { text: " " })
+    runs.push(Run {
+      text: weight.format(same[0]) + count,
+      style: Style { color: plate_color(same[0]), bold: true, reverse: true },
+    })
+  }
+
+  runs
+}
+
+// These are the colors of competition plates.
+fn plate_color(plate: Weight) -> Color {
+  if plate == 25 or plate == 2.5 { return :red }
+  if plate == 20 or plate == 2 { return :blue }
+  if plate == 15 or plate == 1.5 { return :yellow }
+  if plate == 10 or plate == 1 { return :green }
+  :usual
+}
+
+pub fn set_row(at: Int, set: LiftSet) -> Text {
+  number = "{at + 1}".pad_start(2)
+  plan = "{set.plan.kind.title.pad_end(7)} {set.plan.load_text().pad_start(8)}"
+  reps = "×{set.reps.size}".pad_end(3)
+  call = if set.stop_call() is none { "" } else { "STOP" }
+  "{number} {plan} {reps} {motion.format(set.best().speed())} {call}"
+}
