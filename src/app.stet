@@ -1,9 +1,18 @@
 // Everything that the screen shows, and what the coach can do to it. There are no ports here.
-import ./advice { Advice, Goal }
+import ./advice { Advice, Goal, Target }
 import ./feed { Feed }
 import ./follower { News }
+import ./log_line { Kind }
+import ./motion { Speed }
 import ./plates { Rack }
-import ./workout { Workout }
+import ./slowdown { Percent }
+import ./weight { Weight }
+import ./workout { Plan, Workout }
+
+// A question about a set names it, because another may begin while the coach is typing.
+pub type Question = next_load | load_of(Size) | stop_percent | cap | target
+
+pub data Prompt { question: Question, typed: Text = "", is_refused: Bool = false }
 
 pub data App {
   workout: Workout,
@@ -11,12 +20,80 @@ pub data App {
   rack: Frozen<Rack>,
   goal: Goal,
   feed: Feed = Feed.new(),
+  // An earlier set that the coach is looking at.
+  browsed: Size? = none,
+  prompt: Prompt? = none,
 }
 
-pub fn App.receive(edit self, news: News, now: Duration) { @feed.receive(news, now, edit @workout) }
+// A new repetition brings the screen back to its set, so that a call is never hidden.
+pub fn App.receive(edit self, news: News, now: Duration) {
+  before = copy @workout.sets.last()
+  @feed.receive(news, now, edit @workout)
+  if @workout.sets.last() != before { @browsed = none }
+}
 
 pub fn App.receive_failure(edit self, reason: Str, now: Duration) {
-  @feed.receive_failure(reason, now, edit @workout)
+  @receive(News {}, now)
+  @feed.report_failure(reason)
 }
 
 pub fn App.advice(self) -> Advice { advice.advise(@workout.sets, @rack, @goal) }
+
+pub fn App.accept_advice(edit self) {
+  if @advice() is :load(suggestion) { @workout.next.load = suggestion.loading.total }
+}
+
+// The position of the set whose bars are on the screen.
+pub fn App.shown(self) -> Size? { @browsed else Size.of(@workout.sets.size - 1) }
+
+pub fn App.show_earlier(edit self) {
+  if @shown() is some(at) and at > 0 { @browsed = at - 1 }
+}
+
+pub fn App.show_later(edit self) {
+  at = @browsed else return
+  @browsed = if at + 2 < @workout.sets.size { at + 1 } else { none }
+}
+
+pub fn App.switch_next_kind(edit self) { @workout.next.kind = other_kind(@workout.next.kind) }
+
+pub fn App.switch_shown_kind(edit self) {
+  at = @shown() else return
+  plan = @workout.sets[at].plan
+  @workout.correct_plan(at, Plan { ..plan, kind: other_kind(plan.kind) })
+}
+
+fn other_kind(kind: Kind) -> Kind {
+  match kind {
+    :warmup => :work
+    :work => :warmup
+  }
+}
+
+pub fn App.ask(edit self, question: Question) { @prompt = Prompt { question } }
+
+// An answer that's refused stays on the screen, to be corrected.
+pub fn App.submit(edit self) {
+  prompt = @prompt else return
+  is_accepted = @answer(prompt.question, prompt.typed.trim())
+  @prompt = if is_accepted { none } else { Prompt { ..prompt, is_refused: true } }
+}
+
+fn App.answer(edit self, question: Question, text: Str) -> Bool {
+  match question {
+    :next_load => @workout.next.load = weight.parse(text) else return false
+    :load_of(at) => {
+      load: Weight = weight.parse(text) else return false
+      @workout.correct_plan(at, Plan { ..@workout.sets[at].plan, load })
+    }
+    :stop_percent => @workout.set_stop_percent(parse_percent(text) else return false)
+    :cap => @goal.cap = weight.parse(text) else return false
+    :target => @goal.target = parse_target(text) else return false
+  }
+
+  true
+}
+
+fn parse_percent(text: Str) -> Percent? { Percent.of(try text.trim_suffix("%").to_int()) }
+
+fn parse_target(text: Str) -> Target? { Target.of(try Speed.read(text)) }

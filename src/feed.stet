@@ -44,10 +44,7 @@ pub fn Feed.receive(edit self, news: News, now: Duration, edit workout: Workout)
   }
 }
 
-pub fn Feed.receive_failure(edit self, reason: Str, now: Duration, edit workout: Workout) {
-  @receive(News {}, now, edit workout)
-  @status = :unreadable(reason)
-}
+pub fn Feed.report_failure(edit self, reason: Str) { @status = :unreadable(reason) }
 
 fn Feed.read_line(edit self, bytes: [u8], edit workout: Workout) {
   @line_number += 1

@@ -15,8 +15,8 @@ test "silence finishes the last repetition, and then the set" {
   expect feed.status is :live and workout.rep_count() == 0
   feed.receive(News {}, 7s, edit workout)
   expect feed.status is :quiet and workout.rep_count() == 1 and workout.is_set_open
-  feed.receive_failure("it's gone", 25s, edit workout)
-  expect feed.status is :unreadable(_) and not workout.is_set_open
+  feed.receive(News {}, 25s, edit workout)
+  expect not workout.is_set_open
 }
 
 test "a rewritten log keeps today's sets, and no lift spans the two logs" {

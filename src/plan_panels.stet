@@ -16,7 +16,7 @@ pub fn show(app: App) {
   next = app.advice()
   ui.panel("Suggested weight", height: :fixed(6), () => match next {
     :load(suggestion) => suggested_weight(suggestion, app.goal)
-    :needs_cap => ui.text("Set a cap to get suggestions.", style: muted)
+    :needs_cap => ui.text("Press c to set a cap first.", style: muted)
     :needs_warmups => ui.text("Warm up at two different loads first.", style: muted)
     :no_slowing =>
       ui.text("The heavier warm-ups weren't slower. Try another, at full effort.", style: muted)
@@ -30,7 +30,11 @@ pub fn show(app: App) {
 
   ui.panel("Sets", height: :fill, () => ui.with_size((_, rows) => {
     sets = app.workout.sets
-    for at in max(sets.size - rows, 0)..sets.size { ui.label(set_row(at, sets[at])) }
+    shown = app.shown() else return
+    first = max(shown + 1 - rows, 0)
+    for at in first..min(first + rows, sets.size) {
+      ui.label(set_row(at, sets[at]), style: Style { reverse: at == shown })
+    }
   }))
 }
 

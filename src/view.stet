@@ -1,7 +1,8 @@
-// What the screen shows, and what each key does.
+// The screen: the set that's being lifted on the left, the plan on the right, and the keys below.
 import extra/term_ui as ui
 import extra/tui { Style }
 import ./app { App }
+import ./controls
 import ./large_text
 import ./motion
 import ./plan_panels
@@ -22,22 +23,24 @@ pub fn show(edit app: App) {
   })
 
   log_status(app)
-  if ui.is_pressed(:char('q'), help: "quit") { ui.quit() }
-  ui.key_help()
+  controls.show(edit app)
 }
 
 fn lifting(app: App) {
-  set = app.workout.sets.last() else return welcome(app)
+  at = app.shown() else return welcome(app)
+  set = app.workout.sets[at]
   ui.row(() => {
-    ui.label(
-      "Set {app.workout.sets.size} · {set.plan.kind.title} · {set.plan.load_text()}",
-      style: Style { bold: true },
-    )
+    ui.label("Set {at + 1} · {set.plan.kind.title} · {set.plan.load_text()}", style: Style {
+      bold: true,
+    })
+
     ui.spacer()
     ui.label("stop at -{set.stop_percent}%", style: Style { color: :red })
   })
 
-  if app.workout.is_set_open {
+  if app.browsed is not none {
+    banner(motion.format(set.best().speed()), summary(set), muted)
+  } else if app.workout.is_set_open {
     live_banner(set)
   } else {
     banner("REST", summary(set), Style { color: :cyan })

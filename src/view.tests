@@ -96,3 +96,79 @@ test "two warm-ups bring a suggestion, with its plates" {
   expect display.text().contains("held to the cap")
   expect display.text().contains("each side: 20 10 2.5 ")
 }
+
+const left = "\x1b[D"
+const right = "\x1b[C"
+const escape = "\x1b"
+
+// Returns the text on the screen afterward.
+fn Display.press(edit self, keys: Str) -> Text {
+  @session.send_keys(keys)
+  @text()
+}
+
+test "the coach enters the loads, and accepts the suggestion" {
+  var display = Display.new()
+  _ = display.press("l20\r")
+  display.lift(["1.3"])
+  expect display.press("l60\r").contains("Set 1 · warm-up · 20 kg")
+  _ = display.press(" ")
+  display.lift(["0.9"])
+  expect display.press(" aw").contains("l next 100 kg  w work")
+  display.lift(["0.5"])
+  expect display.text().contains("Set 3 · work · 100 kg")
+}
+
+test "a new percentage, target or cap takes effect at once" {
+  var display = warmed_up()
+  display.lift(["0.81"])
+  expect not display.text().contains("STOP")
+  expect display.press("s10\r").contains("STOP: rep 2 was 10% slower")
+  expect display.press("t0.7\r").contains("80 kg at about 0.70 m/s")
+  expect display.press("c72.5\r").contains("70 kg at about 0.80 m/s")
+}
+
+test "a bad answer changes nothing, and Esc gives up" {
+  var display = warmed_up()
+  before = display.app
+  expect display.press(each("l0\r", "Lq\r", "s100\r", "s12.5\r", "c\r", "t-1\r"))
+    .contains("Type a ")
+  _ = display.press(escape)
+  expect display.app.prompt is none and not display.session.has_quit()
+  expect display.app.workout.sets == before.workout.sets
+    and display.app.workout.next == before.workout.next
+  expect display.app.workout.stop_percent == 20 and display.app.goal == before.goal
+}
+
+test "an earlier set can be looked at and corrected" {
+  var display = warmed_up()
+  expect display.press(left + left).contains("Set 1 · warm-up · 20 kg")
+  expect display.press("L40\r").contains("80 kg at about 0.50 m/s")
+  expect display.press("W").contains("Warm up at two different loads")
+  expect display.press(right + right).contains("Set 2 · warm-up · 60 kg")
+}
+
+test "a call shows while the coach is typing about an earlier set" {
+  var display = warmed_up()
+  _ = display.press(left + "L3")
+  display.lift(["0.5"])
+  expect display.text().contains("STOP: rep 2")
+  _ = display.press("0\r")
+  expect display.app.workout.sets.map(set => set.plan.load) == [30, 60]
+}
+
+type Step = key(u8) | lift | slow_lift
+
+test "no keys or lifts make it panic" (steps: List<Step>) {
+  keys = ["l", "w", "s", "t", "c", "a", " ", "L", "W", "1", "50", ".", "\r", left, right, escape]
+  var display = Display.new()
+  for step in steps {
+    match step {
+      :key(choice) => display.session.send_keys(keys[choice % keys.size])
+      :lift => display.lift(["1"])
+      :slow_lift => display.lift(["0.5"])
+    }
+
+    _ = display.frame()
+  }
+}

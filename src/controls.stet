@@ -1,0 +1,104 @@
+// The rows at the bottom of the screen: the coach's settings, and the keys that change them.
+import extra/term_ui as ui
+import extra/tui { Run, Style }
+import ./app { App, Question }
+import ./motion
+import ./weight
+
+const key_style = Style { color: :cyan, bold: true }
+const warning = Style { color: :yellow, bold: true }
+
+pub fn show(edit app: App) {
+  ui.column(height: :fixed(2), () => {
+    settings(app)
+    if app.prompt is none { keys(edit app) } else { prompt_row(edit app) }
+  })
+}
+
+fn settings(app: App) {
+  (next, goal) = (app.workout.next, app.goal)
+  cap = if goal.cap is some(most) { "{weight.format(most)} kg" } else { "none" }
+  is_over_cap = next.load is some(load) and goal.cap is some(most) and load > most
+  ui.row(gap: 2, () => {
+    hint(
+      "l",
+      "next {next.load_text()}",
+      if next.load is none or is_over_cap { warning } else { Style {} },
+    )
+    hint("w", next.kind.title)
+    hint("s", "stop at {app.workout.stop_percent}%")
+    hint("t", "target {motion.format(goal.target)} m/s")
+    hint("c", "cap {cap}", if goal.cap is none or is_over_cap { warning } else { Style {} })
+  })
+}
+
+fn keys(edit app: App) {
+  ui.row(gap: 2, () => {
+    for (key, title) in [
+      ("a", "accept"),
+      ("space", "end set"),
+      ("←→", "sets"),
+      ("L", "fix load"),
+      ("W", "fix warm-up/work"),
+      ("q", "quit"),
+    ] {
+      hint(key, title, Style { dim: true })
+    }
+  })
+
+  if ui.is_pressed(:char('l')) { app.ask(:next_load) }
+  if ui.is_pressed(:char('w')) { app.switch_next_kind() }
+  if ui.is_pressed(:char('s')) { app.ask(:stop_percent) }
+  if ui.is_pressed(:char('t')) { app.ask(:target) }
+  if ui.is_pressed(:char('c')) { app.ask(:cap) }
+  if ui.is_pressed(:char('a')) { app.accept_advice() }
+  if ui.is_pressed(:char(' ')) { app.workout.end_set() }
+  if ui.is_pressed(:left) { app.show_earlier() }
+  if ui.is_pressed(:right) { app.show_later() }
+  if ui.is_pressed(:char('L')) and app.shown() is some(at) { app.ask(:load_of(at)) }
+  if ui.is_pressed(:char('W')) { app.switch_shown_kind() }
+  if ui.is_pressed(:char('q')) { ui.quit() }
+}
+
+fn hint(key: Str, title: Str, style: Style = Style {}) {
+  ui.styled_text(
+    [Run { text: key, style: key_style }, Run { text: " {title}", style }],
+    wraps: false,
+  )
+}
+
+// This is a row and not a dialog, so that it can't cover a stop call.
+fn prompt_row(edit app: App) {
+  edit prompt = app.prompt else return
+  var is_submitted = false
+  ui.row(gap: 1, () => {
+    ui.label(wording(prompt.question), style: key_style)
+    is_submitted = ui.text_input("answer", edit prompt.typed, width: :fixed(9))
+    if prompt.is_refused {
+      ui.label(expected(prompt.question), style: warning)
+    } else {
+      ui.label("Enter sets it, Esc cancels", style: Style { dim: true })
+    }
+  })
+
+  if is_submitted { app.submit() }
+  if ui.is_pressed(:escape) { app.prompt = none }
+}
+
+fn wording(question: Question) -> Text {
+  match question {
+    :next_load => "Load for the next set (kg):"
+    :load_of(at) => "Load of set {at + 1} (kg):"
+    :stop_percent => "Stop when this much slower (%):"
+    :cap => "Never suggest more than (kg):"
+    :target => "Target speed (m/s):"
+  }
+}
+
+fn expected(question: Question) -> Str {
+  match question {
+    :next_load | :load_of(_) | :cap => "Type a weight from 0.01 to 1000."
+    :stop_percent => "Type a whole number from 1 to 99."
+    :target => "Type a speed from 0.001 to 10."
+  }
+}
