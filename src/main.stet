@@ -7,6 +7,7 @@ import screen_io { ScreenIo }
 import terminal
 import extra/term_ui as ui
 import ./app { App }
+import ./demo { Demo }
 import ./follower { Follower }
 import ./options { Options }
 import ./view
@@ -16,26 +17,31 @@ const poll_interval = 50ms
 // How long the program has to finish after a signal such as SIGTERM.
 const time_to_stop = 5s
 
-type State { app: App, follower: Follower = Follower.new() }
+type Source = log(Path, Follower) | demo(Demo)
+type State { app: App, source: Source }
 
 // A log that can't be read is tried again, since the logger may not have started yet.
-fn follow(log: Path, edit state: State) {
-  if not ui.every("log", if state.app.feed.status is :catching_up { 1ms } else { poll_interval }) {
-    return
+fn follow(edit state: State) {
+  period = if state.app.feed.status is :catching_up { 1ms } else { poll_interval }
+  if not ui.every("log", period) { return }
+
+  now = ui.elapsed()
+  news = match edit state.source {
+    :log(path, log) => log.poll(path) catch e { return state.app.receive_failure("{e}", now) }
+    :demo(session) => session.poll(now)
   }
 
-  news = state.follower.poll(log) catch e { return state.app.receive_failure("{e}", ui.elapsed()) }
-  state.app.receive(news, ui.elapsed())
+  state.app.receive(news, now)
 }
 
 // Takes over the terminal, runs the view until it ends, and then puts the terminal back.
-fn run_on_screen(log: Path, edit state: State) -> ui.Ending {
+fn run_on_screen(edit state: State) -> ui.Ending {
   (ending, received) = terminal.full_screen(time_to_stop, screen => with ScreenIo = screen.io() {
     ui.run(
       edit state,
       ui.Options { uses_mouse: false },
       (edit draft, edit provider) => with ui.View = edit provider {
-        follow(log, edit draft)
+        follow(edit draft)
         view.show(edit draft.app)
       },
     )
@@ -48,8 +54,14 @@ fn run_on_screen(log: Path, edit state: State) -> ui.Ending {
 
 fn main() -> u8 {
   given = cli.read<Options>("barslows") catch e { return cli.report(e) }
-  var state = State { app: given.new_app() catch e { return cli.report(e) } }
-  ending = run_on_screen(given.log.path(), edit state) catch e {
+  source: Source = if given.log is some(file) {
+    :log(file.path(), Follower.new())
+  } else {
+    :demo(Demo.new())
+  }
+
+  var state = State { app: given.new_app() catch e { return cli.report(e) }, source }
+  ending = run_on_screen(edit state) catch e {
     return io.report(1, "barslows: can't use the terminal: {e}")
   }
 

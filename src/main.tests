@@ -33,6 +33,22 @@ test "a bad option is refused" {
   expect main() == 2
 }
 
+test "it takes a log or --demo, and not both" {
+  run_as_written()
+  Env.arguments = each([], ["bar.log", "--demo"])
+  expect main() == 2
+}
+
+test "the demo warms up, and then its work set is called" {
+  run_as_written()
+  Env.arguments = ["--demo"]
+  Stdin.after(80s, "q")
+  expect main() == 0
+  expect Stdout.out.contains("40 kg ×3") and not Stdout.out.contains("40 kg ×4")
+  expect Stdout.out.contains("Set 4 · work · 100 kg")
+  expect Stdout.out.contains("STOP: rep 6")
+}
+
 test "Ctrl-C isn't a success" {
   run_as_written()
   Stdin.after(1s, "\x03")

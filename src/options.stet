@@ -2,6 +2,7 @@
 import cli
 import ./advice { Goal, Target }
 import ./app { App }
+import ./demo
 import ./plates { Rack }
 import ./slowdown { Percent }
 import ./weight { Weight }
@@ -12,7 +13,8 @@ type Rest = Duration where it >= 1s, "has to be a second or more"
 
 // Follows a log of bar height, and calls the set when the bar has slowed.
 pub data Options {
-  log: cli.File,  // has a line for each reading, with seconds and meters
+  log: cli.File?,  // has a line for each reading, with seconds and meters
+  demo: Bool,  // watch a made-up session in place of a log
   stop: Percent = 20,  // call the set at this loss of speed
   range: Centimeters = 30,  // how far the bar has to rise for a repetition
   rest: Rest = 20s,  // a set ends after this long with no repetition
@@ -21,7 +23,7 @@ pub data Options {
   jump: Weight = 20,  // the most to suggest above today's heaviest set
   bar: Weight = 20,  // what the empty bar weighs
   plates: Text = "25x4,20x4,15x2,10x2,5x2,2.5x2,1.25x2",  // each weight of plate, and how many
-}
+} where demo == (log is none), "give either a LOG or --demo"
 
 pub Options is cli.Cli {
   log as "LOG",
@@ -40,6 +42,10 @@ pub fn Options.new_app(self) -> App {
   App {
     workout: Workout.new(10 * @range, @rest, @stop),
     rack: Frozen.of(Rack.new(@bar, stock)),
-    goal: Goal { target: @target, cap: @cap, jump: @jump },
+    goal: Goal {
+      target: @target,
+      cap: @cap else if @demo { some(demo.cap) } else { none },
+      jump: @jump,
+    },
   }
 }
