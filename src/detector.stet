@@ -14,6 +14,8 @@ const slowest_ms_per_mm = 20
 const stall_ms = 250
 
 const shortest_stroke_mm = 100
+const highest_unrack_mm = 150
+const quickest_walk_out_ms = 2000
 
 // Strokes aren't joined into an ascent that would last longer than this.
 const longest_ascent_ms = 20_000
@@ -122,7 +124,7 @@ pub fn Detector.end_stroke(edit self) -> Finding? {
 
   var finding: Finding? = none
   if @high.height - @low.height >= shortest_stroke_mm {
-    var ascent = join(@ascent, Rise { start: @low, end: @high }, @peak)
+    var ascent = join(@ascent, Rise { start: @low, end: @high }, @peak, @range)
     if ascent.is_counted {
       finding = :extended(ascent.rise)
       @reps = proof_only(@reps[..@reps.size - 1] + [ascent.rise])
@@ -142,20 +144,27 @@ pub fn Detector.end_stroke(edit self) -> Finding? {
 }
 
 // Returns the ascent that a stroke belongs to.
-fn join(previous: Ascent?, stroke: Rise, peak: Reading?) -> Ascent {
-  if previous is some(paused) and resumes(paused.rise, stroke) {
+fn join(previous: Ascent?, stroke: Rise, peak: Reading?, range: Range) -> Ascent {
+  if previous is some(paused) and resumes(paused.rise, stroke, range) {
     Ascent { ..paused, rise: Rise { start: paused.rise.start, end: stroke.end } }
   } else {
     Ascent { rise: stroke, peak_before: peak }
   }
 }
 
-// The bar may sag a little in a pause. If it fell most of the way back, as after a bounce on the
-// floor, the stroke is a new attempt.
-fn resumes(paused: Rise, stroke: Rise) -> Bool {
+fn resumes(paused: Rise, stroke: Rise, range: Range) -> Bool {
+  // The bar may sag a little in a pause. If it fell most of the way back, as after a bounce on the
+  // floor, the stroke is a new attempt.
   sag = paused.end.height - stroke.start.height
-  sag < shortest_stroke_mm
-    and 2 * sag < paused.distance()
+  was_held = sag < shortest_stroke_mm and 2 * sag < paused.distance()
+
+  // A press goes on up from where the unrack ended, so only the wait tells those apart.
+  was_unrack = paused.distance() < min(highest_unrack_mm, range / 2)
+    and stroke.start.time - paused.end.time >= quickest_walk_out_ms
+
+  was_held
+    and not was_unrack
+    and stroke.end.height - paused.end.height >= shortest_stroke_mm
     and stroke.end.time - paused.start.time <= longest_ascent_ms
 }
 

@@ -70,6 +70,24 @@ test "walking out and back isn't a repetition, even at the shortest range" {
   expect repetitions(athlete.readings, 100).is_empty()
 }
 
+test "a high unrack isn't part of the press that follows the walk-out" {
+  unrack = [(140, 500), (0, 2500)]
+  [alone] = after_moves([(500, 800)]) else panic("one press")
+  [rep] = after_moves(unrack + [(500, 800)]) else panic("one press")
+  expect rep.speed() == alone.speed()
+  expect after_moves(unrack + [(250, 500)]).is_empty()
+}
+
+test "a bar that sticks low down is timed from the bottom" {
+  [rep] = after_moves([(140, 500), (0, 1000), (460, 800)]) else panic("one lift")
+  expect rep.duration() > 2000
+}
+
+test "unracking again doesn't extend the repetition before" {
+  squat = [(-600, 1000), (600, 900), (0, 700)]
+  expect after_moves(squat + [(-90, 500), (0, 3000), (120, 500)]) == after_moves(squat)
+}
+
 test "a grip adjustment after a repetition doesn't change its speed" {
   squat = [(-600, 1000), (600, 900)]
   expect after_moves(squat + [(0, each(300, 3000)), (80, 300)]) == after_moves(squat)
@@ -91,7 +109,7 @@ test "short movements don't add up" {
 }
 
 test "a pause makes one repetition, which includes the pause" {
-  (first, pause_ms, sag) = (each(150, 350, 550), each(300, 2000, 15_000), each(0, 40))
+  (first, pause_ms, sag) = (each(160, 350, 550), each(300, 2000, 15_000), each(0, 40))
   reps = after_moves([(first, 600), (-sag, pause_ms), (700 - first + sag, 600)])
   expect reps.size == 1
   expect reps[0].distance() >= 690 and reps[0].duration() > pause_ms + 1000
