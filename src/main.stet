@@ -10,6 +10,7 @@ import ./app { App }
 import ./demo { Demo }
 import ./follower { Follower }
 import ./options { Options }
+import ./plan_panels
 import ./view
 
 const poll_interval = 50ms
@@ -64,6 +65,9 @@ fn main() -> u8 {
   ending = run_on_screen(edit state) catch e {
     return io.report(1, "barslows: can't use the terminal: {e}")
   }
+
+  // Nothing is saved, so this leaves the coach a record of the day.
+  for at, set in state.app.workout.sets { Console.print(plan_panels.set_row(at, set).trim_end()) }
 
   match ending {
     :quit => 0

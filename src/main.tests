@@ -16,7 +16,8 @@ test "it shows the log's sets, q quits, and the terminal is put back" {
   Fs.files["bar.log"] = copy "work 100\n0 1\n1 0.5\n2 1\n3 0.6\n4 1\n5 1\n".bytes
   Stdin.after(1s, "q")
   expect main() == 0 and Terminal.mode is :normal
-  expect Stdout.out.contains("100 kg ×2  0.50 STOP")
+  expect Stdout.out.contains("STOP: rep 2 was 20% slower")
+  expect Stdout.out.ends_with(" 1 work      100 kg ×2  0.50 STOP\n")
 }
 
 test "it waits for a log that isn't there yet" {
