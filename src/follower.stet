@@ -30,7 +30,9 @@ pub fn Follower.new() -> Follower { Follower {} }
 // again.
 pub fn Follower.poll(edit self, path: Path) -> News {
   // Opening a named pipe would freeze the screen until something wrote to it.
-  if io.stat(path) is some(stat) and stat.kind is not :file { fail io.error(path, :not_file) }
+  if io.stat(path) is some(stat) and stat.kind is not :file {
+    fail io.error(path, if stat.kind is :folder { :is_folder } else { :not_file })
+  }
 
   file = io.open(path)
   is_rewritten = file.read_exact(@offset - @tail.size, @tail.size) != @tail

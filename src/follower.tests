@@ -37,6 +37,12 @@ test "it carries on where it was after a failure" {
   expect follower.new_lines() == ["two"]
 }
 
+test "a folder isn't a log" {
+  var follower = Follower.new()
+  io.make_folders("bar.log")
+  expect follower.new_lines() fails io.Error { reason: :is_folder, .. }
+}
+
 test "a huge line is read in pieces and cut off" {
   var follower = Follower.new()
   write("x".repeat(piece_bytes + 1) + "\nnext\n")
