@@ -11,3 +11,32 @@
 4. The set is called when a repetition is slower than the best before it by the coach's percentage: never sooner, and never later.
 5. I can always load a suggested weight evenly, with the plates that I have.
 6. A suggested weight never exceeds the coach's cap.
+
+## Other rules
+Repetitions
+- Only the way up is timed, so squats, presses and pulls all work. Lifting the bar from the floor to a rack looks like a repetition too.
+- Speed is the mean from when the bar starts rising to when it stops. Under 0.05 m/s counts as stopped.
+- A repetition appears a quarter of a second after the bar stops rising, or after 2 s if the log goes silent.
+- A rise of under 10 cm is ignored, even when it comes just before or after a lift.
+- A rise of under 15 cm (and under half the range) with a wait of 2 s after it is an unrack, and isn't part of the lift that follows.
+- The parts of a paused lift are joined if the bar sagged less than 10 cm and the whole took at most 20 s. Otherwise each part has to cover the range alone, and at most one counts.
+- A lift that pauses after covering the range is shown at once, and measured again when it finishes. Its call follows the new speed.
+- After a repetition, the bar has to come down by the required range before another counts.
+
+Sets
+- STOP stays up until the set ends. Repetitions after it are still counted.
+- A new percentage applies to the set that's under way and to later ones.
+- Sets are warm-ups until the coach or the log says otherwise, and the load carries over from one set to the next.
+- A `warmup` or `work` line in the log ends the current set. Typing the next load doesn't.
+- A load above the cap can be entered, since it records what's on the bar. It's highlighted.
+
+Suggestions
+- The line is a least-squares fit of the fastest warm-up repetition at each load. There's no suggestion unless it slopes down.
+- Weights are kilograms, with up to two decimal places, and at most 1000. `--plates` counts single plates, so an odd one isn't used.
+
+The log
+- It's read from its start, and has to be an ordinary file. One that's missing or unreadable is tried again, with the reason on the screen.
+- A line counts once its line break is written, and only its first 1,024 bytes are read.
+- A line that can't be read is skipped and counted on the screen, apart from a header on the first line. Heights have to be within 10 m of zero.
+- A reading that jumps faster than 10 m/s or goes back in time is skipped as a glitch. After a second of those, the set ends and a new recording begins.
+- If the log is emptied or replaced with other contents, it's read from its start, and the sets so far are kept.
