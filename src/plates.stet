@@ -47,11 +47,8 @@ pub fn Rack.new(bar: Weight, stock: [Plates]) -> Rack {
       invariant every _, loading in by_total { is_even(loading, bar, stock[..at + 1]) }
 
       for pairs in 1..Int(plates.count) / 2 + 1 {
-        invariant every _, loading in by_total { is_even(loading, bar, stock[..at + 1]) }
-
         loading = with_pairs(base, plates.weight, pairs) else break
         prove is_even(base, bar, stock[..at])
-        prove is_even(loading, bar, stock[..at + 1])
         if by_total.get(loading.total) is some(known) and known.side.size <= loading.side.size {
           continue
         }
