@@ -40,5 +40,6 @@ The suggestion is the heaviest even loading that should still move at the target
 
 ## What's only tested
 - That every full repetition is found and timed, and that walk-outs, grip adjustments, bounces and sensor glitches are ignored. This was tested on a simulated lifter, and not on a real sensor. There, at 100 readings a second, a measured loss of speed is typically within two points of the true one.
-- Grouping repetitions into sets, fitting the line, and that the suggestion is the heaviest that's allowed.
+- That each repetition that's found goes into the right set, once.
+- Fitting the line, and that a suggestion is made when it should be and is the heaviest that's allowed.
 - Reading the log and the options, the keys, and everything that's drawn. An hour's log of 3.6 million readings opens in about a second.
