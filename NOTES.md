@@ -32,7 +32,7 @@ Sets
 
 Suggestions
 - The line is a least-squares fit of the fastest warm-up repetition at each load. There's no suggestion unless it slopes down.
-- Weights are kilograms, with up to two decimal places, and at most 1000. `--plates` counts single plates, so an odd one isn't used.
+- Weights are kilograms, with up to two decimal places, and at most 1000. `--plates` counts single plates, up to 255 in an entry, so an odd one isn't used.
 
 The log
 - It's read from its start, and has to be an ordinary file. One that's missing or unreadable is tried again, with the reason on the screen.
