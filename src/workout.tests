@@ -1,4 +1,6 @@
 import ./lifter { Lifter }
+import ./motion
+import ./steady { Moves, press, pull }
 
 fn new_workout() -> Workout { Workout.new(300, 20s, 20) }
 
@@ -60,6 +62,39 @@ test "a repetition that's paused past the range is still one" {
 
   workout = after(athlete.readings)
   expect workout.rep_counts() == [1] and workout.sets[0].reps[0].distance() > 690
+}
+
+// The speeds as they're shown, with the call after the repetition that brought it.
+fn shown(from: Int, moves: Moves) -> Text {
+  [set] = after(steady.readings(from, moves)).sets else panic("one set")
+  var words = set.reps.map(rep => motion.format(rep.speed()))
+  if set.stop_call() is some(at) { words[at].add(" STOP") }
+  words.join(", ")
+}
+
+fn third_press(moves: Moves) -> Text { shown(1200, press + press + [(-360, 1000)] + moves) }
+
+fn third_pull(moves: Moves) -> Text { shown(225, pull + pull + moves) }
+
+test "a press that crawls just off the chest is called" {
+  expect third_press([(50, 200), (40, 1000), (270, 600)]) == "0.45, 0.45, 0.20 STOP"
+}
+
+test "a pull that crawls to lockout is called" {
+  expect third_pull([(470, 750), (80, 2000)]) == "0.55, 0.55, 0.20 STOP"
+}
+
+test "a press that sticks and then fails isn't counted" {
+  expect third_press([(80, 200), (0, 1000), (210, 600), (-290, 500)]) == "0.45, 0.45"
+}
+
+test "a grip adjustment at the top or on the floor doesn't call the set" {
+  expect third_press([(360, 800), (0, 500), (80, 300), (-80, 300)]) == "0.45, 0.45, 0.45"
+  expect third_pull([(60, 200), (-60, 200), (0, 500), (550, 1000)]) == "0.55, 0.55, 0.55"
+}
+
+test "an overhead press is timed without its unrack" {
+  expect shown(1400, [(70, 400), (0, 1500), (500, 1000)]) == "0.50"
 }
 
 test "a load in the log ends the set, and stays for the sets after it" {
