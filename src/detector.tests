@@ -1,4 +1,5 @@
 import ./lifter { Lifter }
+import ./steady { Moves }
 
 fn repetitions(readings: [Reading], range: Range = 300) -> List<Rise> {
   var detector = Detector.new(range, readings[0]), reps = List<Rise>()
@@ -47,6 +48,13 @@ test "squats are counted and timed, at any rate of readings and through noise" {
     slack_ms = if noise_mm > 0 { 2 * interval_ms } else { 0 }
     expect 600_000 / (whole_ms + slack_ms) <= rep.speed().units <= 690_000 / whole_ms
   }
+}
+
+test "the slow moments at each end of an ordinary lift aren't timed, with noise or without" {
+  (noise_mm, times) = each((0, [680, 880, 1320, 2640]), (3, [690, 860, 1340, 2740]))
+  var athlete = Lifter.new(1400, noise_mm: noise_mm)
+  for up_ms in [700, 900, 1400, 3000] { athlete.squat(600, up_ms) }
+  expect repetitions(athlete.readings).map(rep => rep.duration()) == times
 }
 
 test "a deadlift is timed from when it leaves the floor" {
@@ -180,4 +188,54 @@ test "in any mix of movements, just the full ones are counted" (moves: List<Move
 
   athlete.walk_in()
   expect repetitions(athlete.readings, 400).size == full_count
+}
+
+table Lift    | earlier_reps: Int | height_mm: Int {
+  first_press | 0                 | 360
+  third_press | 2                 | 360
+  first_pull  | 0                 | 550
+  third_pull  | 2                 | 550
+}
+
+// All that happens before the bar leaves the bottom.
+fn Lift.lead_up(self) -> Moves {
+  match self {
+    :first_press => [(-360, 1000)]
+    :third_press => steady.press + steady.press + [(-360, 1000)]
+    :first_pull => []
+    :third_pull => steady.pull + steady.pull
+  }
+}
+
+// A move at 0.5 m/s, which takes no time if it goes nowhere.
+fn brisk(mm: Int) -> (Int, Int) { (mm, 2 * mm) }
+
+// The lift has to count once, and take as long as `way_up` does.
+fn expect_timed(lift: Lift, way_up: Moves, noise_mm: Size, seed: u64, slack_ms: Int) {
+  reps = repetitions(steady.readings(1000, lift.lead_up() + way_up, noise_mm, seed))
+  expect reps.size == lift.earlier_reps + 1
+  true_ms = way_up.sum(((_, ms)) => ms.round_up(10))
+  expect (reps[lift.earlier_reps].duration() - true_ms).abs() <= slack_ms
+}
+
+type Place = Int where 0 <= it <= 100
+type Noise = Int where 0 <= it <= 2
+
+data Crawl { mm: Int, mm_per_second: Int } where 30 <= mm <= 120 and 30 <= mm_per_second <= 45
+
+test "a lift is timed from the bottom to the top wherever it crawls" (
+  lift: Lift,
+  crawl: Crawl,
+  place: Place,
+  noise_mm: Noise,
+  seed: u64,
+) {
+  others_mm = lift.height_mm - crawl.mm
+  below_mm = others_mm * place / 100
+  slow = (crawl.mm, 1000 * crawl.mm / crawl.mm_per_second)
+
+  // An end that's crawled is only as sharp as the readings. Each millimeter of doubt is worth 100
+  // ms against the 0.02 m/s that counts as standing still.
+  slack_ms = 50 + 200 * noise_mm
+  expect_timed(lift, [brisk(below_mm), slow, brisk(others_mm - below_mm)], noise_mm, seed, slack_ms)
 }
