@@ -15,12 +15,12 @@
 ## Other rules
 Repetitions
 - Only the way up is timed, so squats, presses and pulls all work. Lifting the bar from the floor to a rack looks like a repetition too.
-- Speed is the mean from when the bar starts rising to when it stops. Under 0.05 m/s counts as stopped.
-- A repetition appears a quarter of a second after the bar stops rising, or after 2 s if the log goes silent.
-- A rise of under 10 cm is ignored, even when it comes just before or after a lift.
+- Speed is the mean from when the bar starts rising to when it stops. Under 0.02 m/s counts as stopped. So does under 0.05 m/s at either end of a lift, unless that crawl covers 2 cm.
+- A repetition appears a quarter of a second after the bar stops rising or slows to a crawl, or after 2 s if the log goes silent.
+- A rise of under 10 cm is ignored if a standstill cuts it off from a lift.
 - A rise of under 15 cm (and under half the range) with a wait of 2 s after it is an unrack, and isn't part of the lift that follows.
 - The parts of a paused lift are joined if the bar sagged less than 10 cm and the whole took at most 20 s. Otherwise each part has to cover the range alone.
-- A lift that pauses after covering the range is shown at once, and measured again when it finishes. Its call follows the new speed.
+- A lift that pauses or crawls after covering the range is shown at once, and measured again when it finishes. Its call follows the new speed.
 - After a repetition, the bar has to come down by the required range before another counts.
 
 Sets

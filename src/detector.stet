@@ -1,19 +1,16 @@
 // Finds repetitions in a stream of readings, in three steps.
 //
-// 1. A *stroke* is the bar rising without a stop. Those under 10 cm are ignored, which takes care
-//    of unracking, steps, grip adjustments and noise.
-// 2. An *ascent* is one stroke, or several with only a pause between them.
+// 1. A *stroke* is the bar rising without a stop (strokes.stet).
+// 2. An *ascent* is one stroke, or several with only a crawl or a pause between them. A stroke
+//    under 10 cm isn't joined across a pause, which takes care of unracking, steps and grip
+//    adjustments.
 // 3. An ascent is a repetition if it covers the required range, and the bar has come down by that
 //    range since the repetition before.
 import ./motion { Reading, Rise }
+import ./strokes
 
-// A bar that rises more slowly than 1 mm in this many milliseconds (0.05 m/s) is standing still.
-const slowest_ms_per_mm = 20
-
-// A stroke is over once the bar has made no progress for this long.
-const stall_ms = 250
-
-const shortest_stroke_mm = 100
+// Steps and grip adjustments are shorter than this.
+const fidget_mm = 100
 const highest_unrack_mm = 150
 const quickest_walk_out_ms = 2000
 
@@ -21,11 +18,14 @@ const quickest_walk_out_ms = 2000
 const longest_ascent_ms = 20_000
 
 // The required range of motion, in millimeters.
-pub type Range = Int where shortest_stroke_mm <= it <= 10_000
+pub type Range = Int where fidget_mm <= it <= 10_000
 
 pub type Finding =
   | counted(Rise)
-  | extended(Rise)  // The latest repetition went on after a pause, and this is all of it.
+  | extended(Rise)  // The latest repetition went further, and this is all of it.
+
+// How a stroke relates to the ascent before it.
+type Link = resumes | fidgets | starts_again
 
 type Ascent {
   rise: Rise,
@@ -36,13 +36,12 @@ type Ascent {
 
 pub type Detector {
   pub readonly range: Range,
-  // Where the stroke that's under way began, and the furthest that it has got.
-  low: Reading,
-  high: Reading,
-  pub readonly latest: Reading,
+  finder: strokes.Finder,
   ascent: Ascent? = none,
-  // The highest reading between the end of the last repetition and `low`. It's none until there
-  // has been a repetition.
+  // The highest reading since the end of the last repetition.
+  highest: Reading,
+  // What `highest` was before the stroke that's under way. It's none until there has been a
+  // repetition.
   peak: Reading? = none,
   // Every reading that was given, and every repetition that was reported, as it was last extended.
   seen: ProofOnly<List<Reading>>,
@@ -57,12 +56,12 @@ pub type Detector {
   claim every i in 1..@reps.size { was_lowered(@seen, @reps[i - 1], @reps[i].start, @range) }
 
   // The rest are what the proofs of those two need.
-  claim @seen.has(@low) and @seen.has(@high) and @seen.has(@latest)
-  claim @low.time <= @high.time <= @latest.time
-  claim is_peak_since(@peak, @reps, @low, @seen)
+  claim @finder.is_within(@seen) and @seen.has(@highest)
+  claim if @reps.last() is some(rep) { rep.end.time <= @highest.time }
+  claim is_peak_since(@peak, @reps, @finder.earliest_start(), @seen)
   claim if @ascent is some(ascent) {
     @seen.has(ascent.rise.start)
-      and ascent.rise.end.time <= @low.time
+      and ascent.rise.end.time <= @finder.earliest_start().time
       and if ascent.is_counted {
         @reps.last() == ascent.rise
       } else {
@@ -91,40 +90,45 @@ spec fn reports(finding: Finding?, before: [Rise], after: [Rise]) -> Bool {
 }
 
 pub fn Detector.new(range: Range, first: Reading) -> Detector {
-  claim result.range == range and result.latest == first
+  claim result.range == range and result.latest() == first
   claim result.seen == [first] and result.reps.size == 0
 
-  Detector { range, low: first, high: first, latest: first, seen: proof_only([first]) }
+  Detector { range, finder: strokes.Finder.new(first), highest: first, seen: proof_only([first]) }
 }
 
-// Height, less what a bar at the slowest speed would have gained. It falls while the bar rests, so
-// its minimum is where a stroke begins and its maximum is where it ends, however noisy the rest is.
-fn progress(reading: Reading) -> Int { reading.height * slowest_ms_per_mm - reading.time }
+pub fn Detector.latest(self) -> Reading { @finder.latest }
 
 pub fn Detector.add(edit self, reading: Reading) -> Finding? {
-  require reading.time > @latest.time
-  claim @range == old @range and @latest == reading and @seen == old @seen + [reading]
+  require reading.time > @latest().time
+  claim @range == old @range and @latest() == reading and @seen == old @seen + [reading]
   claim reports(result, old @reps, @reps)
 
-  @latest = reading
   @seen = proof_only(@seen + [reading])
-  if progress(reading) > progress(@high) {
-    @high = reading
-    return none
-  }
-
-  has_stalled = reading.time - @high.time >= stall_ms
-  if has_stalled or progress(reading) <= progress(@low) { @end_stroke() } else { none }
+  @highest = higher(@highest, reading)
+  var finder = copy @finder
+  stroke = finder.add(reading)
+  @advance(finder, stroke)
 }
 
 // Ends the stroke that's under way. Call it when the readings stop, so that the last one is judged.
 pub fn Detector.end_stroke(edit self) -> Finding? {
-  claim @range == old @range and @latest == old @latest and @seen == old @seen
+  claim @range == old @range and @latest() == old @latest() and @seen == old @seen
+  claim reports(result, old @reps, @reps)
+
+  var finder = copy @finder
+  stroke = finder.finish()
+  @advance(finder, stroke)
+}
+
+// Moves on to the finder's next state, with the stroke that it found on the way there.
+fn Detector.advance(edit self, finder: strokes.Finder, found: Rise?) -> Finding? {
+  proved require finder.is_within(@seen) and strokes.is_step(@finder, found, finder, @seen)
+  claim @range == old @range and @latest() == finder.latest and @seen == old @seen
   claim reports(result, old @reps, @reps)
 
   var finding: Finding? = none
-  if @high.height - @low.height >= shortest_stroke_mm {
-    var ascent = join(@ascent, Rise { start: @low, end: @high }, @peak, @range)
+  if found is some(stroke) and @ascent_with(stroke) is some(joined) {
+    var ascent = joined
     if ascent.is_counted {
       finding = :extended(ascent.rise)
       @reps = proof_only(@reps[..@reps.size - 1] + [ascent.rise])
@@ -134,38 +138,46 @@ pub fn Detector.end_stroke(edit self) -> Finding? {
       ascent.is_counted = true
     }
 
-    if ascent.is_counted { @peak = @high }
+    if ascent.is_counted {
+      (@peak, @highest) = (stroke.end, higher(stroke.end, finder.latest))
+    }
+
     @ascent = ascent
   }
 
-  if @peak is some(peak) { @peak = higher(higher(peak, @high), @latest) }
-  (@low, @high) = (@latest, @latest)
+  @finder = finder
+  if @peak is not none and @highest.time <= finder.earliest_start().time { @peak = @highest }
   finding
 }
 
-// Returns the ascent that a stroke belongs to.
-fn join(previous: Ascent?, stroke: Rise, peak: Reading?, range: Range) -> Ascent {
-  if previous is some(paused) and resumes(paused.rise, stroke, range) {
-    Ascent { ..paused, rise: Rise { start: paused.rise.start, end: stroke.end } }
-  } else {
-    Ascent { rise: stroke, peak_before: peak }
+// Returns the ascent that a stroke belongs to, or none if it's to be ignored.
+fn Detector.ascent_with(self, stroke: Rise) -> Ascent? {
+  fresh = Ascent { rise: stroke, peak_before: @peak }
+  paused = @ascent else return fresh
+  match @link(paused.rise, stroke) {
+    :resumes => Ascent { ..paused, rise: Rise { start: paused.rise.start, end: stroke.end } }
+    :fidgets => none
+    :starts_again => fresh
   }
 }
 
-fn resumes(paused: Rise, stroke: Rise, range: Range) -> Bool {
+fn Detector.link(self, paused: Rise, stroke: Rise) -> Link {
   // The bar may sag a little in a pause. If it fell most of the way back, as after a bounce on the
   // floor, the stroke is a new attempt.
   sag = paused.end.height - stroke.start.height
-  was_held = sag < shortest_stroke_mm and 2 * sag < paused.distance()
+  was_held = sag < fidget_mm and 2 * sag < paused.distance()
+  is_too_long = stroke.end.time - paused.start.time > longest_ascent_ms
+  if is_too_long or not was_held { return :starts_again }
+
+  // The bar only slowed to a crawl, so there was no pause.
+  if stroke.start == paused.end { return :resumes }
 
   // A press goes on up from where the unrack ended, so only the wait tells those apart.
-  was_unrack = paused.distance() < min(highest_unrack_mm, range / 2)
+  was_unrack = paused.distance() < min(highest_unrack_mm, @range / 2)
     and stroke.start.time - paused.end.time >= quickest_walk_out_ms
-
-  was_held
-    and not was_unrack
-    and stroke.end.height - paused.end.height >= shortest_stroke_mm
-    and stroke.end.time - paused.start.time <= longest_ascent_ms
+  if was_unrack or paused.distance() < fidget_mm { return :starts_again }
+  if stroke.distance() < fidget_mm { return :fidgets }
+  if stroke.end.height - paused.end.height >= fidget_mm { :resumes } else { :starts_again }
 }
 
 fn Ascent.is_repetition(self, range: Range) -> Bool {

@@ -127,6 +127,12 @@ test "nor does a very long pause or a deep sag make two" {
   expect after_moves([(400, 600), (each(0, -290), each(1000, 600_000)), (400, 600)]).size == 1
 }
 
+test "a crawl to lockout is timed even if the bar is dropped at once, and bounces" {
+  moves: Moves = [(470, 750), (80, 2000), (-550, 330), (100, 150), (-100, 150)]
+  [rep] = repetitions(steady.readings(225, moves)) else panic("one pull")
+  expect rep.distance() == 550 and rep.duration() > 2700
+}
+
 test "touch-and-go repetitions are all counted" {
   expect after_moves([
     (-400, 400),

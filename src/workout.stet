@@ -49,7 +49,7 @@ pub fn Workout.new(range: Range, rest: Duration, stop_percent: Percent) -> Worko
   Workout { range, rest, stop_percent }
 }
 
-pub fn Workout.bar_height(self) -> Height? { @recording?.detector.latest.height }
+pub fn Workout.bar_height(self) -> Height? { @recording?.detector.latest().height }
 
 pub fn Workout.rep_count(self) -> Int { @sets.sum(set => set.reps.size) }
 

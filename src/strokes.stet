@@ -1,0 +1,123 @@
+// Finds *strokes*, which are the bar rising without a stop, in a stream of readings.
+//
+// Most strokes are just a *push*, at 0.05 m/s or more. Anything slower is a *crawl*, which takes
+// longer to tell from noise, and so is followed separately. That way a push is reported as soon as
+// it ends, and is timed between two sharp ends unless the bar really crawled.
+//
+// A stroke ends with its push. If the bar crawls on, the next begins at that very reading.
+import ./motion { Reading, Rise }
+
+// The bar keeps a pace if it rises 1 mm in `ms_per_mm`, and has lost it after `stall_ms` of less.
+table Pace | ms_per_mm: Int | stall_ms: Int {
+  push     | 20             | 250
+  crawl    | 50             | 400
+}
+
+// Anything shorter may be noise, or the slow moment at either end of an ordinary lift.
+const shortest_mm = 20
+
+// Where a rise that's under way began, and the furthest that it has got.
+data Run { low: Reading, high: Reading }
+
+pub type Finder {
+  pub readonly latest: Reading,
+  push: Run,
+  // This is only brought up to date between pushes.
+  crawl: Run,
+  // Whether the crawl began at the end of a push.
+  is_after_push: Bool = false,
+}
+  claim @crawl.low.time <= @crawl.high.time <= @push.low.time <= @push.high.time <= @latest.time
+
+// Whether every reading that the finder holds is one of `seen`.
+pub spec fn Finder.is_within(self, seen: [Reading]) -> Bool {
+  seen.has(@latest) and @push.is_within(seen) and @crawl.is_within(seen)
+}
+
+spec fn Run.is_within(self, seen: [Reading]) -> Bool { seen.has(@low) and seen.has(@high) }
+
+// Strokes run between readings, and are found in order without overlapping.
+pub spec fn is_step(before: Finder, found: Rise?, after: Finder, seen: [Reading]) -> Bool {
+  (from, until) = (before.crawl.low.time, after.crawl.low.time)
+  stroke = found else return from <= until
+  seen.has(stroke.start)
+    and seen.has(stroke.end)
+    and from <= stroke.start.time
+    and stroke.end.time <= until
+}
+
+pub fn Finder.new(first: Reading) -> Finder {
+  Finder { latest: first, push: Run.at(first), crawl: Run.at(first) }
+}
+
+// No stroke that's still to be reported begins before this.
+pub fn Finder.earliest_start(self) -> Reading { @crawl.low }
+
+pub fn Finder.add(edit self, reading: Reading) -> Rise? {
+  require reading.time > @latest.time
+
+  @latest = reading
+  @push.reach(reading, :push)
+  has_ended = @push.has_stalled(reading, :push) or not is_ahead(reading, @push.low, :push)
+  if not has_ended { return none }
+
+  pushed = @end_push()
+  @crawl.reach(reading, :crawl)
+
+  // A push tends to end on a reading that noise made high, so a crawl may begin by falling behind.
+  may_lag = @is_after_push and @crawl.rise() is none
+  has_stopped =
+    @crawl.has_stalled(reading, :crawl) or not (may_lag or is_ahead(reading, @crawl.low, :crawl))
+  crawled = if has_stopped { @end_crawl() } else { none }
+  pushed else crawled
+}
+
+// Ends the stroke that's under way, without waiting for more readings.
+pub fn Finder.finish(edit self) -> Rise? {
+  pushed = @end_push()
+  crawled = @end_crawl()
+  pushed else crawled
+}
+
+fn Finder.end_push(edit self) -> Rise? {
+  run = replace(edit @push, Run.at(@latest))
+  push = run.rise() else {
+    @crawl.reach(run.high, :crawl)
+    return none
+  }
+
+  // A crawl that links two pushes counts however short it is, since it can't be an end of the lift.
+  has_crawled = push.start.height - @crawl.low.height >= shortest_mm
+    or (@is_after_push and is_ahead(push.start, @crawl.low, :crawl))
+  start = if has_crawled { @crawl.low } else { push.start }
+  (@crawl, @is_after_push) = (Run.at(push.end), true)
+  Rise { start, end: push.end }
+}
+
+fn Finder.end_crawl(edit self) -> Rise? {
+  proved require @push.low == @latest
+
+  @is_after_push = false
+  replace(edit @crawl, Run.at(@latest)).rise()
+}
+
+fn Run.at(reading: Reading) -> Run { Run { low: reading, high: reading } }
+
+fn Run.reach(edit self, reading: Reading, pace: Pace) {
+  if is_ahead(reading, @high, pace) { @high = reading }
+}
+
+fn Run.has_stalled(self, now: Reading, pace: Pace) -> Bool {
+  now.time - @high.time >= pace.stall_ms
+}
+
+fn Run.rise(self) -> Rise? {
+  if @high.height - @low.height < shortest_mm { return none }
+  Rise { start: @low, end: @high }
+}
+
+// Whether the bar is higher than it would be if it had only kept the pace since `earlier`. A bar at
+// rest falls ever further behind, so a run has clear ends however noisy the rest is.
+fn is_ahead(reading: Reading, earlier: Reading, pace: Pace) -> Bool {
+  (reading.height - earlier.height) * pace.ms_per_mm > reading.time - earlier.time
+}
