@@ -84,6 +84,14 @@ test "a pull that crawls to lockout is called" {
   expect third_pull([(470, 750), (80, 2000)]) == "0.55, 0.55, 0.20 STOP"
 }
 
+test "a press that sticks just off the chest is called" {
+  expect third_press([(80, 200), (0, 1000), (280, 600)]) == "0.45, 0.45, 0.20 STOP"
+}
+
+test "a press that sticks just short of lockout is called" {
+  expect third_press([(300, 650), (0, 1000), (60, 150)]) == "0.45, 0.45, 0.20 STOP"
+}
+
 test "a press that sticks and then fails isn't counted" {
   expect third_press([(80, 200), (0, 1000), (210, 600), (-290, 500)]) == "0.45, 0.45"
 }
