@@ -245,3 +245,50 @@ test "a lift is timed from the bottom to the top wherever it crawls" (
   slack_ms = 50 + 200 * noise_mm
   expect_timed(lift, [brisk(below_mm), slow, brisk(others_mm - below_mm)], noise_mm, seed, slack_ms)
 }
+
+data Stick { place: Place, ms: Int } where 0 <= ms <= 4000
+
+// A set's first pull has no lowering before it, so its short parts can't be told from an unrack.
+type LoweredLift = Lift where it is not :first_pull
+
+test "a lift is timed from the bottom to the top wherever it sticks" (
+  lift: LoweredLift,
+  sticks: [Stick; 2],
+  noise_mm: Noise,
+  seed: u64,
+) {
+  var way_up = Moves(), reached_mm = 0
+  for stick in sticks.sorted_by(each_stick => each_stick.place) {
+    // It sticks at least 5 cm from both ends.
+    at_mm = 50 + (lift.height_mm - 100) * stick.place / 100
+    way_up += [brisk(at_mm - reached_mm), (0, stick.ms)]
+    reached_mm = at_mm
+  }
+
+  way_up.push(brisk(lift.height_mm - reached_mm))
+
+  // At each end, a millimeter of noise is worth 40 ms against the 0.05 m/s of a push.
+  expect_timed(lift, way_up, noise_mm, seed, 80 * noise_mm)
+}
+
+type Wait = Int where 300 <= it <= 3000
+
+// The bar goes up and comes back down, after a wait.
+data Regrip { wait_ms: Wait, mm: Hop }
+
+fn Regrip.moves(self) -> Moves { [(0, @wait_ms), (@mm, 200), (-@mm, 200)] }
+
+// One overhead press. Before it, the bar is put down on hooks this far below, and taken off again.
+data Press { hooks_mm: Hop, settle_ms: Wait, at_bottom: Regrip, at_top: Regrip }
+
+test "no mix of unracking, racking and adjusting the grip changes a speed" (presses: [Press; 4]) {
+  var moves = Moves()
+  for press in presses {
+    moves += [(0, 500), (-press.hooks_mm, 300), (0, press.settle_ms), (press.hooks_mm, 300)]
+    moves += press.at_bottom.moves() + [(0, press.settle_ms), (500, 1000)]
+    moves += press.at_top.moves() + [(-500, 800)]
+  }
+
+  speeds = repetitions(steady.readings(1400, moves)).map(rep => rep.speed())
+  expect speeds == [0.5, 0.5, 0.5, 0.5]
+}
