@@ -19,6 +19,15 @@ Have the sensor's logger append a line for each reading, with the time in second
     4.25, 1.40  # 0.48 m/s
     5.0, 1.40
 
+## A bar that sticks
+A lift is timed from leaving the bottom to reaching the top, including any crawl or pause. Under 0.02 m/s counts as standing still.
+
+Near either end, a standstill with a short rise beside it looks just like an unrack or a grip adjustment. The rule is that **the bar is stuck if it stands still on its way back up from a lowering, at least 4.5 cm from both ends.** The top end is where the repetition just before ended, or else where the bar was lowered from. So these are its limits:
+
+- Sticking within 4.5 cm of either end is ignored, and the rest of the lift has to cover the range.
+- With no lowering before it, as in a set's first deadlift or overhead press, a rise of under 10 cm that a standstill cuts off is ignored too. The same goes once the bar has stood still for over 10 s. A crawl is still timed.
+- An adjustment that lifts the bar 4.5 cm off the bottom and holds it there is taken for sticking. So is one that raises it that much after a lift that ended 4.5 cm short of the top.
+
 ## Keys
 | Key | What it does |
 |-|-|
@@ -39,7 +48,7 @@ The suggestion is the heaviest even loading that should still move at the target
 - A suggested weight is the bar plus the same plates on each side, uses no more of any plate than there are, and is at most the cap.
 
 ## What's only tested
-- That every full repetition is found and timed, and that walk-outs, grip adjustments, bounces and sensor glitches are ignored. This was tested on a simulated lifter, and not on a real sensor. There, at 100 readings a second, a measured loss of speed is typically within two points of the true one.
+- That every full repetition is found and timed, wherever it crawls or sticks, and that walk-outs, grip adjustments, bounces and sensor glitches are ignored. This was tested on a simulated lifter, and not on a real sensor. There, at 100 readings a second, a measured loss of speed is typically within two points of the true one.
 - That each repetition that's found goes into the right set, once.
 - Fitting the line, and that a suggestion is made when it should be and is the heaviest that's allowed.
 - Reading the log and the options, the keys, and everything that's drawn. An hour's log of 3.6 million readings opens in about a second.

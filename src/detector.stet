@@ -2,10 +2,11 @@
 //
 // 1. A *stroke* is the bar rising without a stop (strokes.stet).
 // 2. An *ascent* is one stroke, or several with only a crawl or a pause between them. A stroke
-//    under 10 cm isn't joined across a pause, which takes care of unracking, steps and grip
-//    adjustments.
+//    under 10 cm isn't joined across a pause unless the bar was stuck (lowering.stet), which takes
+//    care of unracking, steps and grip adjustments.
 // 3. An ascent is a repetition if it covers the required range, and the bar has come down by that
 //    range since the repetition before.
+import ./lowering
 import ./motion { Reading, Rise }
 import ./strokes
 
@@ -37,6 +38,7 @@ type Ascent {
 pub type Detector {
   pub readonly range: Range,
   finder: strokes.Finder,
+  lowerings: lowering.Watcher,
   ascent: Ascent? = none,
   // The highest reading since the end of the last repetition.
   highest: Reading,
@@ -93,7 +95,13 @@ pub fn Detector.new(range: Range, first: Reading) -> Detector {
   claim result.range == range and result.latest() == first
   claim result.seen == [first] and result.reps.size == 0
 
-  Detector { range, finder: strokes.Finder.new(first), highest: first, seen: proof_only([first]) }
+  Detector {
+    range,
+    finder: strokes.Finder.new(first),
+    lowerings: lowering.Watcher.new(first, unrack_limit_mm(range)),
+    highest: first,
+    seen: proof_only([first]),
+  }
 }
 
 pub fn Detector.latest(self) -> Reading { @finder.latest }
@@ -107,7 +115,11 @@ pub fn Detector.add(edit self, reading: Reading) -> Finding? {
   @highest = higher(@highest, reading)
   var finder = copy @finder
   stroke = finder.add(reading)
-  @advance(finder, stroke)
+  finding = @advance(finder, stroke)
+
+  // This comes last, so that a stroke is judged by the lowering before it and not the one after.
+  @lowerings.add(reading)
+  finding
 }
 
 // Ends the stroke that's under way. Call it when the readings stop, so that the last one is judged.
@@ -140,6 +152,7 @@ fn Detector.advance(edit self, finder: strokes.Finder, found: Rise?) -> Finding?
 
     if ascent.is_counted {
       (@peak, @highest) = (stroke.end, higher(stroke.end, finder.latest))
+      @lowerings.lockout = stroke.end
     }
 
     @ascent = ascent
@@ -172,13 +185,20 @@ fn Detector.link(self, paused: Rise, stroke: Rise) -> Link {
   // The bar only slowed to a crawl, so there was no pause.
   if stroke.start == paused.end { return :resumes }
 
+  gain = stroke.end.height - paused.end.height
+  if @lowerings.was_stuck(paused, stroke.start) {
+    return if gain >= lowering.margin_mm { :resumes } else { :fidgets }
+  }
+
   // A press goes on up from where the unrack ended, so only the wait tells those apart.
-  was_unrack = paused.distance() < min(highest_unrack_mm, @range / 2)
+  was_unrack = paused.distance() < unrack_limit_mm(@range)
     and stroke.start.time - paused.end.time >= quickest_walk_out_ms
   if was_unrack or paused.distance() < fidget_mm { return :starts_again }
   if stroke.distance() < fidget_mm { return :fidgets }
-  if stroke.end.height - paused.end.height >= fidget_mm { :resumes } else { :starts_again }
+  if gain >= fidget_mm { :resumes } else { :starts_again }
 }
+
+fn unrack_limit_mm(range: Range) -> Int { min(highest_unrack_mm, range / 2) }
 
 fn Ascent.is_repetition(self, range: Range) -> Bool {
   if @rise.distance() < range { return false }

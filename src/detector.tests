@@ -91,6 +91,36 @@ test "a bar that sticks low down is timed from the bottom" {
   expect rep.duration() > 2000
 }
 
+test "after a lowering, a bar that sticks low down for as long as a walk-out is still timed" {
+  [rep] =
+    after_moves([(-600, 1000), (each(80, 140), 300), (0, 3000), (460, 800)]) else panic("one lift")
+  expect rep.duration() > 4000
+}
+
+test "a bar that was lowered straight into the rack is unracked for the next set" {
+  next_set = [(70, 400), (0, 1500), (500, 1000)]
+  reps = after_moves(next_set + [(0, 500), (-570, 1000), (0, 11_000)] + next_set)
+  expect reps.size == 2 and reps[0].speed() == reps[1].speed()
+}
+
+test "a bar that was lifted onto the hooks and left there isn't stuck" {
+  press = [(500, 1000), (0, 500)]
+  reps = after_moves(press + [(-580, 1000), (80, 400), (0, 11_000)] + press)
+  expect reps.size == 2 and reps[0].speed() == reps[1].speed()
+}
+
+test "sticking is still found after a bounce, or a pause or a crawl on the way down" {
+  way_down: Moves = each(
+    [(-550, 330), (250, 250), (-250, 250)],
+    [(-270, 500), (0, 1000), (-280, 500)],
+    [(-470, 800), (-80, 2000)],
+  )
+
+  way_up: Moves = [(60, 200), (0, 1000), (430, 800), (0, 1000), (60, 200)]
+  reps = repetitions(steady.readings(225, [(550, 1000), (0, 600)] + way_down + [(0, 900)] + way_up))
+  expect reps.map(rep => rep.duration()) == [1000, 3200]
+}
+
 test "unracking again doesn't extend the repetition before" {
   squat = [(-600, 1000), (600, 900), (0, 700)]
   expect after_moves(squat + [(-90, 500), (0, 3000), (120, 500)]) == after_moves(squat)

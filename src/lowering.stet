@@ -1,0 +1,53 @@
+// Tells a bar that has stuck from an unrack or a grip adjustment. Each is a standstill with a short
+// rise beside it, but only a lift goes back up through heights that the bar has just come down.
+import ./motion { Height, Reading, Rise }
+import ./strokes
+
+// A lift's ends vary a little from one repetition to the next.
+pub const margin_mm = 45
+
+// A bar that stands still for longer has been put down, and its next rise may be an unrack.
+const longest_stop_ms = 10_000
+
+data Lowering { top: Height, bottom: Reading }
+
+pub type Watcher {
+  // A lowering is a stroke upside down, so this is given each reading with its height negated.
+  drops: strokes.Finder,
+  // A shorter drop may be the bar going into the rack, or coming back from a bounce.
+  shortest_mm: Int,
+  last: Lowering? = none,
+  // Where the last repetition ended.
+  pub lockout: Reading? = none,
+}
+
+pub fn Watcher.new(first: Reading, shortest_mm: Int) -> Watcher {
+  Watcher { drops: strokes.Finder.new(flip(first)), shortest_mm }
+}
+
+pub fn Watcher.add(edit self, reading: Reading) {
+  drop = @drops.add(flip(reading)) else return
+  (start, end) = (flip(drop.start), flip(drop.end))
+  if edit @last is some(last) and last.bottom == start {
+    last.bottom = end
+  } else if drop.distance() >= @shortest_mm {
+    @last = Lowering { top: @top_before(start), bottom: end }
+  }
+}
+
+// A drop may begin from a grip adjustment, a bounce or a pause on the way down, so a repetition
+// just before it is a better guide to the top of the lift.
+fn Watcher.top_before(self, start: Reading) -> Height {
+  lockout = @lockout else return start.height
+  if start.time - lockout.time <= longest_stop_ms { lockout.height } else { start.height }
+}
+
+// Whether the bar was stuck from the end of `paused` until it went on at `resumed`.
+pub fn Watcher.was_stuck(self, paused: Rise, resumed: Reading) -> Bool {
+  last = @last else return false
+  last.bottom.height + margin_mm <= paused.end.height <= last.top - margin_mm
+    and paused.start.time - last.bottom.time <= longest_stop_ms
+    and resumed.time - paused.end.time <= longest_stop_ms
+}
+
+fn flip(reading: Reading) -> Reading { Reading { ..reading, height: -reading.height } }
