@@ -1,14 +1,13 @@
 # Notes
 
 ## Open questions
-- Does a pause midway count toward a repetition's time? Here it does, since a bar that sticks is the plainest sign of fatigue. So a deliberate pause can bring the stop call.
-- Is the set called at exactly the coach's percentage, or only past it? Here it's called at exactly that percentage.
+None.
 
 ## Rules that must always hold
 1. A movement short of the required range never counts as a repetition.
 2. A pause midway never makes two repetitions.
 3. Walking out of the rack or adjusting my grip neither counts as a repetition nor changes one's speed. README.md says where heights can't tell that from sticking.
-4. The set is called when a repetition is slower than the best before it by the coach's percentage: never sooner, and never later.
+4. The set is called when a repetition is slower than the best before it by the coach's percentage: never sooner, and never later. Exactly that percentage is enough.
 5. I can always load a suggested weight evenly, with the plates that I have.
 6. A suggested weight never exceeds the coach's cap.
 7. A full lift that sticks or crawls counts once, and the time that it lost counts toward the stop call, within the limits that README.md gives.
@@ -21,6 +20,7 @@ Repetitions
 - A rise of under 10 cm is ignored if a standstill cuts it off from a lift, unless the bar was stuck.
 - A lowering, which shows that a bar is stuck, is an unbroken drop of 15 cm (or half the range, if that's less). A shorter one may be racking. The last repetition gives its top if that ended within 10 s before it.
 - A rise of under 15 cm (and under half the range) with a wait of 2 s after it is an unrack, and isn't part of the lift that follows, unless the bar was stuck.
+- A pause midway counts toward a repetition's time, even a deliberate one.
 - The parts of a paused lift are joined if the bar sagged less than 10 cm (and less than half of what it had risen) and the whole took at most 20 s. Otherwise each part has to cover the range alone.
 - A lift that pauses or crawls after covering the range is shown at once, and measured again when it finishes. Its call follows the new speed.
 - After a repetition, the bar has to come down by the required range before another counts.
