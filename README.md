@@ -20,12 +20,13 @@ Have the sensor's logger append a line for each reading, with the time in second
     5.0, 1.40
 
 ## A bar that sticks
-A lift is timed from leaving the bottom to reaching the top, including any crawl or pause. Under 0.02 m/s counts as standing still.
+A lift is timed from leaving the bottom to reaching the top, including any pause, and any crawl of 2 cm or more. Under 0.02 m/s counts as standing still.
 
 Near either end, a standstill with a short rise beside it looks just like an unrack or a grip adjustment. The rule is that **the bar is stuck if it stands still on its way back up from a lowering, at least 4.5 cm from both ends.** The top end is where the repetition just before ended, or else where the bar was lowered from. So these are its limits:
 
 - Sticking within 4.5 cm of either end is ignored, and the rest of the lift has to cover the range.
 - With no lowering before it, as in a set's first deadlift or overhead press, a rise of under 10 cm that a standstill cuts off is ignored too. The same goes once the bar has stood still for over 10 s. A crawl is still timed.
+- The lowering is the last unbroken drop of 15 cm or more, so a pause on the way down can hide sticking in the part that it cuts off.
 - An adjustment that lifts the bar 4.5 cm off the bottom and holds it there is taken for sticking. So is one that raises it that much after a lift that ended 4.5 cm short of the top.
 
 ## Keys
