@@ -6,7 +6,7 @@ None.
 ## Rules that must always hold
 1. A movement short of the required range never counts as a repetition.
 2. A pause midway never makes two repetitions.
-3. Walking out of the rack or adjusting my grip neither counts as a repetition nor changes one's speed. README.md says where heights can't tell that from sticking.
+3. Walking out of the rack or adjusting my grip neither counts as a repetition nor changes one's speed. README.md says how long the bar has to stand still in between, and where heights can't tell that from sticking.
 4. The set is called when a repetition is slower than the best before it by the coach's percentage: never sooner, and never later. Exactly that percentage is enough.
 5. I can always load a suggested weight evenly, with the plates that I have.
 6. A suggested weight never exceeds the coach's cap.

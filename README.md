@@ -22,6 +22,8 @@ Have the sensor's logger append a line for each reading, with the time in second
 ## A bar that sticks
 A lift is timed from leaving the bottom to reaching the top, including any pause, and any crawl of 2 cm or more. Under 0.02 m/s counts as standing still.
 
+**A standstill has to last 0.4 s after a slow rise, or a quarter of a second after a brisk one.** With a shorter wait, a rise just before or after a lift can be timed as part of it. So a deadlift that takes up 2 cm of slack in 0.5 s and waits 0.3 s is timed with the slack, which can call STOP. With a wait of 0.4 s it isn't. Noise, or a rise that tails off, can add to the wait that's needed, and 0.8 s is enough with up to 3 mm of noise.
+
 Near either end, a standstill with a short rise beside it looks just like an unrack or a grip adjustment. The rule is that **the bar is stuck if it stands still on its way back up from a lowering, at least 4.5 cm from both ends.** The top end is where the repetition just before ended, or else where the bar was lowered from. So these are its limits:
 
 - Sticking within 4.5 cm of either end is ignored, and the rest of the lift has to cover the range.

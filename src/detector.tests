@@ -322,3 +322,29 @@ test "no mix of unracking, racking and adjusting the grip changes a speed" (pres
   speeds = repetitions(steady.readings(1400, moves)).map(rep => rep.speed())
   expect speeds == [0.5, 0.5, 0.5, 0.5]
 }
+
+// A short rise at any speed, from a jerk to less than a crawl.
+data Nudge { mm: Hop, ms: Int } where 50 <= ms <= 5000
+
+type Standstill = Int where 800 <= it <= 3000
+type HeavyNoise = Int where 0 <= it <= 3
+
+test "a standstill of 0.8 s keeps a short rise out of a lift, at either end and through noise" (
+  before: Nudge,
+  after: Nudge,
+  wait_ms: Standstill,
+  noise_mm: HeavyNoise,
+  seed: u64,
+) {
+  moves: Moves = [
+    (before.mm, before.ms),
+    (0, wait_ms),
+    (550, 1000),
+    (0, wait_ms),
+    (after.mm, after.ms),
+  ]
+  [rep] = repetitions(steady.readings(225, moves, noise_mm, seed)) else panic("one pull")
+
+  // At each end, a millimeter of noise is worth 40 ms against the 0.05 m/s of a push.
+  expect (rep.duration() - 1000).abs() <= 80 * noise_mm
+}

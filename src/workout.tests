@@ -101,6 +101,22 @@ test "a grip adjustment at the top or on the floor doesn't call the set" {
   expect third_pull([(60, 200), (-60, 200), (0, 500), (550, 1000)]) == "0.55, 0.55, 0.55"
 }
 
+// The third pull takes up 2 cm of slack in half a second, and waits.
+fn after_slack(wait_ms: Int) -> Text { third_pull([(20, 500), (0, wait_ms), (530, 960)]) }
+
+test "slack is timed with the pull unless the bar then stands still for 0.4 s" {
+  expect after_slack(300) == "0.55, 0.55, 0.31 STOP"
+  expect after_slack(380) == "0.55, 0.55, 0.30 STOP"
+  expect after_slack(each(400, 3000)) == "0.55, 0.55, 0.55"
+}
+
+test "after a brisk rise, a quarter of a second is a standstill" {
+  expect third_pull([(30, 200), (0, 230), (520, 950)]) == "0.55, 0.55, 0.40 STOP"
+  expect third_pull([(30, 200), (0, 250), (520, 950)]) == "0.55, 0.55, 0.55"
+  expect third_press([(360, 800), (0, 230), (80, 200)]) == "0.45, 0.45, 0.36 STOP"
+  expect third_press([(360, 800), (0, 250), (80, 200)]) == "0.45, 0.45, 0.45"
+}
+
 test "an overhead press is timed without its unrack" {
   expect shown(1400, [(70, 400), (0, 1500), (500, 1000)]) == "0.50"
 }
