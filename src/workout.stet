@@ -112,7 +112,8 @@ fn Workout.record(edit self, finding: Finding) {
         @is_set_open = true
       }
     }
-    :extended(rep) => if @is_set_open {
+    // Its set may have ended while the bar was stuck.
+    :extended(rep) => {
       edit reps = @sets[@sets.size - 1].reps
       reps[reps.size - 1] = rep
     }

@@ -64,6 +64,21 @@ test "a repetition that's paused past the range is still one" {
   expect workout.rep_counts() == [1] and workout.sets[0].reps[0].distance() > 690
 }
 
+test "a lift that sticks is measured again even if its set ends meanwhile" {
+  readings = steady.readings(225, pull + pull + [(400, 700), (0, 5000), (150, 300)])
+  ending = each("a short rest", "the coach", "the log")
+  var workout = Workout.new(300, if ending == "a short rest" { 4s } else { 20s }, 20)
+  for reading in readings {
+    workout.apply(:reading(reading))
+    is_stuck = reading.time == 9000
+    if is_stuck and ending == "the coach" { workout.end_set() }
+    if is_stuck and ending == "the log" { workout.apply(:next_set(:work, 100)) }
+  }
+
+  expect not workout.is_set_open and workout.rep_counts() == [3]
+  expect workout.sets[0].last_rep().duration() == 6000 and workout.sets[0].stop_call() == 2
+}
+
 // The speeds as they're shown, with the call after the repetition that brought it.
 fn shown(from: Int, moves: Moves) -> Text {
   [set] = after(steady.readings(from, moves)).sets else panic("one set")
