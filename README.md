@@ -46,12 +46,13 @@ The suggestion is the heaviest even loading that should still move at the target
 
 ## What's proved
 - Every repetition runs between two readings that are at least the required range apart, and no set holds a shorter one.
-- A pause can't make two repetitions. Between one and the next, the readings came down by the required range. That holds within a recording, which lasts until the sensor's clock or zero is reset.
+- Each repetition that's found is in the sets just once, in order, and they hold nothing else. It joins the set that's under way unless the rest has passed. One that's measured again keeps its start, gets a later end, and replaces only itself.
+- A pause can't make two repetitions, in one set or across two. Between one and the next, the readings came down by the required range. That holds within a recording, which lasts until the log is rewritten, or the sensor's clock or zero is reset.
 - Of a set's measured repetitions, the one that's called is the first that's slower than an earlier one by the coach's percentage or more, with no rounding. Later repetitions don't move the call.
 - A suggested weight is the bar plus the same plates on each side, uses no more of any plate than there are, and is at most the cap.
 
 ## What's only tested
 - That every full repetition is found and timed, wherever it crawls or sticks, and that walk-outs, grip adjustments, bounces and sensor glitches are ignored. This was tested on a simulated lifter, and not on a real sensor. There, at 100 readings a second, a measured loss of speed is typically within two points of the true one.
-- That each repetition that's found goes into the right set, once.
+- That a set ends during the rest, or when the log or the coach says so.
 - Fitting the line, and that a suggestion is made when it should be and is the heaviest that's allowed.
 - Reading the log and the options, the keys, and everything that's drawn. An hour's log of 3.6 million readings opens in about a second.

@@ -46,8 +46,8 @@ pub type Detector {
   // repetition.
   peak: Reading? = none,
   // Every reading that was given, and every repetition that was reported, as it was last extended.
-  seen: ProofOnly<List<Reading>>,
-  reps: ProofOnly<List<Rise>> = proof_only([]),
+  pub readonly seen: ProofOnly<List<Reading>>,
+  pub readonly reps: ProofOnly<List<Rise>> = proof_only([]),
 }
   // A movement short of the required range never counts.
   claim every rep in @reps {
@@ -71,7 +71,7 @@ pub type Detector {
       }
   }
 
-spec fn was_lowered(seen: [Reading], rep: Rise, bottom: Reading, range: Int) -> Bool {
+pub spec fn was_lowered(seen: [Reading], rep: Rise, bottom: Reading, range: Int) -> Bool {
   any top in seen {
     rep.end.time <= top.time <= bottom.time and top.height - bottom.height >= range
   }
@@ -87,8 +87,17 @@ spec fn reports(finding: Finding?, before: [Rise], after: [Rise]) -> Bool {
   change = finding else return after == before
   match change {
     :counted(rep) => after == before + [rep]
-    :extended(rep) => before.size > 0 and after == before[..before.size - 1] + [rep]
+    :extended(rep) => is_remeasured(before, rep, after)
   }
+}
+
+// Only the last repetition changes, and it's the same lift: it starts where it did, and goes on
+// for longer.
+pub spec fn is_remeasured(before: [Rise], rep: Rise, after: [Rise]) -> Bool {
+  last = before.last() else return false
+  rep.start == last.start
+    and rep.end.time > last.end.time
+    and after == before[..before.size - 1] + [rep]
 }
 
 pub fn Detector.new(range: Range, first: Reading) -> Detector {

@@ -36,14 +36,66 @@ pub type Workout {
   pub readonly is_set_open: Bool = false,
   pub readonly glitch_count: Size = 0,
   recording: Recording? = none,
+  // The detectors of the recordings that have ended.
+  ended: ProofOnly<List<Detector>> = proof_only([]),
 }
+  // Each repetition that was found is in the sets just once, in order and as it was last measured.
+  // They hold nothing else.
+  claim all_reps(@sets) == found_by(@ended) + found_in(@recording)
+
   // No set holds a movement that's short of the required range.
   claim every set in @sets {
     every rep in set.reps { rep.end.height - rep.start.height >= @range }
   }
 
-  claim if @is_set_open { @sets.size > 0 }
+  // The set that's under way is judged by the coach's percentage as it stands.
+  claim if @is_set_open {
+    @sets.last() is some(set) and set.stop_percent == @stop_percent
+  }
+
+  // No set is dropped, and only the last can gain a repetition or have one measured again.
+  claim every method {
+    @sets.size >= (old @sets).size
+      and every i in 0..(old @sets).size - 1 { @sets[i].reps == (old @sets)[i].reps }
+  }
+
+  claim every used in @ended { used.range == @range }
   claim if @recording is some(recording) { recording.detector.range == @range }
+
+spec fn all_reps(sets: [LiftSet]) -> [Rise] { sets.flat_map(set => set.reps) }
+
+spec fn found_by(all: [Detector]) -> [Rise] { all.flat_map(used => used.reps) }
+
+spec fn found_in(recording: Recording?) -> [Rise] {
+  if recording is some(current) { current.detector.reps } else { [] }
+}
+
+// A pause never makes two of the repetitions that are shown, whether in one set or in two. Before
+// each, the bar came down by the range, unless it's the first of a recording.
+pub proof fn no_pause_makes_two(workout: Workout) {
+  spec shown = all_reps(workout.sets)
+  spec all = workout.ended + if workout.recording is some(last) { [last.detector] } else { [] }
+  claim every at in 1..shown.size {
+    any used in all { may_follow(used, shown[at - 1], shown[at], workout.range) }
+  } by {
+    follows_in_a_recording(all, at)
+  }
+}
+
+spec fn may_follow(used: Detector, before: Rise, rep: Rise, range: Int) -> Bool {
+  used.reps.first() == rep
+    or (used.reps.has(rep) and detector.was_lowered(used.seen, before, rep.start, range))
+}
+
+proof fn follows_in_a_recording(all: [Detector], at: Int) {
+  require 1 <= at < found_by(all).size
+  claim any used in all {
+    may_follow(used, found_by(all)[at - 1], found_by(all)[at], used.range)
+  }
+
+  earlier = all[..all.size - 1]
+  if at < found_by(earlier).size { follows_in_a_recording(earlier, at) }
+}
 
 pub fn Workout.new(range: Range, rest: Duration, stop_percent: Percent) -> Workout {
   Workout { range, rest, stop_percent }
@@ -69,8 +121,8 @@ fn Workout.add_reading(edit self, reading: Reading) {
   edit recording = @recording else return @begin_recording(reading)
   match recording.filter.judge(reading) {
     :good => {
-      if recording.detector.add(reading) is some(finding) { @record(finding) }
-      @end_set_if_rested(reading)
+      @detect(reading)
+      if has_rested(@sets, reading, @rest) { @end_set() }
     }
     :glitch => @glitch_count += 1
     :repeated_time => {}
@@ -90,27 +142,34 @@ fn Workout.begin_recording(edit self, first: Reading) {
 pub fn Workout.end_recording(edit self) {
   @end_stroke()
   @end_set()
+  if @recording is some(recording) { @ended = proof_only(@ended + [recording.detector]) }
   @recording = none
 }
 
 // Judges the movement that's under way, without waiting for more readings.
-pub fn Workout.end_stroke(edit self) {
+pub fn Workout.end_stroke(edit self) { @detect(none) }
+
+// Gives the detector a reading, or ends its stroke, and puts what it finds into the sets.
+fn Workout.detect(edit self, reading: Reading?) {
+  claim if found_in(@recording).size > found_in(old @recording).size {
+    is_in_right_set(old self, self)
+  } else {
+    @sets.size == (old @sets).size and @is_set_open == old @is_set_open
+  }
+
   edit recording = @recording else return
-  if recording.detector.end_stroke() is some(finding) { @record(finding) }
-}
+  finding = if reading is some(next) {
+    recording.detector.add(next)
+  } else {
+    recording.detector.end_stroke()
+  }
 
-fn Workout.record(edit self, finding: Finding) {
-  proved require finding is :counted(rise) | :extended(rise) and rise.distance() >= @range
-
-  match finding {
-    :counted(rep) => {
-      @end_set_if_rested(rep.end)
-      if @is_set_open {
-        @sets[@sets.size - 1].reps.push(rep)
-      } else {
-        @sets.push(LiftSet { plan: @next, stop_percent: @stop_percent, reps: [rep] })
-        @is_set_open = true
-      }
+  match finding else return {
+    :counted(rep) => if @is_set_open and not has_rested(@sets, rep.end, @rest) {
+      @sets[@sets.size - 1].reps.push(rep)
+    } else {
+      @sets.push(LiftSet { plan: @next, stop_percent: @stop_percent, reps: [rep] })
+      @is_set_open = true
     }
     // Its set may have ended while the bar was stuck.
     :extended(rep) => {
@@ -120,10 +179,22 @@ fn Workout.record(edit self, finding: Finding) {
   }
 }
 
-fn Workout.end_set_if_rested(edit self, now: Reading) {
-  if not @is_set_open { return }
-  since_ms = now.time - @sets[@sets.size - 1].last_rep().end.time
-  if Duration.from_ms(since_ms) >= @rest { @end_set() }
+// A new repetition joins the set that's under way, unless the rest has passed since the one before.
+// If not, it begins a set with the next plan.
+spec fn is_in_right_set(before: Workout, after: Workout) -> Bool {
+  (some(set), some(rep)) = (after.sets.last(), found_in(after.recording).last()) else return false
+  if not after.is_set_open { return false }
+  if before.is_set_open
+      and before.sets.last() is some(open)
+      and Duration.from_ms(rep.end.time - open.reps[open.reps.size - 1].end.time) < before.rest {
+    after.sets.size == before.sets.size and set.plan == open.plan and set.reps == open.reps + [rep]
+  } else {
+    after.sets == before.sets + [set] and set.plan == before.next and set.reps == [rep]
+  }
+}
+
+fn has_rested(sets: [LiftSet], now: Reading, rest: Duration) -> Bool {
+  sets.last() is some(set) and Duration.from_ms(now.time - set.last_rep().end.time) >= rest
 }
 
 pub fn Workout.end_set(edit self) { @is_set_open = false }
