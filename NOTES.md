@@ -26,7 +26,8 @@ Repetitions
 - After a repetition, the bar has to come down by the required range before another counts.
 
 Sets
-- STOP stays up until the set ends. Repetitions after it are still counted.
+- STOP stays up until the set ends, except while the coach looks at an earlier set. Repetitions after it are still counted.
+- A repetition or a new percentage brings the screen back to the latest set, so that a new call is never hidden.
 - A new percentage applies to the set that's under way and to later ones.
 - Sets are warm-ups until the coach or the log says otherwise, and the load carries over from one set to the next.
 - A `warmup` or `work` line in the log ends the current set. Typing the next load doesn't.

@@ -27,9 +27,9 @@ pub data App {
 
 // A new repetition brings the screen back to its set, so that a call is never hidden.
 pub fn App.receive(edit self, news: News, now: Duration) {
-  before = copy @workout.sets.last()
+  (count, last) = (@workout.sets.size, copy @workout.sets.last())
   @feed.receive(news, now, edit @workout)
-  if @workout.sets.last() != before { @browsed = none }
+  if @workout.sets.size != count or @workout.sets.last() != last { @browsed = none }
 }
 
 pub fn App.receive_failure(edit self, reason: Str, now: Duration) {
@@ -86,7 +86,10 @@ fn App.answer(edit self, question: Question, text: Str) -> Bool {
       load: Weight = weight.parse(text) else return false
       @workout.correct_plan(at, Plan { ..@workout.sets[at].plan, load })
     }
-    :stop_percent => @workout.set_stop_percent(parse_percent(text) else return false)
+    :stop_percent => {
+      @workout.set_stop_percent(parse_percent(text) else return false)
+      @browsed = none  // It may call the set that's under way.
+    }
     :cap => @goal.cap = weight.parse(text) else return false
     :target => @goal.target = parse_target(text) else return false
   }

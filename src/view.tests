@@ -157,6 +157,24 @@ test "a call shows while the coach is typing about an earlier set" {
   expect display.app.workout.sets.map(set => set.plan.load) == [30, 60]
 }
 
+test "a call that a new percentage brings isn't hidden behind an earlier set" {
+  var display = warmed_up()
+  display.lift(["0.81"])
+  expect display.press(left + "s10\r").contains("STOP: rep 2 was 10% slower")
+}
+
+test "nor is a call in a rewritten log, even if its set looks just like the last" {
+  var display = Display.new()
+  log = "0 1\n1 0.5\n2 1\n3 0.6\n4 1\n5 1"
+  display.log("0 0\n1 1\nwork 100")
+  for _ in 0..2 {
+    _ = display.press(left)
+    news = News { lines: log.lines().map(line => copy line.bytes), is_rewritten: true }
+    display.app.receive(news, 0s)
+    expect display.text().contains("STOP: rep 2")
+  }
+}
+
 type Step = key(u8) | lift | slow_lift
 
 test "no keys or lifts make it panic" (steps: List<Step>) {
