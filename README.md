@@ -49,6 +49,7 @@ The suggestion is the heaviest even loading that should still move at the target
 - Each repetition that's found is in the sets just once, in order, and they hold nothing else. It joins the set that's under way unless the rest has passed. One that's measured again keeps its start, gets a later end, and replaces only itself.
 - A pause can't make two repetitions, in one set or across two. Between one and the next, the readings came down by the required range. That holds within a recording, which lasts until the log is rewritten, or the sensor's clock or zero is reset.
 - Of a set's measured repetitions, the one that's called is the first that's slower than an earlier one by the coach's percentage or more, with no rounding. Later repetitions don't move the call.
+- The STOP banner is chosen exactly when the set that's under way has such a repetition, by the percentage as it stands, unless the coach has turned to an earlier set. It names that repetition. A new call brings the screen back from an earlier set.
 - A suggested weight is the bar plus the same plates on each side, uses no more of any plate than there are, and is at most the cap.
 
 ## What's only tested

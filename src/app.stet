@@ -25,8 +25,15 @@ pub data App {
   prompt: Prompt? = none,
 }
 
-// A new repetition brings the screen back to its set, so that a call is never hidden.
+// A new call is never hidden behind an earlier set.
+spec fn shows_new_call(before: App, after: App) -> Bool {
+  if after.workout.must_stop() and not before.workout.must_stop() { after.browsed is none }
+}
+
+// A new repetition brings the screen back to its set.
 pub fn App.receive(edit self, news: News, now: Duration) {
+  claim shows_new_call(old self, self)
+
   (count, last) = (@workout.sets.size, copy @workout.sets.last())
   @feed.receive(news, now, edit @workout)
   if @workout.sets.size != count or @workout.sets.last() != last { @browsed = none }
@@ -74,6 +81,8 @@ pub fn App.ask(edit self, question: Question) { @prompt = Prompt { question } }
 
 // An answer that's refused stays on the screen, to be corrected.
 pub fn App.submit(edit self) {
+  claim shows_new_call(old self, self)
+
   prompt = @prompt else return
   is_accepted = @answer(prompt.question, prompt.typed.trim())
   @prompt = if is_accepted { none } else { Prompt { ..prompt, is_refused: true } }

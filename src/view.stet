@@ -17,6 +17,23 @@ const warning = Style { color: :yellow, bold: true }
 
 // This runs again after every key or timer, so it only changes the state inside a handler.
 pub fn show(edit app: App) {
+  // STOP is up exactly when the set that's under way has slowed by the coach's percentage, unless
+  // the coach has turned to an earlier set.
+  spec workout = old app.workout
+  spec is_due = workout.must_stop() and (old app).browsed is none
+  claim (stop_banner called) == is_due
+  claim banner.calls.size == 1
+  claim before banner(headline, _, _) {
+    if is_due { headline == "STOP" }
+  }
+
+  // It names the first repetition that was that slow.
+  claim before stop_banner(at, _) {
+    workout.sets.last() is some(set) and at < set.reps.size and every i in 0..=at {
+      slowdown.has_slowed(set.reps, i, workout.stop_percent) == (i == at)
+    }
+  }
+
   ui.row(height: :fill, gap: 1, () => {
     ui.column(width: :fill, () => lifting(app))
     ui.column(width: :fixed(side_columns), () => plan_panels.show(app))
@@ -60,8 +77,7 @@ fn welcome(app: App) {
 fn live_banner(set: LiftSet) {
   if set.stop_call() is some(at) {
     lost = slowdown.percent_lost(set.reps[at], slowdown.running_best(set.reps)[at])
-    style = Style { color: :numbered(231), background: :red, bold: true }
-    return banner("STOP", "STOP: rep {at + 1} was {lost}% slower", style)
+    return stop_banner(at, lost)
   }
 
   lost = slowdown.percent_lost(set.last_rep(), set.best())
@@ -69,6 +85,11 @@ fn live_banner(set: LiftSet) {
   banner(motion.format(set.last_rep().speed()), caption, Style {
     color: speed_bars.color_for(lost, set.stop_percent),
   })
+}
+
+fn stop_banner(at: Size, percent_lost: Int) {
+  style = Style { color: :numbered(231), background: :red, bold: true }
+  banner("STOP", "STOP: rep {at + 1} was {percent_lost}% slower", style)
 }
 
 fn summary(set: LiftSet) -> Text {

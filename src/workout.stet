@@ -59,6 +59,11 @@ pub type Workout {
       and every i in 0..(old @sets).size - 1 { @sets[i].reps == (old @sets)[i].reps }
   }
 
+  // A set that has ended never opens again.
+  claim every method {
+    if @is_set_open and not old @is_set_open { @sets.size > (old @sets).size }
+  }
+
   claim every used in @ended { used.range == @range }
   claim if @recording is some(recording) { recording.detector.range == @range }
 
@@ -99,6 +104,17 @@ proof fn follows_in_a_recording(all: [Detector], at: Int) {
 
 pub fn Workout.new(range: Range, rest: Duration, stop_percent: Percent) -> Workout {
   Workout { range, rest, stop_percent }
+}
+
+pub spec fn Workout.reopens(self, later: Workout) -> Bool {
+  not @is_set_open and later.is_set_open and later.sets.size <= @sets.size
+}
+
+// Whether the set that's under way has slowed by the coach's percentage.
+pub spec fn Workout.must_stop(self) -> Bool {
+  @is_set_open
+    and @sets.last() is some(set)
+    and any at in 0..set.reps.size { slowdown.has_slowed(set.reps, at, @stop_percent) }
 }
 
 pub fn Workout.bar_height(self) -> Height? { @recording?.detector.latest().height }
