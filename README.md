@@ -50,10 +50,11 @@ The suggestion is the heaviest even loading that should still move at the target
 - A pause can't make two repetitions, in one set or across two. Between one and the next, the readings came down by the required range. That holds within a recording, which lasts until the log is rewritten, or the sensor's clock or zero is reset.
 - Of a set's measured repetitions, the one that's called is the first that's slower than an earlier one by the coach's percentage or more, with no rounding. Later repetitions don't move the call.
 - The STOP banner is chosen exactly when the set that's under way has such a repetition, by the percentage as it stands, unless the coach has turned to an earlier set. It names that repetition. A new call brings the screen back from an earlier set.
-- A suggested weight is the bar plus the same plates on each side, uses no more of any plate than there are, and is at most the cap.
+- A suggested weight is the bar plus the same plates on each side, uses no more of any plate than there are, and is at most the cap as it stands, which is what the coach last typed. That same weight and its plates go to the screen, and are what `a` accepts.
+- A suggestion is at most one jump above the heaviest set. Given a cap and a line, none of the loadings that were found is heavier and still allowed, and if one is allowed, there's a suggestion.
 
 ## What's only tested
 - That every full repetition is found and timed, wherever it crawls or sticks, and that walk-outs, grip adjustments, bounces and sensor glitches are ignored. This was tested on a simulated lifter, and not on a real sensor. There, at 100 readings a second, a measured loss of speed is typically within two points of the true one.
 - That a set ends during the rest, or when the log or the coach says so.
-- Fitting the line, and that a suggestion is made when it should be and is the heaviest that's allowed.
+- Fitting the line, reading the target's weight off it, and finding every loading that the plates allow.
 - Reading the log and the options, the keys, and everything that's drawn. An hour's log of 3.6 million readings opens in about a second.

@@ -31,6 +31,20 @@ pub fn advise(sets: [LiftSet], rack: Rack, goal: Goal) -> Advice {
   claim if result is :load(next) { plates.is_even(next.loading, rack.bar, rack.stock) }
   claim if result is :load(next) { goal.cap is some(most) and next.loading.total <= most }
 
+  // With a cap and a line, it's the heaviest of the rack's loadings that's within all three limits.
+  // There's none only if they all break one.
+  spec warmups = profile.warmup_points(sets)
+  claim if goal.cap is some(most) and warmups.size >= 2 and profile.fit(warmups) is some(line) {
+    every loading in rack.loadings {
+      if loading.total <= line.heaviest_at(goal.target, most)
+          and is_within_jump(loading.total, sets, goal.jump) {
+        result is :load(next) and next.loading.total >= loading.total
+      }
+    }
+  }
+
+  claim if result is :load(next) { is_within_jump(next.loading.total, sets, goal.jump) }
+
   cap = goal.cap else return :needs_cap
   points = profile.warmup_points(sets)
   if points.size < 2 { return :needs_warmups }
@@ -42,4 +56,10 @@ pub fn advise(sets: [LiftSet], rack: Rack, goal: Goal) -> Advice {
   limit: Limit = if allowed == cap { :cap } else if allowed == at_target { :target } else { :jump }
   loading = rack.heaviest_up_to(allowed) else return :bar_is_too_heavy(limit)
   :load(Suggestion { loading, speed: line.speed_at(loading.total), limit })
+}
+
+spec fn is_within_jump(total: Weight, sets: [LiftSet], jump: Weight) -> Bool {
+  any set in sets {
+    set.plan.load is some(load) and total.units <= load.units + jump.units
+  }
 }

@@ -4,7 +4,7 @@ import ./feed { Feed }
 import ./follower { News }
 import ./log_line { Kind }
 import ./motion { Speed }
-import ./plates { Rack }
+import ./plates { Loading, Rack }
 import ./slowdown { Percent }
 import ./weight { Weight }
 import ./workout { Plan, Workout }
@@ -46,7 +46,22 @@ pub fn App.receive_failure(edit self, reason: Str, now: Duration) {
 
 pub fn App.advice(self) -> Advice { advice.advise(@workout.sets, @rack, @goal) }
 
+// Whether it can be loaded evenly from the rack, and is within the cap as it stands.
+pub spec fn App.may_suggest(self, loading: Loading) -> Bool {
+  plates.is_even(loading, @rack.bar, @rack.stock)
+    and @goal.cap is some(most)
+    and loading.total <= most
+}
+
 pub fn App.accept_advice(edit self) {
+  claim if (old self).advice() is :load(shown) {
+    @workout.next.load == shown.loading.total and @may_suggest(shown.loading)
+  } else {
+    @workout.next.load == old @workout.next.load
+  }
+
+  claim @goal == old @goal
+
   if @advice() is :load(suggestion) { @workout.next.load = suggestion.loading.total }
 }
 
@@ -89,6 +104,14 @@ pub fn App.submit(edit self) {
 }
 
 fn App.answer(edit self, question: Question, text: Str) -> Bool {
+  // The cap and the percentage become what the coach typed, and no other answer changes them.
+  claim @goal.cap == if question is :cap and result { weight.parse(text) } else { old @goal.cap }
+  claim if question is :stop_percent and result {
+    parse_percent(text) == @workout.stop_percent
+  } else {
+    @workout.stop_percent == old @workout.stop_percent
+  }
+
   match question {
     :next_load => @workout.next.load = weight.parse(text) else return false
     :load_of(at) => {

@@ -33,6 +33,8 @@ fn settings(app: App) {
 }
 
 fn keys(edit app: App) {
+  claim (App.accept_advice called) == (ui.is_pressed(:char('a')) returned true)
+
   ui.row(gap: 2, () => {
     for (key, title) in [
       ("a", "accept"),

@@ -13,6 +13,12 @@ import ./workout { LiftSet }
 const muted = Style { dim: true }
 
 pub fn show(app: App) {
+  // The weight and the plates that are shown are the suggestion, which is what `a` accepts.
+  claim (suggested_weight called) == (app.advice() is :load(_))
+  claim before suggested_weight(shown, _) {
+    app.advice() == :load(shown) and app.may_suggest(shown.loading)
+  }
+
   next = app.advice()
   ui.panel("Suggested weight", height: :fixed(6), () => match next {
     :load(suggestion) => suggested_weight(suggestion, app.goal)
@@ -44,15 +50,20 @@ fn suggested_point(next: Advice) -> Point? {
 }
 
 fn suggested_weight(suggestion: Suggestion, goal: Goal) {
+  claim weight_run called and plate_runs called
+  claim before weight_run(total) { total == suggestion.loading.total }
+  claim before plate_runs(loading) { loading == suggestion.loading }
+
   ui.styled_text([
-    Run {
-      text: "{weight.format(suggestion.loading.total)} kg",
-      style: Style { color: :cyan, bold: true },
-    },
+    weight_run(suggestion.loading.total),
     Run { text: " at about {motion.format(suggestion.speed)} m/s" },
   ])
   ui.label("held to {limit_text(suggestion.limit, goal)}", style: muted)
   ui.styled_text(plate_runs(suggestion.loading))
+}
+
+fn weight_run(total: Weight) -> Run {
+  Run { text: "{weight.format(total)} kg", style: Style { color: :cyan, bold: true } }
 }
 
 fn limit_text(limit: Limit, goal: Goal) -> Text {

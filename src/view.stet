@@ -34,6 +34,10 @@ pub fn show(edit app: App) {
     }
   }
 
+  // The suggestion is worked out from the cap and the sets as they stand.
+  claim plan_panels.show called
+  claim before plan_panels.show(given) { identical(given, old app) }
+
   ui.row(height: :fill, gap: 1, () => {
     ui.column(width: :fill, () => lifting(app))
     ui.column(width: :fixed(side_columns), () => plan_panels.show(app))
