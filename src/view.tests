@@ -190,3 +190,144 @@ test "no keys or lifts make it panic" (steps: List<Step>) {
     _ = display.frame()
   }
 }
+
+// All that's written on a red background.
+fn Display.on_red(edit self) -> List<Text> {
+  var rows = List<Text>()
+  for row in @frame().runs() {
+    text = row.filter(run => run.style.background == :red).map(run => run.text).join("")
+    if not text.is_blank() { rows.push(text.trim()) }
+  }
+
+  rows
+}
+
+test "STOP is in large letters on red" {
+  var display = Display.new()
+  display.lift(["1", "0.8"])
+  expect display.on_red() == [
+    "▄▄▄▄▄▄  ▄▄▄▄▄▄  ▄▄▄▄▄▄  ▄▄▄▄▄▄",
+    "██▀▀▀▀  ▀▀██▀▀  ██▀▀██  ██▀▀██",
+    "██▄▄▄▄    ██    ██  ██  ██▄▄██",
+    "▀▀▀▀██    ██    ██  ██  ██▀▀▀▀",
+    "▄▄▄▄██    ██    ██▄▄██  ██",
+    "▀▀▀▀▀▀    ▀▀    ▀▀▀▀▀▀  ▀▀",
+    "STOP: rep 2 was 20% slower",
+  ]
+}
+
+// These are in steps, so that a loss is often exactly the percentage.
+type Tenths = Int where 3 <= it <= 10
+type Tens = Int where 1 <= it <= 5
+
+type SetEvent = lift(Tenths) | type_percent(Tens) | end_set | look_back | look_forward
+
+// The screen's rules for a call, with no code in common. Each set is a list of speeds.
+data CallModel {
+  sets: List<List<Int>> = [],
+  is_open: Bool = false,
+  percent: Int = 20,
+  sets_back: Int = 0,
+}
+
+fn CallModel.caption(self) -> Text? {
+  if not @is_open or @sets_back > 0 { return none }
+  var best = 0
+  for at, speed in try @sets.last() {
+    best = max(best, speed)
+    lost = 100 * (best - speed) / best
+    if lost >= @percent { return "STOP: rep {at + 1} was {lost}% slower" }
+  }
+
+  none
+}
+
+test "STOP is on the screen just when a plain model says so" (events: List<SetEvent>) {
+  var display = Display.new(), model = CallModel {}
+  for event in events {
+    match event {
+      :lift(tenths) => {
+        display.lift(["{F64(tenths) / 10.0}"])
+        if not model.is_open { model.sets.push([]) }
+        model.sets[model.sets.size - 1].push(tenths)
+        (model.is_open, model.sets_back) = (true, 0)
+      }
+      :type_percent(tens) => {
+        display.session.send_keys("s{10 * tens}\r")
+        (model.percent, model.sets_back) = (10 * tens, 0)
+      }
+      :end_set => {
+        display.session.send_keys(" ")
+        model.is_open = false
+      }
+      :look_back => {
+        display.session.send_keys(left)
+        if model.sets_back < model.sets.size - 1 { model.sets_back += 1 }
+      }
+      :look_forward => {
+        display.session.send_keys(right)
+        model.sets_back = max(model.sets_back - 1, 0)
+      }
+    }
+
+    text = display.text()
+    expect display.app.workout.sets.map(set => set.reps.size) == model.sets.map(set => set.size)
+    expect model.sets.is_empty() or text.starts_with("Set {model.sets.size - model.sets_back} ·")
+    expect display.on_red().last() == model.caption()
+  }
+}
+
+// The row of a panel on the right that has these words.
+fn panel_row(text: Str, words: Str) -> Text? {
+  row = try text.lines().first_where(line => line.contains(words))
+  (try row.split_text("│").get(1)).trim()
+}
+
+// Reads "each side: 20×2 5" from the screen.
+fn shown_plates(text: Str) -> List<F64> {
+  var side = List<F64>()
+  row = panel_row(text, "each side:") else return side
+  for word in row.trim_prefix("each side:").words() {
+    (plate, count) = word.cut_text("×")
+    side.grow_by(
+      (count else "1").to_int() else panic("a count"),
+      plate.to_float() else panic("a weight"),
+    )
+  }
+
+  side
+}
+
+type Halves = Int where 1 <= it <= 260
+
+test "the weight on the screen is the heaviest under each new cap, and is what a accepts" (
+  caps: [Halves; 3],
+) {
+  var display = warmed_up(), accepted = 60.0
+  for halves in caps {
+    cap = F64(halves) / 2.0
+    text = display.press("c{cap}\r")
+    if cap < 20.0 {
+      expect text.contains("Even the empty bar is too heavy") and not text.contains("kg at about")
+    } else {
+      // The plates make every multiple of 5 kg, and the target is reached at 100 kg.
+      accepted = min((cap / 5.0).floor() * 5.0, 100.0)
+      side = shown_plates(text)
+      expect text.contains("│{accepted} kg at about")
+      expect 20.0 + 2.0 * side.sum() == accepted
+      expect side.all(
+        plate => side.count(other => other == plate) <= if plate == 20.0 { 2 } else { 1 }
+      )
+    }
+
+    expect display.press("a").contains("l next {accepted} kg")
+  }
+}
+
+test "a load that was accepted is highlighted once the cap is below it" {
+  (cap, color) = each((100, tui.Color.usual), (99, tui.Color.yellow))
+  var display = warmed_up()
+  _ = display.press("ac{cap}\r")
+  runs = display.frame().runs().flat_map(row => row)
+  expect runs.first_where(run => run.text.contains("next 100 kg"))?.style.color == color
+}
