@@ -52,6 +52,7 @@ The suggestion is the heaviest even loading that should still move at the target
 - The STOP banner is chosen exactly when the set that's under way has such a repetition, by the percentage as it stands, unless the coach has turned to an earlier set. It names that repetition. A new call brings the screen back from an earlier set.
 - A suggested weight is the bar plus the same plates on each side, uses no more of any plate than there are, and is at most the cap as it stands, which is what the coach last typed. That same weight and its plates go to the screen, and are what `a` accepts.
 - A suggestion is at most one jump above the heaviest set. Given a cap and a line, none of the loadings that were found is heavier and still allowed, and if one is allowed, there's a suggestion.
+- The range, percentage, rest, cap, jump, bar and plates in these rules are the ones that were read from the command line.
 
 ## What's only tested
 - That every full repetition is found and timed, wherever it crawls or sticks, and that walk-outs, grip adjustments, bounces and sensor glitches are ignored. This was tested on a simulated lifter, and not on a real sensor. There, at 100 readings a second, a measured loss of speed is typically within two points of the true one.

@@ -2,6 +2,7 @@
 import sockets { FakeSignals }
 import system { FakeDisk, FakeEnv, FakeLog, FakeStdin, FakeStdout }
 import unix { FakeTerminal }
+import extra/tui
 
 with Env = FakeEnv { vars: Map(), arguments: ["bar.log"] },
   Fs, Disk, FileInfo, FileControl = FakeDisk.new(),
@@ -18,6 +19,54 @@ test "it shows the log's sets, q quits, and the terminal is put back" {
   expect main() == 0 and Terminal.mode is :normal
   expect Stdout.out.contains("STOP: rep 2 was 20% slower")
   expect Stdout.out.ends_with(" 1 work      100 kg ×2  0.50 STOP\n")
+}
+
+// The warm-ups are on a line that reaches 0.5 m/s at 100 kg. The last repetition ends 4 s after
+// the one before, and is a tenth slower.
+const warmups = """
+  warmup 20
+  0 0
+  1 -1.3
+  2 0
+  warmup 60
+  3 -0.9
+  4 0
+  6 0
+  7 -0.81
+  8 0
+  9 0
+
+  """
+
+// What the terminal showed just before the program left the full screen.
+fn last_screen() -> Text {
+  var screen = tui.Pane.new(80, 24, 0)
+  _ = screen.push(Stdout.out.cut_bytes("\x1b[?1049l").0)
+  screen.frame(0).text()
+}
+
+test "each option reaches the screen" {
+  run_as_written()
+  (options, expected) = each(
+    ("--stop=11", "rep 2 · 10% slower"),
+    ("--stop=10", "STOP: rep 2"),
+    ("--range=81", "60 kg ×2  0.90"),
+    ("--range=82", "60 kg ×1  0.90"),
+    ("--rest=5s", "60 kg ×2  0.90"),
+    ("--rest=4s", "60 kg ×1  0.81"),
+    ("--jump=20", "Press c to set a cap"),
+    ("--cap=74", "72.5 kg at about"),
+    ("--cap=200", "80 kg at about"),
+    ("--cap=200 --jump=30", "90 kg at about"),
+    ("--cap=200 --target=0.8", "70 kg at about"),
+    ("--cap=74 --bar=16", "73.5 kg at about"),
+    ("--cap=74 --plates=20x3,1x2", "62 kg at about"),
+  )
+
+  Env.arguments = ["bar.log"] + options.words().map(word => copy word)
+  Fs.files["bar.log"] = copy warmups.bytes
+  Stdin.after(1s, "q")
+  expect main() == 0 and last_screen().contains(expected)
 }
 
 test "it waits for a log that isn't there yet" {

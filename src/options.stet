@@ -37,6 +37,17 @@ pub Options is cli.Cli {
 }
 
 pub fn Options.new_app(self) -> App {
+  // The rules are kept with the coach's own settings.
+  claim if succeeds {
+    result.workout.range == 10 * @range
+      and result.workout.stop_percent == @stop
+      and result.workout.rest == @rest
+      and (result.goal.cap == @cap or (@demo and @cap is none))
+      and result.goal.jump == @jump
+      and result.rack.bar == @bar
+      and plates.parse_stock(@plates) == result.rack.stock
+  }
+
   stock = plates.parse_stock(@plates)
     else fail cli.invalid("barslows", "--plates takes weights and counts, such as 20x4,10x2,2.5x2")
   App {
