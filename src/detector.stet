@@ -57,8 +57,8 @@ pub type Detector {
   // A pause never makes two: between one repetition and the next, the bar came down by the range.
   claim every i in 1..@reps.size { was_lowered(@seen, @reps[i - 1], @reps[i].start, @range) }
 
-  // The rest are what the proofs of those two need.
-  claim @finder.is_within(@seen) and @seen.has(@highest)
+  // The rest are what the proofs need.
+  claim @finder.is_within(@seen) and @finder.heeds_standstills() and @seen.has(@highest)
   claim if @reps.last() is some(rep) { rep.end.time <= @highest.time }
   claim is_peak_since(@peak, @reps, @finder.earliest_start(), @seen)
   claim if @ascent is some(ascent) {
@@ -100,6 +100,27 @@ pub spec fn is_remeasured(before: [Rise], rep: Rise, after: [Rise]) -> Bool {
     and after == before[..before.size - 1] + [rep]
 }
 
+// A walk-out or a grip adjustment isn't timed. A lift only reaches back across a standstill if it
+// has 10 cm on each side of it, or if it stood midway up the last lowering and went 4.5 cm further.
+spec fn leaves_out_fidgets(before: Detector, after: Detector) -> Bool {
+  lift = after.ascent?.rise else return true
+  stood_at = before.finder.stood_at
+  if lift.start.time >= stood_at or before.ascent?.rise == lift { return true }
+
+  paused = before.ascent?.rise else return false
+  (below, above) = (paused.end.height - paused.start.height, lift.end.height - paused.end.height)
+  lift.start == paused.start
+    and if paused.end.time < stood_at {
+      (below >= 100 and above >= 100)
+        or (before.lowerings.is_midway(paused.end.height) and above >= 45)
+    }
+}
+
+// Whatever is reported is the ascent that those rules are about.
+spec fn is_ascent(finding: Finding?, detector: Detector) -> Bool {
+  if finding is some(:counted(rep) | :extended(rep)) { detector.ascent?.rise == rep }
+}
+
 pub fn Detector.new(range: Range, first: Reading) -> Detector {
   claim result.range == range and result.latest() == first
   claim result.seen == [first] and result.reps.size == 0
@@ -119,6 +140,7 @@ pub fn Detector.add(edit self, reading: Reading) -> Finding? {
   require reading.time > @latest().time
   claim @range == old @range and @latest() == reading and @seen == old @seen + [reading]
   claim reports(result, old @reps, @reps)
+  claim leaves_out_fidgets(old self, self) and is_ascent(result, self)
 
   @seen = proof_only(@seen + [reading])
   @highest = higher(@highest, reading)
@@ -135,6 +157,7 @@ pub fn Detector.add(edit self, reading: Reading) -> Finding? {
 pub fn Detector.end_stroke(edit self) -> Finding? {
   claim @range == old @range and @latest() == old @latest() and @seen == old @seen
   claim reports(result, old @reps, @reps)
+  claim leaves_out_fidgets(old self, self) and is_ascent(result, self)
 
   var finder = copy @finder
   stroke = finder.finish()
@@ -144,8 +167,10 @@ pub fn Detector.end_stroke(edit self) -> Finding? {
 // Moves on to the finder's next state, with the stroke that it found on the way there.
 fn Detector.advance(edit self, finder: strokes.Finder, found: Rise?) -> Finding? {
   proved require finder.is_within(@seen) and strokes.is_step(@finder, found, finder, @seen)
+  proved require finder.heeds_standstills()
   claim @range == old @range and @latest() == finder.latest and @seen == old @seen
   claim reports(result, old @reps, @reps)
+  claim leaves_out_fidgets(old self, self) and is_ascent(result, self)
 
   var finding: Finding? = none
   if found is some(stroke) and @ascent_with(stroke) is some(joined) {

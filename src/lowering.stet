@@ -42,6 +42,11 @@ fn Watcher.top_before(self, start: Reading) -> Height {
   if start.time - lockout.time <= longest_stop_ms { lockout.height } else { start.height }
 }
 
+// Whether `height` is one that the last lowering came down through, at least 4.5 cm from both ends.
+pub spec fn Watcher.is_midway(self, height: Int) -> Bool {
+  @last is some(last) and height - last.bottom.height >= 45 and last.top - height >= 45
+}
+
 // Whether the bar was stuck from the end of `paused` until it went on at `resumed`.
 pub fn Watcher.was_stuck(self, paused: Rise, resumed: Reading) -> Bool {
   last = @last else return false

@@ -5,7 +5,7 @@
 // it ends, and is timed between two sharp ends unless the bar really crawled.
 //
 // A stroke ends with its push. If the bar crawls on, the next begins at that very reading.
-import ./motion { Reading, Rise }
+import ./motion { Reading, Rise, Time }
 
 // The bar keeps a pace if it rises 1 mm in `ms_per_mm`, and has lost it after `stall_ms` of less.
 table Pace | ms_per_mm: Int | stall_ms: Int {
@@ -15,6 +15,10 @@ table Pace | ms_per_mm: Int | stall_ms: Int {
 
 // Anything shorter may be noise, or the slow moment at either end of an ordinary lift.
 const shortest_mm = 20
+
+// However the bar rose before, and however far apart the readings are, this long without rising is
+// a standstill. A crawl's `stall_ms` can begin late, after a push that tails off.
+const sure_standstill_ms = 800
 
 // Where a rise that's under way began, and the furthest that it has got.
 data Run { low: Reading, high: Reading }
@@ -26,6 +30,10 @@ pub type Finder {
   crawl: Run,
   // Whether the crawl began at the end of a push.
   is_after_push: Bool = false,
+  // When a reading was last higher than the one before it.
+  risen_at: ProofOnly<Time>,
+  // When the bar had last gone for `sure_standstill_ms` without that.
+  pub readonly stood_at: ProofOnly<Time> = proof_only(0),
 }
   claim @crawl.low.time <= @crawl.high.time <= @push.low.time <= @push.high.time <= @latest.time
 
@@ -35,6 +43,24 @@ pub spec fn Finder.is_within(self, seen: [Reading]) -> Bool {
 }
 
 spec fn Run.is_within(self, seen: [Reading]) -> Bool { seen.has(@low) and seen.has(@high) }
+
+// No stroke that's still to be reported reaches back across a standstill. The rest says why: once
+// the bar stops rising, a push gets no further, and a crawl is only credited for a little longer.
+pub spec fn Finder.heeds_standstills(self) -> Bool {
+  (push, crawl, latest) = (@push, @crawl, @latest)
+  is_pushing = push != Run.at(latest)
+  is_idle = not is_pushing and crawl == Run.at(latest) and not @is_after_push
+  @stood_at <= crawl.low.time
+    and @risen_at <= latest.time
+    and (is_idle or crawl.high.time <= @risen_at + sure_standstill_ms - Pace.crawl.stall_ms)
+    and if is_pushing {
+      not push.has_stalled(latest, :push)
+        and push.high.time <= @risen_at
+        and not is_ahead(Reading { ..latest, time: @risen_at }, push.high, :push)
+    } else {
+      not is_ahead(latest, crawl.high, :crawl)
+    }
+}
 
 // Strokes run between readings, and are found in order without overlapping.
 pub spec fn is_step(before: Finder, found: Rise?, after: Finder, seen: [Reading]) -> Bool {
@@ -47,7 +73,14 @@ pub spec fn is_step(before: Finder, found: Rise?, after: Finder, seen: [Reading]
 }
 
 pub fn Finder.new(first: Reading) -> Finder {
-  Finder { latest: first, push: Run.at(first), crawl: Run.at(first) }
+  claim result.heeds_standstills()
+
+  Finder {
+    latest: first,
+    push: Run.at(first),
+    crawl: Run.at(first),
+    risen_at: proof_only(first.time),
+  }
 }
 
 // No stroke that's still to be reported begins before this.
@@ -55,7 +88,16 @@ pub fn Finder.earliest_start(self) -> Reading { @crawl.low }
 
 pub fn Finder.add(edit self, reading: Reading) -> Rise? {
   require reading.time > @latest.time
+  claim if (old self).heeds_standstills() { @heeds_standstills() }
 
+  // Every standstill of 0.8 s is noticed.
+  claim @risen_at == if reading.height > old @latest.height { reading.time } else { old @risen_at }
+  claim @stood_at == if reading.time - @risen_at >= 800 { reading.time } else { old @stood_at }
+
+  @risen_at = proof_only(if reading.height > @latest.height { reading.time } else { @risen_at })
+  @stood_at = proof_only(
+    if reading.time - @risen_at >= sure_standstill_ms { reading.time } else { @stood_at }
+  )
   @latest = reading
   @push.reach(reading, :push)
   has_ended = @push.has_stalled(reading, :push) or not is_ahead(reading, @push.low, :push)
@@ -74,6 +116,8 @@ pub fn Finder.add(edit self, reading: Reading) -> Rise? {
 
 // Ends the stroke that's under way, without waiting for more readings.
 pub fn Finder.finish(edit self) -> Rise? {
+  claim if (old self).heeds_standstills() { @heeds_standstills() }
+
   pushed = @end_push()
   crawled = @end_crawl()
   pushed else crawled
