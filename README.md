@@ -49,6 +49,7 @@ The suggestion is the heaviest even loading that should still move at the target
 - Each repetition that's found is in the sets just once, in order, and they hold nothing else. It joins the set that's under way unless the rest has passed. One that's measured again keeps its start, gets a later end, and replaces only itself.
 - A pause can't make two repetitions, in one set or across two. Between one and the next, the readings came down by the required range. That holds within a recording, which lasts until the log is rewritten, or the sensor's clock or zero is reset.
 - A walk-out or a grip adjustment is never timed with a lift if the readings went 0.8 s without rising in between. A lift is only timed across such a standstill if it rose 10 cm before it and 10 cm after, or if it stood at least 4.5 cm inside the last lowering that was found and then rose 4.5 cm more.
+- When a lift that crawled, stuck or paused goes on, within the limits above and in NOTES.md, its parts are joined and timed from the start of the first to the end of the last. If it covers the range, it's a repetition, unless it began less than the range below the peak that was found since the last one. Its speed is that distance over that time.
 - Of a set's measured repetitions, the one that's called is the first that's slower than an earlier one by the coach's percentage or more, with no rounding. Later repetitions don't move the call.
 - The STOP banner is chosen exactly when the set that's under way has such a repetition, by the percentage as it stands, unless the coach has turned to an earlier set. It names that repetition. A new call brings the screen back from an earlier set.
 - A suggested weight is the bar plus the same plates on each side, uses no more of any plate than there are, and is at most the cap as it stands, which is what the coach last typed. That same weight and its plates go to the screen, and are what `a` accepts.

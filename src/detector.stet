@@ -57,6 +57,12 @@ pub type Detector {
   // A pause never makes two: between one repetition and the next, the bar came down by the range.
   claim every i in 1..@reps.size { was_lowered(@seen, @reps[i - 1], @reps[i].start, @range) }
 
+  // An ascent that covers the range is counted, unless the bar hasn't come down since the last.
+  claim if @ascent is some(ascent) and ascent.rise.end.height - ascent.rise.start.height >= @range {
+    @reps.last() == ascent.rise
+      or (ascent.peak_before is some(peak) and peak.height - ascent.rise.start.height < @range)
+  }
+
   // The rest are what the proofs need.
   claim @finder.is_within(@seen) and @finder.heeds_standstills() and @seen.has(@highest)
   claim if @reps.last() is some(rep) { rep.end.time <= @highest.time }
@@ -116,6 +122,21 @@ spec fn leaves_out_fidgets(before: Detector, after: Detector) -> Bool {
     }
 }
 
+// Whether `stroke` is the rest of a lift that crawled, stuck or paused, within the limits that
+// README.md and NOTES.md give.
+spec fn goes_on(paused: Rise, stroke: Rise, lowerings: lowering.Watcher) -> Bool {
+  below = paused.end.height - paused.start.height
+  above = stroke.end.height - paused.end.height
+  sag = paused.end.height - stroke.start.height
+  has_crawled = stroke.start == paused.end
+  has_stuck = lowerings.is_stuck_midway(paused, stroke.start) and above >= 45
+  has_paused = below >= 150 and above >= 100 and stroke.end.height - stroke.start.height >= 100
+  sag < 100
+    and 2 * sag < below
+    and stroke.end.time - paused.start.time <= 20_000
+    and (has_crawled or has_stuck or has_paused)
+}
+
 // Whatever is reported is the ascent that those rules are about.
 spec fn is_ascent(finding: Finding?, detector: Detector) -> Bool {
   if finding is some(:counted(rep) | :extended(rep)) { detector.ascent?.rise == rep }
@@ -171,6 +192,15 @@ fn Detector.advance(edit self, finder: strokes.Finder, found: Rise?) -> Finding?
   claim @range == old @range and @latest() == finder.latest and @seen == old @seen
   claim reports(result, old @reps, @reps)
   claim leaves_out_fidgets(old self, self) and is_ascent(result, self)
+
+  // A lift that crawls or sticks is timed from where it began, with all the time that it lost.
+  claim if found is some(stroke)
+      and old @ascent is some(paused)
+      and goes_on(paused.rise, stroke, old @lowerings) {
+    @ascent is some(whole)
+      and whole.rise.start == paused.rise.start
+      and whole.rise.end == stroke.end
+  }
 
   var finding: Finding? = none
   if found is some(stroke) and @ascent_with(stroke) is some(joined) {

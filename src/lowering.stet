@@ -47,6 +47,14 @@ pub spec fn Watcher.is_midway(self, height: Int) -> Bool {
   @last is some(last) and height - last.bottom.height >= 45 and last.top - height >= 45
 }
 
+// The same, for a bar that stood no more than 10 s at the bottom and no more than 10 s there.
+pub spec fn Watcher.is_stuck_midway(self, paused: Rise, resumed: Reading) -> Bool {
+  @is_midway(paused.end.height)
+    and @last is some(last)
+    and paused.start.time - last.bottom.time <= 10_000
+    and resumed.time - paused.end.time <= 10_000
+}
+
 // Whether the bar was stuck from the end of `paused` until it went on at `resumed`.
 pub fn Watcher.was_stuck(self, paused: Rise, resumed: Reading) -> Bool {
   last = @last else return false

@@ -22,7 +22,11 @@ pub fn Rise.distance(self) -> Int { @end.height - @start.height }
 pub fn Rise.duration(self) -> Int { @end.time - @start.time }
 
 // The mean speed, rounded down.
-pub fn Rise.speed(self) -> Speed { Speed.units(@distance() * 1000 / @duration()) }
+pub fn Rise.speed(self) -> Speed {
+  claim result.units == 1000 * (@end.height - @start.height) / (@end.time - @start.time)
+
+  Speed.units(@distance() * 1000 / @duration())
+}
 
 pub fn Rise.is_faster_than(self, other: Rise) -> Bool {
   @distance() * other.duration() > other.distance() * @duration()
