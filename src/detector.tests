@@ -348,3 +348,90 @@ test "a standstill of 0.8 s keeps a short rise out of a lift, at either end and 
   // At each end, a millimeter of noise is worth 40 ms against the 0.05 m/s of a push.
   expect (rep.duration() - 1000).abs() <= 80 * noise_mm
 }
+
+// The rest take each limit in README.md and NOTES.md, and try it from both sides.
+
+// The milliseconds that each repetition took.
+fn times(moves: Moves, range: Range = 300) -> List<Int> {
+  repetitions(steady.readings(1000, moves), range).map(rep => rep.duration())
+}
+
+// A lift of 60 cm after a lowering, which takes 1 s apart from the time that it's stuck.
+fn sticking(at_mm: Int, stuck_ms: Int = 1000, bottom_ms: Int = 0) -> List<Int> {
+  (below_ms, above_ms) = if at_mm < 300 { (200, 800) } else { (800, 200) }
+  times([(-600, 1000), (0, bottom_ms), (at_mm, below_ms), (0, stuck_ms), (600 - at_mm, above_ms)])
+}
+
+test "sticking is timed from 4.5 cm inside either end" {
+  expect sticking(each(45, 555)) == [2000]
+  expect sticking(each(44, 556)) == [800]
+}
+
+test "a bar is stuck for up to 10 s, after up to 10 s at the bottom" {
+  expect sticking(80, stuck_ms: 10_000) == [11_000] and sticking(80, stuck_ms: 10_010) == [800]
+  expect sticking(80, bottom_ms: 10_000) == [2000] and sticking(80, bottom_ms: 10_010) == [800]
+}
+
+test "a lowering is 15 cm, or half the range if that's less" {
+  (range, least_mm) = each((400, 150), (200, 100))
+  way_up: Moves = [(50, 200), (0, 1000), (400, 800)]
+  expect times([(-least_mm, 400)] + way_up, range) == [2000]
+  expect times([(1 - least_mm, 400)] + way_up, range) == [800]
+}
+
+test "the last repetition gives the top of a lowering for 10 s" {
+  // Each pull is raised 8 cm more at the top, and the first is lowered from there.
+  (wait_ms, second_ms) = each((8800, 1000), (8810, 2200))
+  pull: Moves = [(550, 1000), (0, 1000), (80, 200)]
+  expect times(pull + [(0, wait_ms), (-630, 600)] + pull) == [1000, second_ms]
+}
+
+test "with no lowering, each part of a paused lift has to be 10 cm" {
+  expect times([(100, 200), (0, 1000), (400, 800)]) == [2000]
+  expect times([(99, 200), (0, 1000), (400, 800)]) == [800]
+  expect times([(400, 800), (0, 1000), (100, 200)]) == [2000]
+  expect times([(400, 800), (0, 1000), (99, 200)]) == [800]
+}
+
+test "and one that mostly makes up a sag begins a new attempt" {
+  (sag, ms) = each((20, 2800), (21, 1600))
+  expect times([(200, 400), (-sag, 800), (120, 200), (0, 1000), (200, 400)]) == [ms]
+}
+
+test "a short rise in the middle of a pause doesn't cut the lift in two" {
+  expect times([(200, 400), (0, 1000), (30, 100), (0, 1000), (200, 400)]) == [2900]
+}
+
+test "an unrack is under 15 cm and half the range, and has a wait of 2 s" {
+  expect times([(149, 200), (0, 2000), (400, 800)]) == [800]
+  expect times([(150, 200), (0, 2000), (400, 800)]) == [3000]
+  expect times([(149, 200), (0, 1990), (400, 800)]) == [2990]
+  expect times([(119, 200), (0, 2000), (400, 800)], 240) == [800]
+  expect times([(120, 200), (0, 2000), (400, 800)], 240) == [3000]
+}
+
+test "a pause may sag by under 10 cm, and under half of the rise" {
+  (rise_mm, most_mm) = each((280, 99), (160, 79))
+  expect times([(rise_mm, 400), (-most_mm, 1000), (400, 800)]) == [2200]
+  expect times([(rise_mm, 400), (-most_mm - 1, 1000), (400, 800)]) == [800]
+}
+
+test "a paused lift may take 20 s" {
+  expect times([(200, 500), (0, 19_000), (200, 500)]) == [20_000]
+  expect times([(200, 500), (0, 19_010), (200, 500)]).is_empty()
+}
+
+test "a crawl at an end is timed if it covers 2 cm at over 0.02 m/s" {
+  expect times([(22, 550), (400, 800)])[0] > 1300 and times([(18, 450), (400, 800)])[0] < 850
+  expect times([(66, 3000), (400, 800)])[0] > 3700 and times([(54, 3000), (400, 800)])[0] < 850
+}
+
+test "a crawl to lockout is timed even if it's slow to begin" {
+  expect times([(470, 750), (0, 150), (80, 2000)])[0] > 2850
+}
+
+test "the bar comes down from the highest that it has been since the last repetition" {
+  (raised_mm, count) = each((60, 2), (59, 1))
+  moves: Moves = [(400, 800), (0, 1000), (raised_mm, 200), (-240 - raised_mm, 600), (400, 800)]
+  expect times(moves).size == count
+}
