@@ -19,6 +19,22 @@ test "silence finishes the last repetition, and then the set" {
   expect not workout.is_set_open
 }
 
+test "a stroke ends after 2 s of silence and a set after the rest, and no sooner" {
+  var feed = Feed.new(), workout = Workout.new(300, 20s, 20)
+  feed.receive(news_of("0 1\n1 0.4\n2 1"), 0s, edit workout)
+  silence = each(1999ms, 2s, 19_999ms, 20s)
+  feed.receive(News {}, silence, edit workout)
+  expect workout.rep_count() == if silence >= 2s { 1 } else { 0 }
+  expect workout.is_set_open == (2s <= silence < 20s)
+}
+
+test "a log that has more to read isn't silent, even if no line has ended" {
+  var feed = Feed.new(), workout = Workout.new(300, 20s, 20)
+  feed.receive(news_of("0 1\n1 0.4\n2 1"), 0s, edit workout)
+  feed.receive(News { has_more: true }, 30s, edit workout)
+  expect feed.status is :catching_up and workout.rep_count() == 0
+}
+
 test "a rewritten log keeps today's sets, and no lift spans the two logs" {
   var feed = Feed.new(), workout = Workout.new(300, 20s, 20)
   feed.receive(news_of("0 1\n1 0.4\n2 1\n3 0.4"), 0s, edit workout)

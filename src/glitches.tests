@@ -13,6 +13,11 @@ test "a spike is left out" {
   expect verdicts([(5010, each(0, 1700, 9999)), (5020, 1405)]) == [:glitch, :good]
 }
 
+test "10 m/s is believed, with 5 cm of noise, and no more" {
+  expect verdicts([(5010, each(1250, 1550))]) == [:good]
+  expect verdicts([(5010, each(1249, 1551))]) == [:glitch]
+}
+
 test "a dropout is left out until the bar is seen again" {
   expect verdicts([(5010, 0), (5500, 0), (5900, 0), (5910, 1100)])
     == [:glitch, :glitch, :glitch, :good]

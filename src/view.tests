@@ -66,6 +66,32 @@ test "the banner follows a set from its first repetition to the rest after it" {
   expect display.text().contains("4 reps · best 1.00 m/s · called at rep 3")
 }
 
+test "the call keeps its figure after a new best" {
+  var display = Display.new()
+  display.lift(["1", "0.8", "1.6"])
+  expect display.text().contains("STOP: rep 2 was 20% slower")
+}
+
+test "the large figure is the speed of the latest repetition" {
+  var display = Display.new(), alone = Display.new()
+  display.lift(["1", "0.9"])
+  alone.lift(["0.9"])
+  expect display.large_figure() == alone.large_figure()
+  alone.lift(["1"])
+  expect display.large_figure() != alone.large_figure()
+}
+
+fn Display.large_figure(edit self) -> List<Text> {
+  @text().lines()[1..7].map(line => copy line.cut_text("│").0.cut_text("╰").0)
+}
+
+test "the last repetition is called even if the log can no longer be read" {
+  var display = Display.new()
+  display.log("0 1\n1 0.5\n2 1\n3 0.6\n4 1")
+  display.app.receive_failure("the log", 2s)
+  expect display.text().contains("STOP: rep 2") and display.text().contains("waiting for the log")
+}
+
 test "a screen of any size can be drawn" (columns: u8, rows: u8) {
   var display = Display.new((Int(columns), Int(rows)))
   _ = display.frame()
@@ -146,6 +172,17 @@ test "an earlier set can be looked at and corrected" {
   expect display.press("L40\r").contains("80 kg at about 0.50 m/s")
   expect display.press("W").contains("Warm up at two different loads")
   expect display.press(right + right).contains("Set 2 · warm-up · 60 kg")
+}
+
+test "each set is shown with its own bars and its own percentage" {
+  var display = warmed_up()
+  display.log("work 100")
+  display.lift(["0.5", "0.45"])
+  text = display.press("s30\r")
+  expect text.contains("stop at -30%") and text.contains(" 0.50   0.45 ")
+  earlier = display.press(left + left + right)
+  expect earlier.starts_with("Set 2 ") and earlier.contains("stop at -20%")
+  expect earlier.contains("\n 0.90 ") and not earlier.contains("0.45")
 }
 
 test "a call shows while the coach is typing about an earlier set" {
@@ -315,6 +352,7 @@ test "the weight on the screen is the heaviest under each new cap, and is what a
       side = shown_plates(text)
       expect text.contains("│{accepted} kg at about")
       expect 20.0 + 2.0 * side.sum() == accepted
+      expect text.contains("the empty bar") == side.is_empty()
       expect side.all(
         plate => side.count(other => other == plate) <= if plate == 20.0 { 2 } else { 1 }
       )

@@ -217,6 +217,9 @@ pub fn Workout.end_set(edit self) { @is_set_open = false }
 
 // Sets that are over keep the percentage that they were lifted under.
 pub fn Workout.set_stop_percent(edit self, percent: Percent) {
+  claim @stop_percent == percent
+  claim every at, set in old @sets { (@is_set_open and at == @sets.size - 1) or @sets[at] == set }
+
   @stop_percent = percent
   if @is_set_open { @sets[@sets.size - 1].stop_percent = percent }
 }

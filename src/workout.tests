@@ -155,6 +155,11 @@ test "a new percentage applies to the open set, and not to those that are over" 
   expect workout.sets.map(set => set.stop_call()) == [none, 1]
 }
 
+test "a time that's logged twice changes nothing" {
+  readings = squats([[800, 1100]])
+  expect after(readings.flat_map(reading => [reading, reading])).sets == after(readings).sets
+}
+
 test "a wild reading anywhere changes no count and calls no set" {
   var readings = squats([[800, 800]])
   readings[each(1..readings.size / 7) * 7].height = each(0, 5000)
