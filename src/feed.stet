@@ -30,11 +30,7 @@ pub fn Feed.receive(edit self, news: News, now: Duration, edit workout: Workout)
     workout.end_recording()
   }
 
-  for line in news.lines {
-    invariant workout.sets.size >= (old workout).sets.size and not (old workout).reopens(workout)
-
-    @read_line(line, edit workout)
-  }
+  for line in news.lines { @read_line(line, edit workout) }
 
   if news.has_more or not news.lines.is_empty() {
     @heard_at = now

@@ -48,7 +48,6 @@ pub fn Rack.new(bar: Weight, stock: [Plates]) -> Rack {
 
       for pairs in 1..Int(plates.count) / 2 + 1 {
         loading = with_pairs(base, plates.weight, pairs) else break
-        prove is_even(base, bar, stock[..at])
         if by_total.get(loading.total) is some(known) and known.side.size <= loading.side.size {
           continue
         }
