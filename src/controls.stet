@@ -33,6 +33,7 @@ fn settings(app: App) {
 }
 
 fn keys(edit app: App) {
+  claim ui.is_pressed(:char('a')) called
   claim (App.accept_advice called) == (ui.is_pressed(:char('a')) returned true)
 
   ui.row(gap: 2, () => {

@@ -99,7 +99,7 @@ spec fn reports(finding: Finding?, before: [Rise], after: [Rise]) -> Bool {
 
 // Only the last repetition changes, and it's the same lift: it starts where it did, and goes on
 // for longer.
-pub spec fn is_remeasured(before: [Rise], rep: Rise, after: [Rise]) -> Bool {
+spec fn is_remeasured(before: [Rise], rep: Rise, after: [Rise]) -> Bool {
   last = before.last() else return false
   rep.start == last.start
     and rep.end.time > last.end.time
@@ -124,13 +124,14 @@ spec fn leaves_out_fidgets(before: Detector, after: Detector) -> Bool {
 
 // Whether `stroke` is the rest of a lift that crawled, stuck or paused, within the limits that
 // README.md and NOTES.md give.
-spec fn goes_on(paused: Rise, stroke: Rise, lowerings: lowering.Watcher) -> Bool {
+spec fn goes_on(paused: Rise, stroke: Rise, detector: Detector) -> Bool {
   below = paused.end.height - paused.start.height
   above = stroke.end.height - paused.end.height
   sag = paused.end.height - stroke.start.height
   has_crawled = stroke.start == paused.end
-  has_stuck = lowerings.is_stuck_midway(paused, stroke.start) and above >= 45
-  has_paused = below >= 150 and above >= 100 and stroke.end.height - stroke.start.height >= 100
+  has_stuck = detector.lowerings.is_stuck_midway(paused, stroke.start) and above >= 45
+  was_unrack = below < min(150, detector.range / 2) and stroke.start.time - paused.end.time >= 2000
+  has_paused = below >= 100 and above >= 100 and above + sag >= 100 and not was_unrack
   sag < 100
     and 2 * sag < below
     and stroke.end.time - paused.start.time <= 20_000
@@ -196,7 +197,7 @@ fn Detector.advance(edit self, finder: strokes.Finder, found: Rise?) -> Finding?
   // A lift that crawls or sticks is timed from where it began, with all the time that it lost.
   claim if found is some(stroke)
       and old @ascent is some(paused)
-      and goes_on(paused.rise, stroke, old @lowerings) {
+      and goes_on(paused.rise, stroke, old self) {
     @ascent is some(whole)
       and whole.rise.start == paused.rise.start
       and whole.rise.end == stroke.end

@@ -121,6 +121,8 @@ test "two warm-ups bring a suggestion, with its plates" {
   expect display.text().contains("85 kg at about 0.65 m/s")
   expect display.text().contains("held to the cap")
   expect display.text().contains("each side: 20 10 2.5 ")
+  display.app.goal.cap = 24
+  expect display.text().contains("20 kg at about") and display.text().contains("the empty bar")
 }
 
 const left = "\x1b[D"
