@@ -45,19 +45,27 @@ Near either end, a standstill with a short rise beside it looks just like an unr
 The suggestion is the heaviest even loading that should still move at the target speed (`--target`, 0.5 m/s), is within the cap, and is at most one jump (`--jump`, 20 kg) above today's heaviest set. It needs a cap, and warm-ups at two loads.
 
 ## What's proved
-- Every repetition runs between two readings that are at least the required range apart, and no set holds a shorter one.
+Repetitions and sets
+- Every repetition runs between two readings that are at least the required range apart, and no set holds a shorter one. Its speed is that distance over the time between them.
 - Each repetition that's found is in the sets just once, in order, and they hold nothing else. It joins the set that's under way unless the rest has passed. One that's measured again keeps its start, gets a later end, and replaces only itself.
 - A pause can't make two repetitions, in one set or across two. Between one and the next, the readings came down by the required range. That holds within a recording, which lasts until the log is rewritten, or the sensor's clock or zero is reset.
-- A walk-out or a grip adjustment is never timed with a lift if the readings went 0.8 s without rising in between. A lift is only timed across such a standstill if it rose 10 cm before it and 10 cm after, or if it stood at least 4.5 cm inside the last lowering that was found and then rose 4.5 cm more.
-- When a lift that crawled, stuck or paused goes on, within the limits above and in NOTES.md, its parts are joined and timed from the start of the first to the end of the last. If it covers the range, it's a repetition, unless it began less than the range below the peak that was found since the last one. Its speed is that distance over that time.
+- Once the readings have gone 0.8 s without rising, a lift is only timed across that standstill in two cases. Either it rose 10 cm before and 10 cm after, or it stood at least 4.5 cm inside the last lowering and then rose 4.5 cm more. So any other walk-out or grip adjustment that such a standstill cuts off adds nothing to a lift's time. Shorter and noisy standstills are only tested.
+- The parts of a lift that crawls, sticks or pauses are joined, within the limits above and in NOTES.md, and timed from the start of the first to the end of the last. If that covers the range it's a repetition, unless it began less than the range below the peak since the last one. Finding the parts, the lowering and the peak is only tested.
+
+The stop call
 - Of a set's measured repetitions, the one that's called is the first that's slower than an earlier one by the coach's percentage or more, with no rounding. Later repetitions don't move the call.
-- The STOP banner is chosen exactly when the set that's under way has such a repetition, by the percentage as it stands, unless the coach has turned to an earlier set. It names that repetition. A new call brings the screen back from an earlier set.
-- A suggested weight is the bar plus the same plates on each side, uses no more of any plate than there are, and is at most the cap as it stands, which is what the coach last typed. That same weight and its plates go to the screen, and are what `a` accepts.
-- A suggestion is at most one jump above the heaviest set. Given a cap and a line, none of the loadings that were found is heavier and still allowed, and if one is allowed, there's a suggestion.
-- The range, percentage, rest, cap, jump, bar and plates in these rules are the ones that were read from the command line.
+- The screen chooses the STOP banner exactly when the set that's under way has such a repetition, by the percentage as it stands, unless the coach has turned to an earlier set. The banner is given that repetition. A new call, from the log or from a new percentage, brings the screen back from an earlier set. Drawing the banner is only tested.
+
+The suggestion
+- A suggested weight is the bar plus the same plates on each side, uses no more of any plate than there are, and is at most the cap as it stands. That same weight and its plates are what the screen is given to show, and what `a` accepts. Writing them out is only tested.
+- It's at most one jump above the heaviest set. Given a cap and a line, there's a suggestion if any known loading is allowed, and no heavier one is. Fitting the line, reading the target's weight off it, and finding every loading that the plates allow are only tested.
+
+These rules start with the range, percentage, rest, cap, jump, bar and plates that were read from the command line. They're about calls that return, so they don't rule out a panic.
 
 ## What's only tested
-- That every full repetition is found and timed, wherever it crawls or sticks, and that walk-outs, grip adjustments, bounces and sensor glitches are ignored. This was tested on a simulated lifter, and not on a real sensor. There, at 100 readings a second, a measured loss of speed is typically within two points of the true one.
+- That every full repetition is found and timed from end to end, and that walk-outs, grip adjustments, bounces and sensor glitches are ignored. The limits under "A bar that sticks" on heights and times are tried from both sides. This was tested on a simulated lifter, and not on a real sensor. There, at 100 readings a second, a measured loss of speed is typically within two points of the true one.
 - That a set ends during the rest, or when the log or the coach says so.
-- Fitting the line, reading the target's weight off it, and finding every loading that the plates allow.
 - Reading the log and the options, the keys, and everything that's drawn. An hour's log of 3.6 million readings opens in about a second.
+
+## What's checked as it runs
+- That readings reach the detector in order of time, and any index or arithmetic that the compiler couldn't prove safe.
