@@ -40,6 +40,19 @@ test "a rest separates two sets, and a few breaths don't" {
   expect after(squats(sets, rest_ms: 8000)).rep_counts() == [5]
 }
 
+test "a slow lift that begins within the rest is in the set, and calls it" {
+  workout = after(steady.readings(1400, press + [(0, 15_000), (-360, 1000), (360, 3500)]))
+  expect workout.rep_counts() == [2] and workout.sets[0].stop_call() == 1
+}
+
+test "a short rest doesn't end the set while the bar is stuck" {
+  below_mm = each(100, 310)
+  way_up: Moves = [(below_mm, 600), (0, 5500), (360 - below_mm, 500)]
+  var workout = Workout.new(300, 5s, 20)
+  workout.read_all(steady.readings(1400, press + [(-360, 1000)] + way_up))
+  expect workout.rep_counts() == [2] and workout.sets[0].stop_call() == 1 and workout.is_set_open
+}
+
 test "a set ends during the rest, and a walk-out doesn't begin one" {
   expect after(squats([[800]])).is_set_open
   workout = after(squats([[800], []]))
