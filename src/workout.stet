@@ -195,14 +195,14 @@ fn Workout.detect(edit self, reading: Reading?) {
   }
 }
 
-// A new repetition joins the set that's under way, unless the rest has passed since the one before.
-// If not, it begins a set with the next plan.
+// A new repetition joins the set that's under way if it began within the rest, however long it
+// took. If not, it begins a set with the next plan.
 spec fn is_in_right_set(before: Workout, after: Workout) -> Bool {
   (some(set), some(rep)) = (after.sets.last(), found_in(after.recording).last()) else return false
   if not after.is_set_open { return false }
   if before.is_set_open
       and before.sets.last() is some(open)
-      and Duration.from_ms(rep.end.time - open.reps[open.reps.size - 1].end.time) < before.rest {
+      and Duration.from_ms(rep.start.time - open.reps[open.reps.size - 1].end.time) < before.rest {
     after.sets.size == before.sets.size and set.plan == open.plan and set.reps == open.reps + [rep]
   } else {
     after.sets == before.sets + [set] and set.plan == before.next and set.reps == [rep]

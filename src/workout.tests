@@ -53,6 +53,31 @@ test "a short rest doesn't end the set while the bar is stuck" {
   expect workout.rep_counts() == [2] and workout.sets[0].stop_call() == 1 and workout.is_set_open
 }
 
+type RestSeconds = Int where 3 <= it <= 30
+type Place = Int where 50 <= it <= 310
+type StuckMs = Int where 0 <= it <= 9000
+
+// The second press leaves the chest this long after the rest has run out, or before if negative.
+type LateMs = Int where -1000 <= it <= 1000
+
+test "how long a lift takes never decides its set, or ends the set under it" (
+  rest_seconds: RestSeconds,
+  late_ms: LateMs,
+  stuck_at: Place,
+  stuck_ms: StuckMs,
+) {
+  wait_ms = 1000 * rest_seconds + late_ms - 1800
+  way_up: Moves = [(stuck_at, 2 * stuck_at), (0, stuck_ms), (360 - stuck_at, 720 - 2 * stuck_at)]
+  var workout = Workout.new(300, Duration.from_seconds(rest_seconds), 20)
+  is_in_time = late_ms.round_up(10) < 0
+  for reading in steady.readings(1400, press + [(0, wait_ms), (-360, 1000)] + way_up) {
+    workout.apply(:reading(reading))
+    if is_in_time { expect workout.is_set_open or workout.sets.is_empty() }
+  }
+
+  expect workout.rep_counts() == if is_in_time { [2] } else { [1, 1] }
+}
+
 test "a set ends during the rest, and a walk-out doesn't begin one" {
   expect after(squats([[800]])).is_set_open
   workout = after(squats([[800], []]))
