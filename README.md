@@ -47,7 +47,7 @@ The suggestion is the heaviest even loading that should still move at the target
 ## What's proved
 Repetitions and sets
 - Every repetition runs between two readings that are at least the required range apart, and no set holds a shorter one. Its speed is that distance over the time between them.
-- Each repetition that's found is in the sets just once, in order, and they hold nothing else. It joins the set that's under way unless the rest has passed. One that's measured again keeps its start, gets a later end, and replaces only itself.
+- Each repetition that's found is in the sets just once, in order, and they hold nothing else. It joins the set that's under way if it began within the rest. One that's measured again keeps its start, gets a later end, and replaces only itself.
 - A pause can't make two repetitions, in one set or across two. Between one and the next, the readings came down by the required range. That holds within a recording, which lasts until the log is rewritten, or the sensor's clock or zero is reset.
 - Once the readings have gone 0.8 s without rising, a lift is only timed across that standstill in two cases. Either it rose 10 cm before and 10 cm after, or it stood at least 4.5 cm inside the last lowering and then rose 4.5 cm more. So any other walk-out or grip adjustment that such a standstill cuts off adds nothing to a lift's time. Shorter and noisy standstills are only tested.
 - The parts of a lift that crawls, sticks or pauses are joined, within the limits above and in NOTES.md, and timed from the start of the first to the end of the last. If that covers the range it's a repetition, unless it began less than the range below the peak since the last one. Finding the parts, the lowering and the peak is only tested.

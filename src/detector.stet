@@ -158,6 +158,18 @@ pub fn Detector.new(range: Range, first: Reading) -> Detector {
 
 pub fn Detector.latest(self) -> Reading { @finder.latest }
 
+// Where the lift that may be under way began. Between lifts, it's a recent reading.
+pub fn Detector.lift_start(self) -> Reading {
+  next = @finder.earliest_start()
+  Ascent { rise: paused, is_counted, .. } = @ascent else return next
+  if is_too_long(paused, next) or not is_held(paused, next) { return next }
+
+  is_unfinished = next == paused.end
+    or @lowerings.was_stuck(paused, next)
+    or (not is_counted and paused.distance() >= fidget_mm)
+  if is_unfinished { paused.start } else { next }
+}
+
 pub fn Detector.add(edit self, reading: Reading) -> Finding? {
   require reading.time > @latest().time
   claim @range == old @range and @latest() == reading and @seen == old @seen + [reading]
@@ -240,12 +252,7 @@ fn Detector.ascent_with(self, stroke: Rise) -> Ascent? {
 }
 
 fn Detector.link(self, paused: Rise, stroke: Rise) -> Link {
-  // The bar may sag a little in a pause. If it fell most of the way back, as after a bounce on the
-  // floor, the stroke is a new attempt.
-  sag = paused.end.height - stroke.start.height
-  was_held = sag < fidget_mm and 2 * sag < paused.distance()
-  is_too_long = stroke.end.time - paused.start.time > longest_ascent_ms
-  if is_too_long or not was_held { return :starts_again }
+  if is_too_long(paused, stroke.end) or not is_held(paused, stroke.start) { return :starts_again }
 
   // The bar only slowed to a crawl, so there was no pause.
   if stroke.start == paused.end { return :resumes }
@@ -261,6 +268,17 @@ fn Detector.link(self, paused: Rise, stroke: Rise) -> Link {
   if was_unrack or paused.distance() < fidget_mm { return :starts_again }
   if stroke.distance() < fidget_mm { return :fidgets }
   if gain >= fidget_mm { :resumes } else { :starts_again }
+}
+
+// The bar may sag a little in a pause. If it fell most of the way back, as after a bounce on the
+// floor, what follows is a new attempt.
+fn is_held(paused: Rise, now: Reading) -> Bool {
+  sag = paused.end.height - now.height
+  sag < fidget_mm and 2 * sag < paused.distance()
+}
+
+fn is_too_long(paused: Rise, now: Reading) -> Bool {
+  now.time - paused.start.time > longest_ascent_ms
 }
 
 fn unrack_limit_mm(range: Range) -> Int { min(highest_unrack_mm, range / 2) }

@@ -21,7 +21,7 @@ test "it shows the log's sets, q quits, and the terminal is put back" {
   expect Stdout.out.ends_with(" 1 work      100 kg ×2  0.50 STOP\n")
 }
 
-// The warm-ups are on a line that reaches 0.5 m/s at 100 kg. The last repetition ends 4 s after
+// The warm-ups are on a line that reaches 0.5 m/s at 100 kg. The last repetition begins 3 s after
 // the one before, and is a tenth slower.
 const warmups = """
   warmup 20
@@ -52,8 +52,8 @@ test "each option reaches the screen" {
     ("--stop=10", "STOP: rep 2"),
     ("--range=81", "60 kg ×2  0.90"),
     ("--range=82", "60 kg ×1  0.90"),
-    ("--rest=5s", "60 kg ×2  0.90"),
-    ("--rest=4s", "60 kg ×1  0.81"),
+    ("--rest=4s", "60 kg ×2  0.90"),
+    ("--rest=3s", "60 kg ×1  0.81"),
     ("--jump=20", "Press c to set a cap"),
     ("--cap=74", "72.5 kg at about"),
     ("--cap=200", "80 kg at about"),

@@ -26,7 +26,7 @@ type Recording { filter: glitches.Filter, detector: Detector }
 
 pub type Workout {
   pub readonly range: Range,
-  // A set ends after this long without a repetition.
+  // A set ends if no lift begins for this long after a repetition.
   pub readonly rest: Duration,
   pub readonly stop_percent: Percent,
   // Each set begins with this plan, so a load stays until it's changed.
@@ -138,7 +138,7 @@ fn Workout.add_reading(edit self, reading: Reading) {
   match recording.filter.judge(reading) {
     :good => {
       @detect(reading)
-      if has_rested(@sets, reading, @rest) { @end_set() }
+      if @is_set_open and @is_rest_over() { @end_set() }
     }
     :glitch => @glitch_count += 1
     :repeated_time => {}
@@ -181,7 +181,7 @@ fn Workout.detect(edit self, reading: Reading?) {
   }
 
   match finding else return {
-    :counted(rep) => if @is_set_open and not has_rested(@sets, rep.end, @rest) {
+    :counted(rep) => if @is_set_open and not has_rested(@sets, rep.start, @rest) {
       @sets[@sets.size - 1].reps.push(rep)
     } else {
       @sets.push(LiftSet { plan: @next, stop_percent: @stop_percent, reps: [rep] })
@@ -207,6 +207,11 @@ spec fn is_in_right_set(before: Workout, after: Workout) -> Bool {
   } else {
     after.sets == before.sets + [set] and set.plan == before.next and set.reps == [rep]
   }
+}
+
+// A lift that began in time keeps its set open, however long it takes.
+fn Workout.is_rest_over(self) -> Bool {
+  @recording is some(recording) and has_rested(@sets, recording.detector.lift_start(), @rest)
 }
 
 fn has_rested(sets: [LiftSet], now: Reading, rest: Duration) -> Bool {

@@ -84,6 +84,16 @@ test "a set ends during the rest, and a walk-out doesn't begin one" {
   expect workout.rep_counts() == [1] and not workout.is_set_open
 }
 
+test "a set ends on time unless the bar is left partway up, and then within 20 s" {
+  (raised_mm, open_ms) = each((0, 5000), (40, 5000), (80, 12_600), (200, 22_200))
+  for (after_ms, is_open) in [(open_ms - 100, true), (open_ms + 100, false)] {
+    var workout = Workout.new(300, 5s, 20)
+    readings = steady.readings(225, pull + [(raised_mm, 400), (0, 30_000)])
+    workout.read_all(readings.filter(reading => reading.time <= 2000 + after_ms))
+    expect workout.is_set_open == is_open
+  }
+}
+
 test "each set is called against its own best" {
   workout = after(squats([[600, 640, 800], [1000, 1060]]))
   expect workout.sets.map(set => set.stop_call()) == [2, none]
@@ -103,8 +113,9 @@ test "a repetition that's paused past the range is still one" {
 }
 
 test "a lift that sticks is measured again even if its set ends meanwhile" {
-  readings = steady.readings(225, pull + pull + [(400, 700), (0, 5000), (150, 300)])
-  ending = each("a short rest", "the coach", "the log")
+  // The rest waits 10 s for a stuck bar.
+  (ending, stuck_ms) = each(("a short rest", 11_000), ("the coach", 5000), ("the log", 5000))
+  readings = steady.readings(225, pull + pull + [(400, 700), (0, stuck_ms), (150, 300)])
   var workout = Workout.new(300, if ending == "a short rest" { 4s } else { 20s }, 20)
   for reading in readings {
     workout.apply(:reading(reading))
@@ -114,7 +125,8 @@ test "a lift that sticks is measured again even if its set ends meanwhile" {
   }
 
   expect not workout.is_set_open and workout.rep_counts() == [3]
-  expect workout.sets[0].last_rep().duration() == 6000 and workout.sets[0].stop_call() == 2
+  expect workout.sets[0].last_rep().duration() == stuck_ms + 1000
+    and workout.sets[0].stop_call() == 2
 }
 
 // The speeds as they're shown, with the call after the repetition that brought it.
