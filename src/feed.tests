@@ -1,3 +1,6 @@
+import ./motion { Reading }
+import ./steady { pull }
+
 fn news_of(text: Str) -> News { News { lines: text.lines().map(line => copy line.bytes) } }
 
 test "a header is passed over, and other bad lines are counted and skipped" {
@@ -40,4 +43,27 @@ test "a rewritten log keeps today's sets, and no lift spans the two logs" {
   feed.receive(news_of("0 1\n1 0.4\n2 1\n3 0.4"), 0s, edit workout)
   feed.receive(News { ..news_of("4 1\n5 1"), is_rewritten: true }, 1s, edit workout)
   expect workout.rep_count() == 1 and not workout.is_set_open
+}
+
+fn log_of(readings: [Reading]) -> News {
+  lines = readings.map(reading => "{F64(reading.time) / 1000.0} {F64(reading.height) / 1000.0}")
+  news_of(lines.join("\n"))
+}
+
+// The logger is silent for 3 s at each cut, and then writes what it had kept back.
+fn in_batches(readings: [Reading], cuts: [Int]) -> Workout {
+  var feed = Feed.new(), workout = Workout.new(300, 20s, 20), done = 0, now = 0s
+  for cut in cuts + [readings.size] {
+    feed.receive(log_of(readings[done..cut]), now, edit workout)
+    (done, now) = (cut, now + 3s)
+    feed.receive(News {}, now, edit workout)
+  }
+
+  workout
+}
+
+test "a batch that ends near lockout doesn't make a lift look fast, and call the next" {
+  readings = steady.readings(225, [(535, 700), (15, 250), (0, 600), (-550, 600), (0, 1000)] + pull)
+  expect in_batches(readings, []).sets[0].stop_call() is none
+  expect in_batches(readings, [171]).sets[0].stop_call() is none
 }
