@@ -1,3 +1,4 @@
+import ./lifter { Lifter }
 import ./motion { Reading }
 import ./steady { pull }
 
@@ -66,4 +67,32 @@ test "a batch that ends near lockout doesn't make a lift look fast, and call the
   readings = steady.readings(225, [(535, 700), (15, 250), (0, 600), (-550, 600), (0, 1000)] + pull)
   expect in_batches(readings, []).sets[0].stop_call() is none
   expect in_batches(readings, [171]).sets[0].stop_call() is none
+}
+
+type Noise = Int where 0 <= it <= 3
+type Part = Int where 0 <= it <= 550
+type PartMs = Int where 300 <= it <= 2500
+type StuckMs = Int where 0 <= it <= 1500
+type Batch = Int where 1 <= it <= 120
+
+data Pull { below_mm: Part, below_ms: PartMs, stuck_ms: StuckMs, above_ms: PartMs }
+
+test "the sets depend on what's in the log, and not on when it was written" (
+  pulls: [Pull; 3],
+  batch: Batch,
+  noise_mm: Noise,
+  seed: u64,
+) {
+  var athlete = Lifter.new(225, interval_ms: 20, noise_mm: noise_mm, seed: seed)
+  for lift in pulls {
+    athlete.wait(600)
+    athlete.move_by(lift.below_mm, lift.below_ms)
+    athlete.wait(lift.stuck_ms)
+    athlete.move_by(550 - lift.below_mm, lift.above_ms)
+    athlete.wait(600)
+    athlete.move_by(-550, 600)
+  }
+
+  cuts = List.filled_by(athlete.readings.size / batch, i => batch * (i + 1))
+  expect in_batches(athlete.readings, cuts).sets == in_batches(athlete.readings, []).sets
 }
