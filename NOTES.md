@@ -17,6 +17,7 @@ Repetitions
 - Only the way up is timed, so squats, presses and pulls all work. Lifting the bar from the floor to a rack looks like a repetition too.
 - Speed is the mean from when the bar starts rising to when it stops. Under 0.02 m/s counts as stopped. So does under 0.05 m/s at either end of a lift, unless that crawl covers 2 cm.
 - A repetition appears a quarter of a second after the bar stops rising or slows to a crawl, or after 2 s if the log goes silent.
+- If the log goes silent partway up a lift that has covered the range, that much is shown, with any call that it brings, until the rest of the lift arrives.
 - A rise of under 10 cm is ignored if a standstill cuts it off from a lift, unless the bar was stuck.
 - A lowering, which shows that a bar is stuck, is an unbroken drop of 15 cm (or half the range, if that's less). A shorter one may be racking. The last repetition gives its top if that ended within 10 s before it.
 - A rise of under 15 cm (and under half the range) with a wait of 2 s after it is an unrack, and isn't part of the lift that follows, unless the bar was stuck.

@@ -187,15 +187,19 @@ pub fn Detector.add(edit self, reading: Reading) -> Finding? {
   finding
 }
 
-// Ends the stroke that's under way. Call it when the readings stop, so that the last one is judged.
-pub fn Detector.end_stroke(edit self) -> Finding? {
+// Call it when the readings stop, so that a repetition needn't wait for more. If they go on after
+// all, the lift is measured as if they had never stopped.
+pub fn Detector.judge_so_far(edit self) -> Finding? {
   claim @range == old @range and @latest() == old @latest() and @seen == old @seen
   claim reports(result, old @reps, @reps)
   claim leaves_out_fidgets(old self, self) and is_ascent(result, self)
 
   var finder = copy @finder
-  stroke = finder.finish()
-  @advance(finder, stroke)
+  stroke = try finder.report_so_far()
+  ascent = try @ascent_with(stroke)
+
+  // Anything less is left to be judged whole, since a part of it could pass for a fidget.
+  if ascent.is_counted or ascent.is_repetition(@range) { @advance(finder, stroke) } else { none }
 }
 
 // Moves on to the finder's next state, with the stroke that it found on the way there.

@@ -4,7 +4,7 @@ import ./steady { Moves }
 fn repetitions(readings: [Reading], range: Range = 300) -> List<Rise> {
   var detector = Detector.new(range, readings[0]), reps = List<Rise>()
   for reading in readings[1..] { record(edit reps, detector.add(reading)) }
-  record(edit reps, detector.end_stroke())
+  record(edit reps, detector.judge_so_far())
   reps
 }
 

@@ -3,8 +3,8 @@ import ./follower { News }
 import ./log_line { Problem }
 import ./workout { Workout }
 
-// Some loggers write nothing while the bar is still, so silence has to end a stroke too. This is
-// long enough not to cut one in two just because the logger writes in batches.
+// Some loggers write nothing while the bar is still, so silence has to bring a repetition too. This
+// is long enough that half a lift is seldom shown just because the logger writes in batches.
 const quiet_after = 2s
 
 pub type Status = quiet | live | catching_up | unreadable(Text)
@@ -41,7 +41,7 @@ pub fn Feed.receive(edit self, news: News, now: Duration, edit workout: Workout)
   silence = now - @heard_at
   @status = if @line_number > 0 and silence < quiet_after { :live } else { :quiet }
   if silence >= quiet_after {
-    workout.end_stroke()
+    workout.judge_so_far()
     if silence >= workout.rest { workout.end_set() }
   }
 }

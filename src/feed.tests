@@ -69,6 +69,13 @@ test "a batch that ends near lockout doesn't make a lift look fast, and call the
   expect in_batches(readings, [171]).sets[0].stop_call() is none
 }
 
+test "a batch that ends in a short rise after a lift doesn't join it to the lift" {
+  var athlete = Lifter.new(225, interval_ms: 20)
+  for (mm, ms) in [(0, 600), (504, 300), (0, 140), (46, 540), (0, 600)] { athlete.move_by(mm, ms) }
+  readings = athlete.readings
+  expect in_batches(readings, [each(1..readings.size)]).sets == in_batches(readings, []).sets
+}
+
 type Noise = Int where 0 <= it <= 3
 type Part = Int where 0 <= it <= 550
 type PartMs = Int where 300 <= it <= 2500

@@ -30,16 +30,19 @@ pub type Finder {
   crawl: Run,
   // Whether the crawl began at the end of a push.
   is_after_push: Bool = false,
+  // The end of the last stroke that was reported early, by `report_so_far`.
+  reported: Reading,
   // When a reading was last higher than the one before it.
   risen_at: ProofOnly<Time>,
   // When the bar had last gone for `sure_standstill_ms` without that.
   pub readonly stood_at: ProofOnly<Time> = proof_only(0),
 }
   claim @crawl.low.time <= @crawl.high.time <= @push.low.time <= @push.high.time <= @latest.time
+  claim @reported.time <= @latest.time
 
 // Whether every reading that the finder holds is one of `seen`.
 pub spec fn Finder.is_within(self, seen: [Reading]) -> Bool {
-  seen.has(@latest) and @push.is_within(seen) and @crawl.is_within(seen)
+  seen.has(@latest) and seen.has(@reported) and @push.is_within(seen) and @crawl.is_within(seen)
 }
 
 spec fn Run.is_within(self, seen: [Reading]) -> Bool { seen.has(@low) and seen.has(@high) }
@@ -64,7 +67,7 @@ pub spec fn Finder.heeds_standstills(self) -> Bool {
 
 // Strokes run between readings, and are found in order without overlapping.
 pub spec fn is_step(before: Finder, found: Rise?, after: Finder, seen: [Reading]) -> Bool {
-  (from, until) = (before.crawl.low.time, after.crawl.low.time)
+  (from, until) = (before.earliest_start().time, after.earliest_start().time)
   stroke = found else return from <= until
   seen.has(stroke.start)
     and seen.has(stroke.end)
@@ -79,12 +82,15 @@ pub fn Finder.new(first: Reading) -> Finder {
     latest: first,
     push: Run.at(first),
     crawl: Run.at(first),
+    reported: first,
     risen_at: proof_only(first.time),
   }
 }
 
 // No stroke that's still to be reported begins before this.
-pub fn Finder.earliest_start(self) -> Reading { @crawl.low }
+pub fn Finder.earliest_start(self) -> Reading {
+  if @reported.time > @crawl.low.time { @reported } else { @crawl.low }
+}
 
 pub fn Finder.add(edit self, reading: Reading) -> Rise? {
   require reading.time > @latest.time
@@ -111,31 +117,48 @@ pub fn Finder.add(edit self, reading: Reading) -> Rise? {
   has_stopped =
     @crawl.has_stalled(reading, :crawl) or not (may_lag or is_ahead(reading, @crawl.low, :crawl))
   crawled = if has_stopped { @end_crawl() } else { none }
-  pushed else crawled
+  @unreported(try (pushed else crawled))
 }
 
-// Ends the stroke that's under way, without waiting for more readings.
-pub fn Finder.finish(edit self) -> Rise? {
+// Reports the stroke that's under way as far as it has got. The stroke isn't ended, since the
+// logger may only be keeping its readings back. Whatever it adds is reported later, however short.
+pub fn Finder.report_so_far(edit self) -> Rise? {
   claim if (old self).heeds_standstills() { @heeds_standstills() }
 
-  pushed = @end_push()
-  crawled = @end_crawl()
-  pushed else crawled
+  // Until one of these is true, later readings could move the stroke's start.
+  if @push.rise() is none and not @has_crawled() { return none }
+
+  var ended = copy self
+  pushed = ended.end_push()
+  crawled = ended.end_crawl()
+  stroke = try @unreported(try (pushed else crawled))
+  @reported = stroke.end
+  stroke
+}
+
+fn Finder.unreported(self, stroke: Rise) -> Rise? {
+  if stroke.start.time >= @reported.time { return stroke }
+  if stroke.end.time <= @reported.time or stroke.end.height <= @reported.height { return none }
+  Rise { start: @reported, end: stroke.end }
 }
 
 fn Finder.end_push(edit self) -> Rise? {
+  start = if @has_crawled() { @crawl.low } else { @push.low }
   run = replace(edit @push, Run.at(@latest))
   push = run.rise() else {
     @crawl.reach(run.high, :crawl)
     return none
   }
 
-  // A crawl that links two pushes counts however short it is, since it can't be an end of the lift.
-  has_crawled = push.start.height - @crawl.low.height >= shortest_mm
-    or (@is_after_push and is_ahead(push.start, @crawl.low, :crawl))
-  start = if has_crawled { @crawl.low } else { push.start }
   (@crawl, @is_after_push) = (Run.at(push.end), true)
   Rise { start, end: push.end }
+}
+
+// Whether a crawl led up to the push that's under way. One that links two pushes counts however
+// short it is, since it can't be an end of the lift.
+fn Finder.has_crawled(self) -> Bool {
+  max(@crawl.high.height, @push.low.height) - @crawl.low.height >= shortest_mm
+    or (@is_after_push and is_ahead(@push.low, @crawl.low, :crawl))
 }
 
 fn Finder.end_crawl(edit self) -> Rise? {

@@ -125,7 +125,7 @@ pub fn Workout.apply(edit self, line: Line) {
   match line {
     :reading(reading) => @add_reading(reading)
     :next_set(kind, load) => {
-      @end_stroke()
+      @judge_so_far()
       @end_set()
       @next = Plan { kind, load }
     }
@@ -156,16 +156,16 @@ fn Workout.begin_recording(edit self, first: Reading) {
 
 // Says that later readings have nothing to do with the ones so far.
 pub fn Workout.end_recording(edit self) {
-  @end_stroke()
+  @judge_so_far()
   @end_set()
   if @recording is some(recording) { @ended = proof_only(@ended + [recording.detector]) }
   @recording = none
 }
 
 // Judges the movement that's under way, without waiting for more readings.
-pub fn Workout.end_stroke(edit self) { @detect(none) }
+pub fn Workout.judge_so_far(edit self) { @detect(none) }
 
-// Gives the detector a reading, or ends its stroke, and puts what it finds into the sets.
+// Gives the detector a reading, or says that there's none, and puts what it finds into the sets.
 fn Workout.detect(edit self, reading: Reading?) {
   claim if found_in(@recording).size > found_in(old @recording).size {
     is_in_right_set(old self, self)
@@ -177,7 +177,7 @@ fn Workout.detect(edit self, reading: Reading?) {
   finding = if reading is some(next) {
     recording.detector.add(next)
   } else {
-    recording.detector.end_stroke()
+    recording.detector.judge_so_far()
   }
 
   match finding else return {
