@@ -21,6 +21,13 @@ test "it shows the log's sets, q quits, and the terminal is put back" {
   expect Stdout.out.ends_with(" 1 work      100 kg ×2  0.50 STOP\n")
 }
 
+test "a repetition that ends just before q is in the sets that are printed" {
+  run_as_written()
+  Fs.files["bar.log"] = copy "work 100\n0 1\n1 0.5\n2 1\n3 0.6\n4 1\n".bytes
+  Stdin.after(1s, "q")
+  expect main() == 0 and Stdout.out.ends_with(" 1 work      100 kg ×2  0.50 STOP\n")
+}
+
 // The warm-ups are on a line that reaches 0.5 m/s at 100 kg. The last repetition begins 3 s after
 // the one before, and is a tenth slower.
 const warmups = """

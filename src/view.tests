@@ -147,6 +147,14 @@ test "the coach enters the loads, and accepts the suggestion" {
   expect display.text().contains("Set 3 · work · 100 kg")
 }
 
+test "Space at lockout leaves the last repetition in its set, at its load" {
+  var display = warmed_up()
+  display.log("8 -0.7\n9 0")
+  text = display.press("l80\r ")
+  display.log("10 0")
+  expect text.contains("60 kg ×2  0.90 STOP") and display.app.workout.sets.size == 2
+}
+
 test "a new percentage, target or cap takes effect at once" {
   var display = warmed_up()
   display.lift(["0.81"])
