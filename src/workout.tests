@@ -112,6 +112,22 @@ test "a repetition that's paused past the range is still one" {
   expect workout.rep_counts() == [1] and workout.sets[0].reps[0].distance() > 690
 }
 
+test "however and whenever a set is ended, the lifts that are over are in it" {
+  readings = steady.readings(225, pull + pull)
+  (lifts, lockout) = each((1, 200), (2, 520))
+  cut = lockout + each(1..=40)
+  var workout = after(readings[..cut])
+  match each("the coach", "the log", "a new recording") {
+    "the coach" => workout.end_set()
+    "the log" => workout.apply(:next_set(:work, 100))
+    else => workout.end_recording()
+  }
+
+  expect workout.rep_counts() == [lifts] and not workout.is_set_open
+  workout.read_all(readings[cut..lockout + 150])
+  expect workout.rep_counts() == [lifts]
+}
+
 test "a lift that sticks is measured again even if its set ends meanwhile" {
   // The rest waits 10 s for a stuck bar.
   (ending, stuck_ms) = each(("a short rest", 11_000), ("the coach", 5000), ("the log", 5000))
