@@ -34,6 +34,7 @@ Sets
 - A new percentage applies to the set that's under way and to later ones.
 - Sets are warm-ups until the coach or the log says otherwise, and the load carries over from one set to the next.
 - A `warmup` or `work` line in the log ends the current set. Typing the next load doesn't.
+- When Space, the log or quitting ends a set, a lift that has already covered the range is in it.
 - A load above the cap can be entered, since it records what's on the bar. It's highlighted.
 
 Suggestions

@@ -67,6 +67,7 @@ fn main() -> u8 {
   }
 
   // Nothing is saved, so this leaves the coach a record of the day.
+  state.app.workout.end_set()
   for at, set in state.app.workout.sets { Console.print(plan_panels.set_row(at, set).trim_end()) }
 
   match ending {

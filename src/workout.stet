@@ -125,7 +125,6 @@ pub fn Workout.apply(edit self, line: Line) {
   match line {
     :reading(reading) => @add_reading(reading)
     :next_set(kind, load) => {
-      @judge_so_far()
       @end_set()
       @next = Plan { kind, load }
     }
@@ -138,7 +137,7 @@ fn Workout.add_reading(edit self, reading: Reading) {
   match recording.filter.judge(reading) {
     :good => {
       @detect(reading)
-      if @is_set_open and @is_rest_over() { @end_set() }
+      if @is_set_open and @is_rest_over() { @is_set_open = false }
     }
     :glitch => @glitch_count += 1
     :repeated_time => {}
@@ -156,7 +155,6 @@ fn Workout.begin_recording(edit self, first: Reading) {
 
 // Says that later readings have nothing to do with the ones so far.
 pub fn Workout.end_recording(edit self) {
-  @judge_so_far()
   @end_set()
   if @recording is some(recording) { @ended = proof_only(@ended + [recording.detector]) }
   @recording = none
@@ -218,7 +216,11 @@ fn has_rested(sets: [LiftSet], now: Reading, rest: Duration) -> Bool {
   sets.last() is some(set) and Duration.from_ms(now.time - set.last_rep().end.time) >= rest
 }
 
-pub fn Workout.end_set(edit self) { @is_set_open = false }
+// A lift that has only just finished hasn't been found yet, and belongs in the set.
+pub fn Workout.end_set(edit self) {
+  @judge_so_far()
+  @is_set_open = false
+}
 
 // Sets that are over keep the percentage that they were lifted under.
 pub fn Workout.set_stop_percent(edit self, percent: Percent) {
