@@ -92,6 +92,14 @@ test "the last repetition is called even if the log can no longer be read" {
   expect display.text().contains("STOP: rep 2") and display.text().contains("waiting for the log")
 }
 
+test "a call that silence brings is shown even if the rest is short" {
+  var display = Display.new()
+  display.app.workout = Workout.new(300, 2s, 20)
+  display.log("0 1\n1 0.5\n2 1\n3 0.6\n4 1")
+  display.app.receive(News {}, 2s)
+  expect display.text().contains("STOP: rep 2")
+}
+
 test "a screen of any size can be drawn" (columns: u8, rows: u8) {
   var display = Display.new((Int(columns), Int(rows)))
   _ = display.frame()
