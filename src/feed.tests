@@ -32,6 +32,19 @@ test "a stroke ends after 2 s of silence and a set after the rest, and no sooner
   expect workout.is_set_open == (2s <= silence < 20s)
 }
 
+type RestMs = Int where 1000 <= it <= 30_000
+
+test "whatever the rest, a lift that silence brings is in an open set for 2 s" (rest_ms: RestMs) {
+  var feed = Feed.new(), workout = Workout.new(300, Duration.from_ms(rest_ms), 20), shown_ms = 0
+  feed.receive(news_of("0 1\n1 0.4\n2 1"), 0s, edit workout)
+  for ms in 0..=30_000 by 50 {
+    feed.receive(News {}, Duration.from_ms(ms), edit workout)
+    if workout.is_set_open { shown_ms += 50 }
+  }
+
+  expect shown_ms >= 2000 and not workout.is_set_open
+}
+
 test "a log that has more to read isn't silent, even if no line has ended" {
   var feed = Feed.new(), workout = Workout.new(300, 20s, 20)
   feed.receive(news_of("0 1\n1 0.4\n2 1"), 0s, edit workout)
