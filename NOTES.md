@@ -29,6 +29,7 @@ Repetitions
 
 Sets
 - The rest runs from the end of a repetition to the start of the next lift. A lift that began in time keeps the set open while the bar is rising, stuck or held 10 cm up, for at most 20 s.
+- A log that's silent for the rest, and for at least 4 s, ends the set.
 - STOP stays up until the set ends, except while the coach looks at an earlier set. Repetitions after it are still counted.
 - A repetition or a new percentage brings the screen back to the latest set, so that a new call is never hidden.
 - A new percentage applies to the set that's under way and to later ones.

@@ -7,6 +7,9 @@ import ./workout { Workout }
 // is long enough that half a lift is seldom shown just because the logger writes in batches.
 const quiet_after = 2s
 
+// However short the rest is, the lifter has this long to see a call that silence brings.
+const time_to_see = 2s
+
 pub type Status = quiet | live | catching_up | unreadable(Text)
 
 pub data BadLine { number: Size, problem: Problem }
@@ -40,10 +43,8 @@ pub fn Feed.receive(edit self, news: News, now: Duration, edit workout: Workout)
 
   silence = now - @heard_at
   @status = if @line_number > 0 and silence < quiet_after { :live } else { :quiet }
-  if silence >= quiet_after {
-    workout.judge_so_far()
-    if silence >= workout.rest { workout.end_set() }
-  }
+  if silence >= quiet_after { workout.judge_so_far() }
+  if silence >= max(workout.rest, quiet_after + time_to_see) { workout.end_set() }
 }
 
 pub fn Feed.report_failure(edit self, reason: Str) { @status = :unreadable(reason) }
