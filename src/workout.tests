@@ -173,6 +173,15 @@ test "a press that sticks just short of lockout is called" {
   expect third_press([(300, 650), (0, 1000), (60, 150)]) == "0.45, 0.45, 0.20 STOP"
 }
 
+test "a pull that sags and pauses twice is timed from the floor" {
+  way_up: Moves = [(200, 400), (-30, 800), (120, 200), (0, 1000), (260, 400)]
+  expect shown(225, way_up) == "0.20"
+}
+
+test "and still counts if it only covers the range from there" {
+  expect shown(225, [(200, 400), (-30, 800), (120, 200), (0, 1000), (130, 400)]) == "0.15"
+}
+
 test "a press that sticks and then fails isn't counted" {
   expect third_press([(80, 200), (0, 1000), (210, 600), (-290, 500)]) == "0.45, 0.45"
 }
