@@ -138,6 +138,18 @@ spec fn goes_on(paused: Rise, stroke: Rise, detector: Detector) -> Bool {
     and (has_crawled or has_stuck or has_paused)
 }
 
+// Whether a lift that's too high to be an unrack is still held when `stroke` comes, and that isn't
+// a lift by itself.
+spec fn is_still_up(paused: Rise, stroke: Rise, range: Int) -> Bool {
+  below = paused.end.height - paused.start.height
+  sag = paused.end.height - stroke.start.height
+  below >= 150
+    and sag < 100
+    and 2 * sag < below
+    and stroke.end.time - paused.start.time <= 20_000
+    and stroke.end.height - stroke.start.height < range
+}
+
 // Whatever is reported is the ascent that those rules are about.
 spec fn is_ascent(finding: Finding?, detector: Detector) -> Bool {
   if finding is some(:counted(rep) | :extended(rep)) { detector.ascent?.rise == rep }
@@ -217,6 +229,13 @@ fn Detector.advance(edit self, finder: strokes.Finder, found: Rise?) -> Finding?
     @ascent is some(whole)
       and whole.rise.start == paused.rise.start
       and whole.rise.end == stroke.end
+  }
+
+  // Nor does a short rise make it lose what it has done so far.
+  claim if found is some(stroke)
+      and old @ascent is some(paused)
+      and is_still_up(paused.rise, stroke, @range) {
+    @ascent is some(kept) and kept.rise.start == paused.rise.start
   }
 
   var finding: Finding? = none
