@@ -23,7 +23,7 @@ Repetitions
 - A rise of under 15 cm (and under half the range) with a wait of 2 s after it is an unrack, and isn't part of the lift that follows, unless the bar was stuck.
 - A pause midway counts toward a repetition's time, even a deliberate one.
 - The parts of a paused lift are joined if the bar sagged less than 10 cm (and less than half of what it had risen) and the whole took at most 20 s. Otherwise each part has to cover the range alone.
-- Unless the bar was stuck, the part after a pause has to end 10 cm above where it paused. One that rises 10 cm from a sag and falls short of that begins a new attempt.
+- Unless the bar was stuck, the part after a pause has to end 10 cm above where it paused. One that falls short of that is ignored, unless it covers the range alone, and the lift can still go on.
 - A lift that pauses or crawls after covering the range is shown at once, and measured again when it finishes, even if its set has ended meanwhile. Its call follows the new speed.
 - After a repetition, the bar has to come down by the required range before another counts.
 

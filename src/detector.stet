@@ -289,8 +289,10 @@ fn Detector.link(self, paused: Rise, stroke: Rise) -> Link {
   was_unrack = paused.distance() < unrack_limit_mm(@range)
     and stroke.start.time - paused.end.time >= quickest_walk_out_ms
   if was_unrack or paused.distance() < fidget_mm { return :starts_again }
-  if stroke.distance() < fidget_mm { return :fidgets }
-  if gain >= fidget_mm { :resumes } else { :starts_again }
+  if min(gain, stroke.distance()) >= fidget_mm { return :resumes }
+
+  // A rise that mostly makes up a sag is ignored too, unless it's enough for a lift by itself.
+  if stroke.distance() >= @range { :starts_again } else { :fidgets }
 }
 
 // The bar may sag a little in a pause. If it fell most of the way back, as after a bounce on the

@@ -393,9 +393,12 @@ test "with no lowering, each part of a paused lift has to be 10 cm" {
   expect times([(400, 800), (0, 1000), (99, 200)]) == [800]
 }
 
-test "and one that mostly makes up a sag begins a new attempt" {
-  (sag, ms) = each((20, 2800), (21, 1600))
-  expect times([(200, 400), (-sag, 800), (120, 200), (0, 1000), (200, 400)]) == [ms]
+test "and one that mostly makes up a sag is ignored, unless it covers the range alone" {
+  expect times([(200, 400), (-each(20, 21), 800), (120, 200), (0, 1000), (200, 400)]) == [2800]
+  expect times([(200, 400), (-20, 800), (120, 200)]) == [1400]
+  expect times([(210, 400), (-21, 800), (120, 200)]).is_empty()
+  expect times([(140, 400), (-60, 800), (150, 200)], 150) == [200]
+  expect times([(140, 400), (-60, 800), (149, 200)], 150).is_empty()
 }
 
 test "a short rise in the middle of a pause doesn't cut the lift in two" {
