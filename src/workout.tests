@@ -243,6 +243,26 @@ test "a wild reading anywhere changes no count and calls no set" {
   expect workout.glitch_count == 1
 }
 
+test "one wrong reading doesn't make a repetition of a bar that's still" {
+  var athlete = Lifter.new(1400, interval_ms: 33)
+  athlete.wait(2000)
+  var readings = copy athlete.readings
+  readings[30].height += 350
+  expect after(readings).sets.is_empty()
+}
+
+test "nor of a movement that's 10 cm short" {
+  var readings = steady.readings(1400, [(-200, 500), (200, 500)])
+  readings[201].height += 120
+  expect after(readings).sets.is_empty()
+}
+
+test "nor does it slow a pull down, and call the set" {
+  var readings = steady.readings(225, pull + pull)
+  readings[340].height -= 120
+  expect after(readings).sets[0].stop_call() is none
+}
+
 test "the workout carries on when the logger starts its clock again" {
   expect after(squats([[800, 800]]) + squats([[900]])).rep_counts() == [2, 1]
 }
