@@ -263,6 +263,27 @@ test "nor does it slow a pull down, and call the set" {
   expect after(readings).sets[0].stop_call() is none
 }
 
+type IntervalMs = Int where 5 <= it <= 34
+type Share = Int where 0 <= it <= 1000
+
+data Spike { share: Share, is_up: Bool, mm: Int } where 100 <= mm <= 500
+
+test "the sets are the same with one wrong reading as with that reading left out" (
+  interval_ms: IntervalMs,
+  spike: Spike,
+  seed: u64,
+) {
+  var athlete = Lifter.new(1400, interval_ms, noise_mm: 2, seed: seed)
+  athlete.walk_out()
+  for (depth_mm, up_ms) in [(600, 800), (250, 400), (600, 1100)] { athlete.squat(depth_mm, up_ms) }
+
+  var wrong = copy athlete.readings, without = copy athlete.readings
+  at = 1 + (wrong.size - 3) * spike.share / 1000
+  wrong[at].height += if spike.is_up { spike.mm } else { -spike.mm }
+  _ = without.remove(at)
+  expect after(wrong).sets == after(without).sets and after(wrong).rep_counts() == [2]
+}
+
 test "the workout carries on when the logger starts its clock again" {
   expect after(squats([[800, 800]]) + squats([[900]])).rep_counts() == [2, 1]
 }
