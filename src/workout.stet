@@ -4,6 +4,7 @@ import ./glitches
 import ./log_line { Kind, Line }
 import ./motion { Height, Reading, Rise }
 import ./slowdown { Percent }
+import ./spikes
 import ./weight { Weight }
 
 // What's on the bar. The load is none until the coach or the log gives one.
@@ -22,7 +23,7 @@ pub fn LiftSet.best(self) -> Rise { slowdown.running_best(@reps)[@reps.size - 1]
 pub fn LiftSet.last_rep(self) -> Rise { @reps[@reps.size - 1] }
 
 // A run of readings that share a clock and a zero.
-type Recording { filter: glitches.Filter, detector: Detector }
+type Recording { spikes: spikes.Filter, filter: glitches.Filter, detector: Detector }
 
 pub type Workout {
   pub readonly range: Range,
@@ -134,6 +135,14 @@ pub fn Workout.apply(edit self, line: Line) {
 
 fn Workout.add_reading(edit self, reading: Reading) {
   edit recording = @recording else return @begin_recording(reading)
+  outcome = recording.spikes.add(reading)
+  if outcome.is_spike { @glitch_count += 1 }
+  if outcome.earlier is some(earlier) { @add_if_believable(earlier) }
+  if outcome.latest is some(latest) { @add_if_believable(latest) }
+}
+
+fn Workout.add_if_believable(edit self, reading: Reading) {
+  edit recording = @recording else panic("the first reading began a recording")
   match recording.filter.judge(reading) {
     :good => {
       @detect(reading)
@@ -148,6 +157,7 @@ fn Workout.add_reading(edit self, reading: Reading) {
 fn Workout.begin_recording(edit self, first: Reading) {
   @end_recording()
   @recording = Recording {
+    spikes: spikes.Filter.new(first),
     filter: glitches.Filter.new(first),
     detector: Detector.new(@range, first),
   }
