@@ -284,6 +284,13 @@ test "the sets are the same with one wrong reading as with that reading left out
   expect after(wrong).sets == after(without).sets and after(wrong).rep_counts() == [2]
 }
 
+test "a short dropout while the bar is lowered doesn't end the set" {
+  var readings = steady.readings(225, pull + pull + [(550, 1500)])
+  for at in 590..630 { readings[at].height = 0 }
+  workout = after(readings)
+  expect workout.rep_counts() == [3] and workout.sets[0].stop_call() == 2
+}
+
 test "the workout carries on when the logger starts its clock again" {
   expect after(squats([[800, 800]]) + squats([[900]])).rep_counts() == [2, 1]
 }
