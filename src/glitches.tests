@@ -23,6 +23,25 @@ test "a dropout is left out until the bar is seen again" {
     == [:glitch, :glitch, :glitch, :good]
 }
 
+// A sensor that has lost the bar reads zero, or the top of its scale.
+data Dropout { is_zero: Bool, count: Int, from_mm: Int, to_mm: Int }
+  where 1 <= count <= 99 and 200 <= from_mm <= 2000 and 200 <= to_mm <= 2000
+
+test "a dropout of under a second ends when the bar is seen, wherever it has gone" (
+  dropout: Dropout,
+) {
+  // The bar moves at up to 5 m/s meanwhile.
+  reach_mm = 50 * dropout.count
+  seen_mm = dropout.to_mm.clamp(dropout.from_mm - reach_mm, dropout.from_mm + reach_mm)
+  var filter = Filter.new(Reading { time: 0, height: dropout.from_mm })
+  for at in 1..=dropout.count {
+    wrong = Reading { time: 10 * at, height: if dropout.is_zero { 0 } else { 2200 } }
+    expect filter.judge(wrong) is :glitch
+  }
+
+  expect filter.judge(Reading { time: 10 * (dropout.count + 1), height: seen_mm }) is :good
+}
+
 test "a time that repeats or goes back is left out" {
   expect verdicts([(5000, 1401), (10, 1402), (5010, 1402)]) == [:repeated_time, :glitch, :good]
 }
