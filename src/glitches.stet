@@ -12,11 +12,10 @@ const longest_glitch_ms = 1000
 
 pub type Verdict = good | glitch | repeated_time | new_recording
 
-pub type Filter {
-  pub readonly last_good: Reading,
-  // The first reading of the glitch that's under way.
-  stray: Reading? = none,
-}
+// The readings of the glitch that's under way.
+data Stray { first: Reading, latest: Reading }
+
+pub type Filter { pub readonly last_good: Reading, stray: Stray? = none }
 
 pub fn Filter.new(first: Reading) -> Filter { Filter { last_good: first } }
 
@@ -27,22 +26,30 @@ pub fn Filter.judge(edit self, reading: Reading) -> Verdict {
     return :good
   }
 
-  stray = @stray else reading
-  if (reading.time - stray.time).abs() >= longest_glitch_ms {
+  first = @stray?.first else reading
+  if (reading.time - first.time).abs() >= longest_glitch_ms {
     self = Filter.new(reading)
     return :new_recording
   }
 
-  @stray = stray
+  @stray = Stray { first, latest: reading }
   :glitch
 }
 
 fn Filter.is_believable(self, reading: Reading) -> Bool {
-  elapsed = reading.time - @last_good.time
-  moved = (reading.height - @last_good.height).abs()
-  if elapsed <= 0 or moved > noise_mm + fastest_mm_per_ms * elapsed { return false }
+  if reading.time <= @last_good.time or not is_in_reach(@last_good, reading) { return false }
 
   // Any height is in reach after long enough, so a jump lasts until the readings come back from it.
-  stray = @stray else return true
-  stray.time < @last_good.time or moved < (reading.height - stray.height).abs()
+  Stray { first, latest } = @stray else return true
+  moved = gap(@last_good, reading)
+
+  // The bar may have moved most of the way to the wrong height meanwhile.
+  has_jumped_back = not is_in_reach(latest, reading) and moved < gap(@last_good, first)
+  first.time < @last_good.time or moved < gap(first, reading) or has_jumped_back
 }
+
+fn is_in_reach(from: Reading, to: Reading) -> Bool {
+  gap(from, to) <= noise_mm + fastest_mm_per_ms * (to.time - from.time).abs()
+}
+
+fn gap(a: Reading, b: Reading) -> Int { (a.height - b.height).abs() }

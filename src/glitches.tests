@@ -42,6 +42,10 @@ test "a dropout of under a second ends when the bar is seen, wherever it has gon
   expect filter.judge(Reading { time: 10 * (dropout.count + 1), height: seen_mm }) is :good
 }
 
+test "a dropout goes on through noise, and through a jump to another wrong height" {
+  expect verdicts([(5010, 0), (5500, 0), (5510, each(100, -500))]) == [:glitch, :glitch, :glitch]
+}
+
 test "a time that repeats or goes back is left out" {
   expect verdicts([(5000, 1401), (10, 1402), (5010, 1402)]) == [:repeated_time, :glitch, :good]
 }
