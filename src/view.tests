@@ -133,6 +133,22 @@ test "two warm-ups bring a suggestion, with its plates" {
   expect display.text().contains("20 kg at about") and display.text().contains("the empty bar")
 }
 
+test "yesterday's sets in the same log don't raise today's suggestion" {
+  var display = Display.new()
+  for (announcement, speed) in [("warmup 20", "1.6"), ("warmup 60", "1.3"), ("work 140", "0.5")] {
+    display.log(announcement)
+    display.lift([speed])
+  }
+
+  display.second += 24 * 3600
+  for (announcement, speed) in [("warmup 20", "1.1"), ("warmup 60", "0.7")] {
+    display.log(announcement)
+    display.lift([speed])
+  }
+
+  expect display.text().contains("80 kg at about 0.50 m/s")
+}
+
 const left = "\x1b[D"
 const right = "\x1b[C"
 const escape = "\x1b"
