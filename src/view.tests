@@ -396,6 +396,37 @@ test "the weight on the screen is the heaviest under each new cap, and is what a
   }
 }
 
+data Logged { is_work: Bool, load: Halves, speed: Tenths }
+
+fn Display.lift_all(edit self, sets: [Logged]) {
+  for set in sets {
+    @log("{if set.is_work { "work" } else { "warmup" }} {set.load}")
+    @lift(["{F64(set.speed) / 10.0}"])
+  }
+}
+
+// The suggestion and the plot, which are above the list of sets.
+fn Display.plan(edit self) -> List<Text> {
+  @text().cut_text("╭ Sets").0.lines().map(line => copy (line.cut_text("│").1 else ""))
+}
+
+type HoursAgo = Int where 6 <= it <= 200
+
+test "an earlier day changes neither the suggestion nor the plot" (
+  earlier: [Logged; 3],
+  hours: HoursAgo,
+  today: [Logged; 3],
+) {
+  var both = Display.new(), alone = Display.new()
+  both.lift_all(earlier)
+  both.second += 3600 * hours
+  for set in today {
+    both.lift_all([set])
+    alone.lift_all([set])
+    expect both.app.advice() == alone.app.advice() and both.plan() == alone.plan()
+  }
+}
+
 test "a load that was accepted is highlighted once the cap is below it" {
   (cap, color) = each((100, tui.Color.usual), (99, tui.Color.yellow))
   var display = warmed_up()
