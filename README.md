@@ -42,7 +42,7 @@ Near either end, a standstill with a short rise beside it looks just like an unr
 | `L`, `W` | Correct the load, or warm-up or work, of the set that's shown |
 | `q` | Quit |
 
-The suggestion is the heaviest even loading that should still move at the target speed (`--target`, 0.5 m/s), is within the cap, and is at most one jump (`--jump`, 20 kg) above today's heaviest set. It needs a cap, and warm-ups at two loads.
+The suggestion is the heaviest even loading that should still move at the target speed (`--target`, 0.5 m/s), is within the cap, and is at most one jump (`--jump`, 20 kg) above today's heaviest set. It needs a cap, and warm-ups at two loads. Today's sets are those of the last 6 hours on the log's clock, so if your logger restarts its clock, give it a new log each day.
 
 ## What's proved
 Repetitions and sets

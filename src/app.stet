@@ -44,7 +44,7 @@ pub fn App.receive_failure(edit self, reason: Str, now: Duration) {
   @feed.report_failure(reason)
 }
 
-pub fn App.advice(self) -> Advice { advice.advise(@workout.sets, @rack, @goal) }
+pub fn App.advice(self) -> Advice { advice.advise(@workout.todays_sets(), @rack, @goal) }
 
 // Whether it can be loaded evenly from the rack, and is within the cap as it stands.
 pub spec fn App.may_suggest(self, loading: Loading) -> Bool {

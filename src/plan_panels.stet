@@ -31,7 +31,8 @@ pub fn show(app: App) {
   })
 
   ui.panel("Load and speed", height: :fill, () => ui.canvas((edit frame) => {
-    profile_plot.draw(edit frame, profile.warmup_points(app.workout.sets), suggested_point(next))
+    warmups = profile.warmup_points(app.workout.todays_sets())
+    profile_plot.draw(edit frame, warmups, suggested_point(next))
   }))
 
   ui.panel("Sets", height: :fill, () => ui.with_size((_, rows) => {

@@ -7,6 +7,10 @@ import ./slowdown { Percent }
 import ./spikes
 import ./weight { Weight }
 
+// A log may hold earlier days. Midnight wouldn't do to part them, since its clock needn't give the
+// time of day, and a session can run past it.
+const longest_day = 6h
+
 // What's on the bar. The load is none until the coach or the log gives one.
 pub data Plan { kind: Kind = :warmup, load: Weight? = none }
 
@@ -119,6 +123,13 @@ pub spec fn Workout.must_stop(self) -> Bool {
 }
 
 pub fn Workout.bar_height(self) -> Height? { @recording?.detector.latest().height }
+
+// The sets that ended less than 6 hours before the latest reading.
+pub fn Workout.todays_sets(self) -> List<LiftSet> {
+  last = @sets.last() else return []
+  now = @recording?.detector.latest() else last.last_rep().end
+  @sets.filter(set => Duration.from_ms(now.time - set.last_rep().end.time) < longest_day)
+}
 
 pub fn Workout.rep_count(self) -> Int { @sets.sum(set => set.reps.size) }
 

@@ -230,6 +230,16 @@ test "a new percentage applies to the open set, and not to those that are over" 
   expect workout.sets.map(set => set.stop_call()) == [none, 1]
 }
 
+test "a set is today's for 6 hours, and through a restart of the logger's clock" {
+  log: List<(Int, Int)> = [(100, 1000), (101, 400), (102, 1000), (103, 1000)]
+  (second, count) = each((102 + 6 * 3600 - 1, 1), (102 + 6 * 3600, 0), (5, 1))
+  var workout = after(by_the_second(log))
+  workout.end_recording()
+  expect workout.todays_sets().size == 1
+  workout.read_all(by_the_second([(second, 1000)]))
+  expect workout.todays_sets().size == count and workout.sets.size == 1
+}
+
 test "a time that's logged twice changes nothing" {
   readings = squats([[800, 1100]])
   expect after(readings.flat_map(reading => [reading, reading])).sets == after(readings).sets
