@@ -1,6 +1,7 @@
 import ./lifter { Lifter }
 import ./motion { Reading }
 import ./steady { pull }
+import ./weight { Weight }
 
 fn news_of(text: Str) -> News { News { lines: text.lines().map(line => copy line.bytes) } }
 
@@ -10,6 +11,21 @@ test "a header is passed over, and other bad lines are counted and skipped" {
   expect feed.bad_line_count == 2
   expect feed.last_bad_line == BadLine { number: 5, problem: :bad_height }
   expect workout.rep_count() == 1
+}
+
+// The next load and the count of bad lines, after these lines.
+fn after_lines(lines: [Text]) -> (Weight?, Size) {
+  var feed = Feed.new(), workout = Workout.new(300, 20s, 20)
+  feed.receive(News { lines: lines.map(line => copy line.bytes) }, 0s, edit workout)
+  (workout.next.load, feed.bad_line_count)
+}
+
+test "a load after a byte-order mark is read" {
+  expect after_lines(["\u{feff}work 100"]) == (100, 0)
+}
+
+test "a mistyped load on the first line isn't passed over as a header" {
+  expect after_lines(["work 100 kg"]) == (none, 1)
 }
 
 test "silence finishes the last repetition, and then the set" {
