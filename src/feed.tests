@@ -28,6 +28,15 @@ test "a mistyped load on the first line isn't passed over as a header" {
   expect after_lines(["work 100 kg"]) == (none, 1)
 }
 
+test "a line with a number in it means the same whether or not it comes first" {
+  line = each("work", "Work", "1.5", "set 1") + each(" ", ",") + each("100", "100 kg", "1 2")
+  expect after_lines([each("", "\u{feff}") + line]) == after_lines(["# a comment", line])
+}
+
+test "a header may have units and numbered names" {
+  expect after_lines([each("time (s), height (m)", "t,sensor1", "\u{feff}t,h")]) == (none, 0)
+}
+
 test "silence finishes the last repetition, and then the set" {
   var feed = Feed.new(), workout = Workout.new(300, 20s, 20)
   feed.receive(news_of("0 1\n1 0.4\n2 1"), 5s, edit workout)
