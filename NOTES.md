@@ -45,7 +45,7 @@ Suggestions
 The log
 - It's read from its start, and has to be an ordinary file. One that's missing or unreadable is tried again, with the reason on the screen.
 - A line counts once its line break is written, and only its first 1,024 bytes are read.
-- A line that can't be read is skipped and counted on the screen, apart from a header on the first line. Heights have to be within 10 m of zero.
+- A line that can't be read is skipped and counted on the screen, apart from a header, which is a first line with names and no numbers. Heights have to be within 10 m of zero.
 - A reading that jumps faster than 10 m/s or goes back in time is skipped as a glitch, and so are those after it until they jump back or come nearer to the last good one. After a second of those, the set ends and a new recording begins.
 - A lone reading that jumps away and straight back is a glitch too. Each jump has to be over 2.2 cm at 100 readings a second, 4.1 cm at 30, or 22 cm at 10.
 - If the log is emptied or replaced with other contents, it's read from its start, and the sets so far are kept.

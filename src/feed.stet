@@ -52,7 +52,7 @@ pub fn Feed.report_failure(edit self, reason: Str) { @status = :unreadable(reaso
 fn Feed.read_line(edit self, bytes: [u8], edit workout: Workout) {
   @line_number += 1
   line = log_line.parse(bytes) catch problem {
-    is_header = @line_number == 1 and problem is :not_a_reading
+    is_header = @line_number == 1 and problem is :not_a_reading and log_line.may_be_header(bytes)
     if not is_header {
       @bad_line_count += 1
       @last_bad_line = BadLine { number: @line_number, problem }

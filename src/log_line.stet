@@ -17,10 +17,11 @@ pub table Problem | message: Str {
 }
 
 const separators = ascii_set(", \t")
+const byte_order_mark = "\u{feff}"
 
 // Reads "12.34 1.402", "12.34,1.402", "warmup 60", "work 100", a blank line or a # comment.
 pub fn parse(bytes: [u8]) -> Line {
-  content = bytes.cut('#').0.trim()
+  content = content_of(bytes)
   if content.is_empty() { return :comment }
 
   text = content.utf8() else fail Problem.not_a_reading
@@ -36,6 +37,15 @@ pub fn parse(bytes: [u8]) -> Line {
     time: parse_time(seconds) else fail Problem.bad_time,
     height: parse_height(meters) else fail Problem.bad_height,
   })
+}
+
+// A header only has names, so a line with a number in it is a reading or a load that went wrong.
+pub fn may_be_header(bytes: [u8]) -> Bool {
+  content_of(bytes).utf8_lossy().split_in(separators).all(field => field.to_float() is none)
+}
+
+fn content_of(line: [u8]) -> [u8] {
+  (line.strip_prefix(byte_order_mark) else line).cut('#').0.trim()
 }
 
 fn parse_time(seconds: F64) -> Time? { Time.of(try (seconds * 1000.0).round().to_int()) }
