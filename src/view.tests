@@ -133,6 +133,12 @@ test "two warm-ups bring a suggestion, with its plates" {
   expect display.text().contains("20 kg at about") and display.text().contains("the empty bar")
 }
 
+test "it says so when the plates have run out" {
+  var display = warmed_up()
+  display.app.rack = Frozen.of(Rack.new(20, [plates.Plates { weight: 20, count: 2 }]))
+  expect display.text().contains("60 kg at about") and display.text().contains("held to the plates")
+}
+
 test "yesterday's sets in the same log don't raise today's suggestion" {
   var display = Display.new()
   for (announcement, speed) in [("warmup 20", "1.6"), ("warmup 60", "1.3"), ("work 140", "0.5")] {
