@@ -45,6 +45,11 @@ pub fn advise(sets: [LiftSet], rack: Rack, goal: Goal) -> Advice {
 
   claim if result is :load(next) { is_within_jump(next.loading.total, sets, goal.jump) }
 
+  // A setting is only given as the reason if the plates could have made more.
+  claim if result is :load(next) and next.limit is :target | :cap | :jump {
+    any loading in rack.loadings { loading.total > next.loading.total }
+  }
+
   cap = goal.cap else return :needs_cap
   points = profile.warmup_points(sets)
   if points.size < 2 { return :needs_warmups }
