@@ -16,7 +16,7 @@ pub data Goal {
 }
 
 // What keeps the suggestion from being heavier.
-pub type Limit = target | cap | jump
+pub type Limit = target | cap | jump | plates
 
 pub data Suggestion { loading: Loading, speed: Speed, limit: Limit }
 
@@ -60,7 +60,12 @@ pub fn advise(sets: [LiftSet], rack: Rack, goal: Goal) -> Advice {
   allowed: Kg = min(at_target, heaviest + goal.jump)
   limit: Limit = if allowed == cap { :cap } else if allowed == at_target { :target } else { :jump }
   loading = rack.heaviest_up_to(allowed) else return :bar_is_too_heavy(limit)
-  :load(Suggestion { loading, speed: line.speed_at(loading.total), limit })
+  has_more = rack.loadings.any(other => other.total > loading.total)
+  :load(Suggestion {
+    loading,
+    speed: line.speed_at(loading.total),
+    limit: if has_more { limit } else { :plates },
+  })
 }
 
 spec fn is_within_jump(total: Weight, sets: [LiftSet], jump: Weight) -> Bool {

@@ -72,6 +72,7 @@ fn limit_text(limit: Limit, goal: Goal) -> Text {
     :target => "the {motion.format(goal.target)} m/s target"
     :cap => "the cap"
     :jump => "a {weight.format(goal.jump)} kg jump"
+    :plates => "the plates"
   }
 }
 
