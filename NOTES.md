@@ -1,7 +1,12 @@
 # Notes
 
 ## Open questions
-None.
+1. Should a set's first deadlift or overhead press be timed in full if it sticks 5 to 10 cm from an end? It isn't, since that looks like an unrack or a grip adjustment. A first pull that sticks 8 cm short of lockout looks fast, so an ordinary second pull gets STOP. A pause on the way down hides sticking likewise. Telling the program the exercise would settle it.
+2. Should a lift that sinks 10 cm or more and then finishes be timed in full? It isn't, since that looks like a new attempt. A squat that rises 35 cm, sinks 11 cm and grinds up shows the speed of its first part, and gets no STOP. Joining the parts would also join a clean to its jerk.
+3. What faults does the real sensor have? These three get through. Two wrong readings in a row, under 10 m/s, can make a repetition or a false STOP. So can a dropout to zero with the bar on the floor, at 50 readings a second or fewer. One time that jumps forward splits the set. Catching them would delay the call, or risk throwing away real movement.
+4. Should a rise be refused for being too fast, or for how it began? A dropped bar that bounces by the whole range counts as a repetition, and so does lifting the bar from the floor to a rack. Either may become the set's best. A longer `--range` keeps bounces out.
+5. Should editing the log replace the sets that came from it? If a correction changes the log's length, it's read again and every set is listed twice, with the old load still in the line. If the length is the same, it usually goes unnoticed. `L` and `W` correct a set safely.
+6. Is 6 hours right for "today"? It keeps yesterday evening out of this morning, and also the morning out of the evening.
 
 ## Rules that must always hold
 1. A movement short of the required range never counts as a repetition.
@@ -39,8 +44,9 @@ Sets
 - A load above the cap can be entered, since it records what's on the bar. It's highlighted.
 
 Suggestions
+- Sets from over 6 hours ago are left out of the line and the jump, but are still listed and printed.
 - The line is a least-squares fit of the fastest warm-up repetition at each load. There's no suggestion unless it slopes down.
-- Weights are kilograms, with up to two decimal places, and at most 1000. `--plates` counts single plates, up to 255 in an entry, so an odd one isn't used.
+- Weights are kilograms, with up to two decimal places, and at most 1000. `--plates` counts single plates, up to 255 in an entry, so an entry's odd one isn't used, even if another entry has the same weight.
 
 The log
 - It's read from its start, and has to be an ordinary file. One that's missing or unreadable is tried again, with the reason on the screen.

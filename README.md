@@ -29,6 +29,7 @@ Near either end, a standstill with a short rise beside it looks just like an unr
 - Sticking within 4.5 cm of either end is ignored, and the rest of the lift has to cover the range.
 - With no lowering before it, as in a set's first deadlift or overhead press, a rise of under 10 cm that a standstill cuts off is ignored too. The same goes once the bar has stood still for over 10 s. A crawl is still timed.
 - The lowering is the last unbroken drop of 15 cm or more, so a pause on the way down can hide sticking in the part that it cuts off.
+- A lift that sinks 10 cm, or half of what it had risen, is over. What follows isn't timed with it.
 - An adjustment that lifts the bar 4.5 cm off the bottom and holds it there is taken for sticking. So is one that raises it that much after a lift that ended 4.5 cm short of the top.
 
 ## Keys
@@ -46,11 +47,11 @@ The suggestion is the heaviest even loading that should still move at the target
 
 ## What's proved
 Repetitions and sets
-- Every repetition runs between two readings that are at least the required range apart, and no set holds a shorter one. Its speed is that distance over the time between them.
+- Every repetition runs between two readings that are at least the required range apart, and no set holds a shorter one. Its speed is that distance over the time between them. Leaving out wrong readings is only tested.
 - Each repetition that's found is in the sets just once, in order, and they hold nothing else. It joins the set that's under way if it began within the rest. One that's measured again keeps its start, gets a later end, and replaces only itself.
 - A pause can't make two repetitions, in one set or across two. Between one and the next, the readings came down by the required range. That holds within a recording, which lasts until the log is rewritten, or the sensor's clock or zero is reset.
 - Once the readings have gone 0.8 s without rising, a lift is only timed across that standstill in two cases. Either it rose 10 cm before and 10 cm after, or it stood at least 4.5 cm inside the last lowering and then rose 4.5 cm more. So any other walk-out or grip adjustment that such a standstill cuts off adds nothing to a lift's time. Shorter and noisy standstills are only tested.
-- The parts of a lift that crawls, sticks or pauses are joined, within the limits above and in NOTES.md, and timed from the start of the first to the end of the last. If that covers the range it's a repetition, unless it began less than the range below the peak since the last one. Finding the parts, the lowering and the peak is only tested.
+- The parts of a lift that crawls, sticks or pauses are joined, within the limits above and in NOTES.md, and timed from the start of the first to the end of the last. If that covers the range it's a repetition, unless it began less than the range below the peak since the last one. A rise that's short of the range never makes a lift that's held 15 cm up lose its start. Finding the parts, the lowering and the peak is only tested.
 
 The stop call
 - Of a set's measured repetitions, the one that's called is the first that's slower than an earlier one by the coach's percentage or more, with no rounding. Later repetitions don't move the call.
@@ -58,13 +59,14 @@ The stop call
 
 The suggestion
 - A suggested weight is the bar plus the same plates on each side, uses no more of any plate than there are, and is at most the cap as it stands. That same weight and its plates are what the screen is given to show, and what `a` accepts. Writing them out is only tested.
-- It's at most one jump above the heaviest set. Given a cap and a line, there's a suggestion if any known loading is allowed, and no heavier one is. Fitting the line, reading the target's weight off it, and finding every loading that the plates allow are only tested.
+- It's at most one jump above the heaviest set. Given a cap and a line, there's a suggestion if any known loading is allowed, and no heavier one is. Picking out today's sets, fitting the line, reading the target's weight off it, and finding every loading that the plates allow are only tested.
 
 These rules start with the range, percentage, rest, cap, jump, bar and plates that were read from the command line. They're about calls that return, so they don't rule out a panic.
 
 ## What's only tested
-- That every full repetition is found and timed from end to end, and that walk-outs, grip adjustments, bounces and sensor glitches are ignored. The limits under "A bar that sticks" on heights and times are tried from both sides. This was tested on a simulated lifter, and not on a real sensor. There, at 100 readings a second, a measured loss of speed is typically within two points of the true one.
-- That a set ends during the rest, or when the log or the coach says so.
+- That every full repetition is found and timed from end to end, and that walk-outs, grip adjustments, bounces short of the range, lone spikes and dropouts are ignored. NOTES.md lists the sensor's faults that get through. The limits under "A bar that sticks" on heights and times are tried from both sides. This was tested on a simulated lifter, and not on a real sensor. There, at 100 readings a second, a measured loss of speed is typically within two points of the true one.
+- That a set ends during the rest, or when the log or the coach says so, and that the rest waits for a lift that began in time.
+- That a logger which writes in batches gives the same sets in the end, if it's never silent for the whole rest. Have it write each line at once, or the call comes late.
 - Reading the log and the options, the keys, and everything that's drawn. An hour's log of 3.6 million readings opens in about a second.
 
 ## What's checked as it runs
