@@ -1,35 +1,42 @@
 # Notes
 
 ## Open questions
-1. Should a set's first deadlift or overhead press be timed in full if it sticks 5 to 10 cm from an end? It isn't, since that looks like an unrack or a grip adjustment. A first pull that sticks 8 cm short of lockout looks fast, so an ordinary second pull gets STOP. A pause on the way down hides sticking likewise. Telling the program the exercise would settle it.
-2. Should a lift that sinks 10 cm or more and then finishes be timed in full? It isn't, since that looks like a new attempt. A squat that rises 35 cm, sinks 11 cm and grinds up shows the speed of its first part, and gets no STOP. Joining the parts would also join a clean to its jerk.
-3. What faults does the real sensor have? These three get through. Two wrong readings in a row, under 10 m/s, can make a repetition or a false STOP. So can a dropout to zero with the bar on the floor, at 50 readings a second or fewer. One time that jumps forward splits the set. Catching them would delay the call, or risk throwing away real movement.
-4. Should a rise be refused for being too fast, or for how it began? A dropped bar that bounces by the whole range counts as a repetition, and so does lifting the bar from the floor to a rack. Either may become the set's best. A longer `--range` keeps bounces out.
-5. Should editing the log replace the sets that came from it? If a correction changes the log's length, it's read again and every set is listed twice, with the old load still in the line. If the length is the same, it usually goes unnoticed. `L` and `W` correct a set safely.
-6. Is 6 hours right for "today"? It keeps yesterday evening out of this morning, and also the morning out of the evening.
+1. Whose is a rise that comes after the lifter has changed, if the last lift may not have finished? It goes to that lift, since rule 7 outranks rule 8. So if Ana's last lift ended 4.5 cm or more short of the top, or had no lowering before it, and Ben raises the bar from there within 20 s, her repetition can get slower. Once her lift is back at the top, nothing that he does is timed with it.
 
 ## Rules that must always hold
 1. A movement short of the required range never counts as a repetition.
 2. A pause midway never makes two repetitions.
 3. Walking out of the rack or adjusting my grip neither counts as a repetition nor changes one's speed. README.md says how long the bar has to stand still in between, and where heights can't tell that from sticking.
-4. The set is called when a repetition is slower than the best before it by the coach's percentage: never sooner, and never later. Exactly that percentage is enough.
+4. The set is called when a repetition is slower than the best before it by its lifter's percentage: never sooner, and never later. Exactly that percentage is enough.
 5. I can always load a suggested weight evenly, with the plates that I have.
-6. A suggested weight never exceeds the coach's cap.
+6. A weight that's suggested to me never exceeds my own cap.
 7. A full lift that sticks or crawls counts once, and the time that it lost counts toward the stop call, within the limits that README.md gives.
+8. Nobody else's sets or settings ever change my suggestion or my stop call.
+9. Every repetition is in just one lifter's sets, however we take turns or correct them.
 
 ## Other rules
+Lifters
+- Each lifter has their own next load, warm-up or work, stop percentage, target and cap. They start with the command line's settings, no load, and warm-up, whatever has been typed for anyone else.
+- A set belongs to whoever is up when its first repetition is counted. Changing lifter ends the set under way, and choosing whoever is already up does nothing.
+- Names are the same if they differ only in capitals, or in how an accent is encoded. Any script's letters and digits will do, and an accent doesn't count toward the 10.
+- `?` has the sets from before anyone is named, and from after a `lifter` line with no good name, even if that's the log's first line. The word has to be `lifter` exactly, so `Lifter Ben` is an ordinary bad line.
+- An answer that's being typed stays with the lifter or the set that it was asked for. Like the other keys, Tab waits until it's entered or canceled.
+- `N` on a finished set changes only whose it is. On the set that's under way, it also brings that lifter up, with their percentage. Which it is depends on when Enter is pressed. Nobody's next load changes.
+- Whoever is up stays up when the log is emptied or replaced.
+- A row that's too long for the list loses its padding, then "kg", and then the end of the name. Only if an initial still wouldn't fit does it lose its speed.
+
 Repetitions
 - Only the way up is timed, so squats, presses and pulls all work. Lifting the bar from the floor to a rack looks like a repetition too.
 - Speed is the mean from when the bar starts rising to when it stops. Under 0.02 m/s counts as stopped. So does under 0.05 m/s at either end of a lift, unless that crawl covers 2 cm.
 - A repetition appears a quarter of a second after the bar stops rising or slows to a crawl, or after 2 s if the log goes silent.
 - If the log goes silent partway up a lift that has covered the range, that much is shown, with any call that it brings, until the rest of the lift arrives.
 - A rise of under 10 cm is ignored if a standstill cuts it off from a lift, unless the bar was stuck.
-- A lowering, which shows that a bar is stuck, is an unbroken drop of 15 cm (or half the range, if that's less). A shorter one may be racking. The last repetition gives its top if that ended within 10 s before it.
+- A lowering, which shows that a bar is stuck, is an unbroken drop of 15 cm (or half the range, if that's less). A shorter one may be racking. The last repetition gives its top if that ended within 10 s before it, and the lifter hasn't changed since.
 - A rise of under 15 cm (and under half the range) with a wait of 2 s after it is an unrack, and isn't part of the lift that follows, unless the bar was stuck.
 - A pause midway counts toward a repetition's time, even a deliberate one.
 - The parts of a paused lift are joined if the bar sagged less than 10 cm (and less than half of what it had risen) and the whole took at most 20 s. Otherwise each part has to cover the range alone.
 - Unless the bar was stuck, the part after a pause has to end 10 cm above where it paused. One that falls short of that is ignored, unless it covers the range alone, and the lift can still go on.
-- A lift that pauses or crawls after covering the range is shown at once, and measured again when it finishes, even if its set has ended meanwhile. Its call follows the new speed.
+- A lift that pauses or crawls after covering the range is shown at once, and measured again when it finishes, even if its set has ended or the lifter has changed meanwhile. Its call follows the new speed.
 - After a repetition, the bar has to come down by the required range before another counts.
 
 Sets
@@ -37,15 +44,15 @@ Sets
 - A log that's silent for the rest, and for at least 4 s, ends the set.
 - STOP stays up until the set ends, except while the coach looks at an earlier set. Repetitions after it are still counted.
 - A repetition or a new percentage brings the screen back to the latest set, so that a new call is never hidden.
-- A new percentage applies to the set that's under way and to later ones.
-- Sets are warm-ups until the coach or the log says otherwise, and the load carries over from one set to the next.
+- A lifter's new percentage applies to their set that's under way and to their later ones.
+- Sets are warm-ups until the coach or the log says otherwise, and the load carries over from a lifter's set to their next.
 - A `warmup` or `work` line in the log ends the current set. Typing the next load doesn't.
-- When Space, the log or quitting ends a set, a lift that has already covered the range is in it.
+- When Space, the log, a change of lifter or quitting ends a set, a lift that has already covered the range is in it.
 - A load above the cap can be entered, since it records what's on the bar. It's highlighted.
 
 Suggestions
-- Sets from over 6 hours ago are left out of the line and the jump, but are still listed and printed.
-- The line is a least-squares fit of the fastest warm-up repetition at each load. There's no suggestion unless it slopes down.
+- Sets from over 6 hours ago are left out of the line and the jump, but are still listed and printed. The clock is the log's, so it's the same for everyone.
+- The line is a least-squares fit of the lifter's fastest warm-up repetition at each load. There's no suggestion unless it slopes down.
 - Weights are kilograms, with up to two decimal places, and at most 1000. `--plates` counts single plates, up to 255 in an entry, so an entry's odd one isn't used, even if another entry has the same weight.
 
 The log

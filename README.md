@@ -27,10 +27,16 @@ A lift is timed from leaving the bottom to reaching the top, including any pause
 Near either end, a standstill with a short rise beside it looks just like an unrack or a grip adjustment. The rule is that **the bar is stuck if it stands still on its way back up from a lowering, at least 4.5 cm from both ends.** The top end is where the repetition just before ended, or else where the bar was lowered from. So these are its limits:
 
 - Sticking within 4.5 cm of either end is ignored, and the rest of the lift has to cover the range.
-- With no lowering before it, as in a set's first deadlift or overhead press, a rise of under 10 cm that a standstill cuts off is ignored too. The same goes once the bar has stood still for over 10 s. A crawl is still timed.
+- With no lowering before it, as in a set's first deadlift or overhead press, a rise of under 10 cm that a standstill cuts off is ignored too. So a first pull that sticks 8 cm short of lockout looks fast, and an ordinary second one can get STOP. The same goes once the bar has stood still for over 10 s. A crawl is still timed.
 - The lowering is the last unbroken drop of 15 cm or more, so a pause on the way down can hide sticking in the part that it cuts off.
-- A lift that sinks 10 cm, or half of what it had risen, is over. What follows isn't timed with it.
+- A lift that sinks 10 cm, or half of what it had risen, is over. What follows isn't timed with it. So a squat that rises 35 cm, sinks 11 cm and grinds up shows the speed of its first part, and gets no STOP.
 - An adjustment that lifts the bar 4.5 cm off the bottom and holds it there is taken for sticking. So is one that raises it that much after a lift that ended 4.5 cm short of the top.
+
+## Other limits
+- Three faults of a sensor get through. Two wrong readings in a row, under 10 m/s, can make a repetition or a false STOP. So can a dropout to zero with the bar on the floor, at 50 readings a second or fewer. One time that jumps forward splits the set.
+- No rise is refused for being too fast, or for how it began. A dropped bar that bounces by the whole range counts as a repetition, and so does lifting the bar from the floor to a rack. Either may become the set's best. A longer `--range` keeps bounces out.
+- Don't edit the log while it's followed. If its length changes, it's read again and every set is listed twice, with the old load still in the line. If not, the edit usually goes unnoticed. Correct a set with the keys.
+- "Today" is the last 6 hours. That keeps yesterday evening out of this morning, and also the morning out of the evening.
 
 ## Keys
 | Key | What it does |
@@ -64,7 +70,7 @@ The suggestion
 These rules start with the range, percentage, rest, cap, jump, bar and plates that were read from the command line. They're about calls that return, so they don't rule out a panic.
 
 ## What's only tested
-- That every full repetition is found and timed from end to end, and that walk-outs, grip adjustments, bounces short of the range, lone spikes and dropouts are ignored. NOTES.md lists the sensor's faults that get through. The limits under "A bar that sticks" on heights and times are tried from both sides. This was tested on a simulated lifter, and not on a real sensor. There, at 100 readings a second, a measured loss of speed is typically within two points of the true one.
+- That every full repetition is found and timed from end to end, and that walk-outs, grip adjustments, bounces short of the range, lone spikes and dropouts are ignored. "Other limits" lists the sensor's faults that get through. The limits under "A bar that sticks" on heights and times are tried from both sides. This was tested on a simulated lifter, and not on a real sensor. There, at 100 readings a second, a measured loss of speed is typically within two points of the true one.
 - That a set ends during the rest, or when the log or the coach says so, and that the rest waits for a lift that began in time.
 - That a logger which writes in batches gives the same sets in the end, if it's never silent for the whole rest. Have it write each line at once, or the call comes late.
 - Reading the log and the options, the keys, and everything that's drawn. An hour's log of 3.6 million readings opens in about a second.
