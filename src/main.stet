@@ -10,7 +10,7 @@ import ./app { App }
 import ./demo { Demo }
 import ./follower { Follower }
 import ./options { Options }
-import ./plan_panels
+import ./set_list
 import ./view
 
 const poll_interval = 50ms
@@ -68,7 +68,7 @@ fn main() -> u8 {
 
   // Nothing is saved, so this leaves the coach a record of the day.
   state.app.workout.end_set()
-  for at, set in state.app.workout.sets { Console.print(plan_panels.set_row(at, set).trim_end()) }
+  for at, set in state.app.workout.sets { Console.print(set_list.full_row(at, set)) }
 
   match ending {
     :quit => 0

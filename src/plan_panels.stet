@@ -7,8 +7,8 @@ import ./motion
 import ./plates { Loading }
 import ./profile { Point }
 import ./profile_plot
+import ./set_list
 import ./weight { Weight }
-import ./workout { LiftSet }
 
 const muted = Style { dim: true }
 
@@ -35,12 +35,12 @@ pub fn show(app: App) {
     profile_plot.draw(edit frame, warmups, suggested_point(next))
   }))
 
-  ui.panel("Sets", height: :fill, () => ui.with_size((_, rows) => {
+  ui.panel("Sets", height: :fill, () => ui.with_size((columns, rows) => {
     sets = app.workout.sets
     shown = app.shown() else return
     first = max(shown + 1 - rows, 0)
     for at in first..min(first + rows, sets.size) {
-      ui.label(set_row(at, sets[at]), style: Style { reverse: at == shown })
+      ui.label(set_list.row(at, sets[at], columns), style: Style { reverse: at == shown })
     }
   }))
 }
@@ -99,12 +99,4 @@ fn plate_color(plate: Weight) -> Color {
   if plate == 15 or plate == 1.5 { return :yellow }
   if plate == 10 or plate == 1 { return :green }
   :usual
-}
-
-pub fn set_row(at: Int, set: LiftSet) -> Text {
-  number = "{at + 1}".pad_start(2)
-  plan = "{set.plan.kind.title.pad_end(7)} {set.plan.load_text().pad_start(8)}"
-  reps = "×{set.reps.size}".pad_end(3)
-  call = if set.stop_call() is none { "" } else { "STOP" }
-  "{number} {plan} {reps} {motion.format(set.best().speed())} {call}"
 }

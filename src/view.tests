@@ -45,6 +45,13 @@ test "each set is listed with its load, its count and its best speed" {
   expect display.text().contains(" 2 work    102.5 kg ×3  0.50 STOP")
 }
 
+test "a long load doesn't cut STOP short in the list" {
+  var display = Display.new()
+  display.log("work 101.25")
+  display.lift(["0.5", "0.4"])
+  expect display.text().contains("│ 1 work 101.25 kg ×2 0.50 STOP")
+}
+
 test "the status line says how the log is doing" {
   var display = Display.new()
   expect display.text().contains("no new readings")
