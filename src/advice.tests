@@ -6,7 +6,7 @@ import ./workout { Plan }
 fn lifted(load: Weight?, speeds: [Int], kind: Kind = :warmup) -> LiftSet {
   start = Reading { time: 0, height: 0 }
   reps = speeds.map(height => Rise { start, end: Reading { time: 1000, height } })
-  LiftSet { plan: Plan { kind, load }, stop_percent: 20, reps }
+  LiftSet { lifter: 0, plan: Plan { kind, load }, stop_percent: 20, reps }
 }
 
 // These are on a line that reaches 0.5 m/s at 100 kg.

@@ -5,6 +5,7 @@ import ./follower { News }
 import ./log_line { Kind }
 import ./motion { Speed }
 import ./plates { Loading, Rack }
+import ./roster { Settings }
 import ./slowdown { Percent }
 import ./weight { Weight }
 import ./workout { Plan, Workout }
@@ -18,7 +19,7 @@ pub data App {
   workout: Workout,
   // The state is copied for each event, and a rack can be large.
   rack: Frozen<Rack>,
-  goal: Goal,
+  jump: Weight,
   feed: Feed = Feed.new(),
   // An earlier set that the coach is looking at.
   browsed: Size? = none,
@@ -44,25 +45,34 @@ pub fn App.receive_failure(edit self, reason: Str, now: Duration) {
   @feed.report_failure(reason)
 }
 
-pub fn App.advice(self) -> Advice { advice.advise(@workout.todays_sets(), @rack, @goal) }
+// The goal and the advice are for whoever is up.
+pub fn App.goal(self) -> Goal {
+  Settings { target, cap, .. } = @workout.settings()
+  Goal { target, cap, jump: @jump }
+}
 
-// Whether it can be loaded evenly from the rack, and is within the cap as it stands.
+pub fn App.advice(self) -> Advice { advice.advise(@workout.todays_sets(), @rack, @goal()) }
+
+// Whether it can be loaded evenly from the rack, and is within the cap of whoever is up.
 pub spec fn App.may_suggest(self, loading: Loading) -> Bool {
   plates.is_even(loading, @rack.bar, @rack.stock)
-    and @goal.cap is some(most)
+    and @workout.roster.members[@workout.up].settings.cap is some(most)
     and loading.total <= most
 }
 
 pub fn App.accept_advice(edit self) {
   claim if (old self).advice() is :load(shown) {
-    @workout.next.load == shown.loading.total and @may_suggest(shown.loading)
+    @workout.settings().next.load == shown.loading.total and @may_suggest(shown.loading)
   } else {
-    @workout.next.load == old @workout.next.load
+    @workout.settings().next.load == (old @workout).settings().next.load
   }
 
-  claim @goal == old @goal
+  claim @goal() == (old self).goal()
 
-  if @advice() is :load(suggestion) { @workout.next.load = suggestion.loading.total }
+  :load(suggestion) = @advice() else return
+  var settings = @workout.settings()
+  settings.next.load = suggestion.loading.total
+  @workout.change_settings(@workout.up, settings)
 }
 
 // The position of the set whose bars are on the screen.
@@ -77,7 +87,11 @@ pub fn App.show_later(edit self) {
   @browsed = if at + 2 < @workout.sets.size { at + 1 } else { none }
 }
 
-pub fn App.switch_next_kind(edit self) { @workout.next.kind = other_kind(@workout.next.kind) }
+pub fn App.switch_next_kind(edit self) {
+  var settings = @workout.settings()
+  settings.next.kind = other_kind(settings.next.kind)
+  @workout.change_settings(@workout.up, settings)
+}
 
 pub fn App.switch_shown_kind(edit self) {
   at = @shown() else return
@@ -105,27 +119,30 @@ pub fn App.submit(edit self) {
 
 fn App.answer(edit self, question: Question, text: Str) -> Bool {
   // The cap and the percentage become what the coach typed, and no other answer changes them.
-  claim @goal.cap == if question is :cap and result { weight.parse(text) } else { old @goal.cap }
+  claim @goal().cap
+    == if question is :cap and result { weight.parse(text) } else { (old self).goal().cap }
   claim if question is :stop_percent and result {
-    parse_percent(text) == @workout.stop_percent
+    parse_percent(text) == @workout.settings().stop_percent
   } else {
-    @workout.stop_percent == old @workout.stop_percent
+    @workout.settings().stop_percent == (old @workout).settings().stop_percent
   }
 
+  var settings = @workout.settings()
   match question {
-    :next_load => @workout.next.load = weight.parse(text) else return false
+    :next_load => settings.next.load = weight.parse(text) else return false
     :load_of(at) => {
       load: Weight = weight.parse(text) else return false
       @workout.correct_plan(at, Plan { ..@workout.sets[at].plan, load })
     }
     :stop_percent => {
-      @workout.set_stop_percent(parse_percent(text) else return false)
+      settings.stop_percent = parse_percent(text) else return false
       @browsed = none  // It may call the set that's under way.
     }
-    :cap => @goal.cap = weight.parse(text) else return false
-    :target => @goal.target = parse_target(text) else return false
+    :cap => settings.cap = weight.parse(text) else return false
+    :target => settings.target = parse_target(text) else return false
   }
 
+  @workout.change_settings(@workout.up, settings)
   true
 }
 

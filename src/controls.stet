@@ -16,7 +16,8 @@ pub fn show(edit app: App) {
 }
 
 fn settings(app: App) {
-  (next, goal) = (app.workout.next, app.goal)
+  (own, goal) = (app.workout.settings(), app.goal())
+  next = own.next
   cap = if goal.cap is some(most) { "{weight.format(most)} kg" } else { "none" }
   is_over_cap = next.load is some(load) and goal.cap is some(most) and load > most
   ui.row(gap: 2, () => {
@@ -26,7 +27,7 @@ fn settings(app: App) {
       if next.load is none or is_over_cap { warning } else { Style {} },
     )
     hint("w", next.kind.title)
-    hint("s", "stop at {app.workout.stop_percent}%")
+    hint("s", "stop at {own.stop_percent}%")
     hint("t", "target {motion.format(goal.target)} m/s")
     hint("c", "cap {cap}", if goal.cap is none or is_over_cap { warning } else { Style {} })
   })

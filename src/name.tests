@@ -1,8 +1,8 @@
-fn good(text: Str) -> Name { parse(text) else panic("{text} is a name") }
+import ./gym { named }
 
 test "a name is 1 to 10 letters or digits, in any script" {
   text = each("A", "7", "Ben2", "Alexandria", "José", "Александра", "李娜", "प्रिया", "Ọ̀ṣun")
-  expect good(text).text == text
+  expect named(text).text == text
 }
 
 test "anything else is refused" {
@@ -15,8 +15,8 @@ test "so is a lone accent, or a character that can't be seen" {
 }
 
 test "capitals don't matter, and nor does how an accent is encoded" {
-  expect good("José").is_same(good(each("josé", "JOSÉ", "Jose\u{301}")))
-  expect not good("José").is_same(good("Jose"))
+  expect named("José").is_same(named(each("josé", "JOSÉ", "Jose\u{301}")))
+  expect not named("José").is_same(named("Jose"))
   expect parse("e\u{301}".repeat(10)) is not none and parse("e\u{301}".repeat(11)) is none
 }
 

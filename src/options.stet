@@ -1,9 +1,10 @@
 // The command line.
 import cli
-import ./advice { Goal, Target }
+import ./advice { Target }
 import ./app { App }
 import ./demo
 import ./plates { Rack }
+import ./roster { Settings }
 import ./slowdown { Percent }
 import ./weight { Weight }
 import ./workout { Workout }
@@ -40,23 +41,24 @@ pub fn Options.new_app(self) -> App {
   // The rules are kept with the coach's own settings.
   claim if succeeds {
     result.workout.range == 10 * @range
-      and result.workout.stop_percent == @stop
+      and result.workout.settings().stop_percent == @stop
       and result.workout.rest == @rest
-      and (result.goal.cap == @cap or (@demo and @cap is none))
-      and result.goal.jump == @jump
+      and (result.goal().cap == @cap or (@demo and @cap is none))
+      and result.jump == @jump
       and result.rack.bar == @bar
       and plates.parse_stock(@plates) == result.rack.stock
   }
 
   stock = plates.parse_stock(@plates)
     else fail cli.invalid("barslows", "--plates takes weights and counts, such as 20x4,10x2,2.5x2")
+  cap = @cap else if @demo { some(demo.cap) } else { none }
   App {
-    workout: Workout.new(10 * @range, @rest, @stop),
-    rack: Frozen.of(Rack.new(@bar, stock)),
-    goal: Goal {
+    workout: Workout.new(10 * @range, @rest, Settings {
+      stop_percent: @stop,
       target: @target,
-      cap: @cap else if @demo { some(demo.cap) } else { none },
-      jump: @jump,
-    },
+      cap,
+    }),
+    rack: Frozen.of(Rack.new(@bar, stock)),
+    jump: @jump,
   }
 }

@@ -21,13 +21,13 @@ pub fn show(app: App) {
 
   next = app.advice()
   ui.panel("Suggested weight", height: :fixed(6), () => match next {
-    :load(suggestion) => suggested_weight(suggestion, app.goal)
+    :load(suggestion) => suggested_weight(suggestion, app.goal())
     :needs_cap => ui.text("Press c to set a cap first.", style: muted)
     :needs_warmups => ui.text("Warm up at two different loads first.", style: muted)
     :no_slowing =>
       ui.text("The heavier warm-ups weren't slower. Try another, at full effort.", style: muted)
     :bar_is_too_heavy(limit) =>
-      ui.text("Even the empty bar is too heavy for {limit_text(limit, app.goal)}.")
+      ui.text("Even the empty bar is too heavy for {limit_text(limit, app.goal())}.")
   })
 
   ui.panel("Load and speed", height: :fill, () => ui.canvas((edit frame) => {

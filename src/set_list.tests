@@ -11,7 +11,7 @@ fn called_set(kind: Kind, load: Weight, count: Int) -> LiftSet {
   start = Reading { time: 0, height: 0 }
   heights = List.filled(count - 1, 600) + [480]
   reps = heights.map(height => Rise { start, end: Reading { time: 1000, height } })
-  LiftSet { plan: Plan { kind, load }, stop_percent: 20, reps }
+  LiftSet { lifter: 0, plan: Plan { kind, load }, stop_percent: 20, reps }
 }
 
 test "a long row loses its padding, and then its unit" {

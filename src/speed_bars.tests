@@ -6,7 +6,7 @@ fn drawn(speeds: [Int], size: (Int, Int)) -> List<Text> {
   start = Reading { time: 0, height: 0 }
   reps = speeds.map(height => Rise { start, end: Reading { time: 1000, height } })
   var frame = Frame.new(size)
-  draw(edit frame, LiftSet { plan: Plan {}, stop_percent: 30, reps })
+  draw(edit frame, LiftSet { lifter: 0, plan: Plan {}, stop_percent: 30, reps })
   frame.text().lines().map(line => line.trim_end())
 }
 

@@ -17,7 +17,7 @@ const warning = Style { color: :yellow, bold: true }
 
 // This runs again after every key or timer, so it only changes the state inside a handler.
 pub fn show(edit app: App) {
-  // STOP is up exactly when the set that's under way has slowed by the coach's percentage, unless
+  // STOP is up exactly when the set that's under way has slowed by its lifter's percentage, unless
   // the coach has turned to an earlier set.
   spec workout = old app.workout
   spec is_due = workout.must_stop() and (old app).browsed is none
@@ -30,7 +30,7 @@ pub fn show(edit app: App) {
   // It names the first repetition that was that slow.
   claim before stop_banner(at, _) {
     workout.sets.last() is some(set) and at < set.reps.size and every i in 0..=at {
-      slowdown.has_slowed(set.reps, i, workout.stop_percent) == (i == at)
+      slowdown.has_slowed(set.reps, i, workout.settings().stop_percent) == (i == at)
     }
   }
 
@@ -74,7 +74,7 @@ fn welcome(app: App) {
   ui.label("When the Bar Slows", style: Style { bold: true })
   banner("0.00", "waiting for the first repetition", muted)
   ui.text(
-    "A repetition has to rise {app.workout.range / 10} cm. The set is called when one is {app.workout.stop_percent}% slower than the best before it."
+    "A repetition has to rise {app.workout.range / 10} cm. The set is called when one is {app.workout.settings().stop_percent}% slower than the best before it."
   )
 }
 

@@ -1,6 +1,6 @@
 // A Session runs the view with no terminal.
-import ./advice { Goal }
 import ./follower { News }
+import ./gym { usual }
 import ./plates { Rack }
 import ./workout { Workout }
 
@@ -10,9 +10,9 @@ type Display { app: App, session: ui.Session, second: Int = 0 }
 fn Display.new(size: (Int, Int) = (80, 24)) -> Display {
   stock = plates.parse_stock("20x4,10x2,5x2,2.5x2") else panic("it's valid")
   app = App {
-    workout: Workout.new(300, 20s, 20),
+    workout: Workout.new(300, 20s, usual),
     rack: Frozen.of(Rack.new(20, stock)),
-    goal: Goal { target: 0.5, cap: 120, jump: 40 },
+    jump: 40,
   }
 
   Display { app, session: ui.Session.new(size) }
@@ -101,7 +101,7 @@ test "the last repetition is called even if the log can no longer be read" {
 
 test "a call that silence brings is shown even if the rest is short" {
   var display = Display.new()
-  display.app.workout = Workout.new(300, 2s, 20)
+  display.app.workout = Workout.new(300, 2s, usual)
   display.log("0 1\n1 0.5\n2 1\n3 0.6\n4 1")
   display.app.receive(News {}, 2s)
   expect display.text().contains("STOP: rep 2")
@@ -132,11 +132,11 @@ test "two warm-ups bring a suggestion, with its plates" {
   expect fresh.text().contains("Warm up at two different loads")
   expect display.text().contains("100 kg at about 0.50 m/s")
   expect display.text().contains("each side: 20×2 ")
-  display.app.goal.cap = 89
+  _ = display.press("c89\r")
   expect display.text().contains("85 kg at about 0.65 m/s")
   expect display.text().contains("held to the cap")
   expect display.text().contains("each side: 20 10 2.5 ")
-  display.app.goal.cap = 24
+  _ = display.press("c24\r")
   expect display.text().contains("20 kg at about") and display.text().contains("the empty bar")
 }
 
@@ -209,8 +209,7 @@ test "a bad answer changes nothing, and Esc gives up" {
   _ = display.press(escape)
   expect display.app.prompt is none and not display.session.has_quit()
   expect display.app.workout.sets == before.workout.sets
-    and display.app.workout.next == before.workout.next
-  expect display.app.workout.stop_percent == 20 and display.app.goal == before.goal
+  expect display.app.workout.roster == before.workout.roster and display.app.goal() == before.goal()
 }
 
 test "an earlier set can be looked at and corrected" {

@@ -3,6 +3,8 @@ import ./detector { Detector, Finding, Range }
 import ./glitches
 import ./log_line { Kind, Line }
 import ./motion { Height, Reading, Rise }
+import ./name { Name }
+import ./roster { Roster, Settings, Who }
 import ./slowdown { Percent }
 import ./spikes
 import ./weight { Weight }
@@ -18,7 +20,8 @@ pub fn Plan.load_text(self) -> Text {
   if @load is some(load) { "{weight.format(load)} kg" } else { "? kg" }
 }
 
-pub data LiftSet { plan: Plan, stop_percent: Percent, reps: List<Rise> } where reps.size > 0
+pub data LiftSet { lifter: Who, plan: Plan, stop_percent: Percent, reps: List<Rise> }
+  where reps.size > 0
 
 pub fn LiftSet.stop_call(self) -> Size? { slowdown.stop_call(@reps, @stop_percent) }
 
@@ -33,9 +36,10 @@ pub type Workout {
   pub readonly range: Range,
   // A set ends if no lift begins for this long after a repetition.
   pub readonly rest: Duration,
-  pub readonly stop_percent: Percent,
-  // Each set begins with this plan, so a load stays until it's changed.
-  pub next: Plan = Plan {},
+  pub readonly roster: Roster,
+  // The next set to begin is this lifter's.
+  pub readonly up: Who = roster.unnamed,
+  // Everyone's, in the order that they were lifted.
   pub readonly sets: List<LiftSet> = [],
   // Whether the next repetition would join the last set.
   pub readonly is_set_open: Bool = false,
@@ -53,9 +57,15 @@ pub type Workout {
     every rep in set.reps { rep.end.height - rep.start.height >= @range }
   }
 
-  // The set that's under way is judged by the coach's percentage as it stands.
+  // Each set belongs to one of the lifters.
+  claim @up < @roster.members.size and every set in @sets { set.lifter < @roster.members.size }
+
+  // The set that's under way belongs to whoever is up, and is judged by their percentage as it
+  // stands.
   claim if @is_set_open {
-    @sets.last() is some(set) and set.stop_percent == @stop_percent
+    @sets.last() is some(set)
+      and set.lifter == @up
+      and set.stop_percent == @roster.members[@up].settings.stop_percent
   }
 
   // No set is dropped, and only the last can gain a repetition or have one measured again.
@@ -107,28 +117,35 @@ proof fn follows_in_a_recording(all: [Detector], at: Int) {
   if at < found_by(earlier).size { follows_in_a_recording(earlier, at) }
 }
 
-pub fn Workout.new(range: Range, rest: Duration, stop_percent: Percent) -> Workout {
-  Workout { range, rest, stop_percent }
+pub fn Workout.new(range: Range, rest: Duration, starting: Settings) -> Workout {
+  Workout { range, rest, roster: Roster.new(starting) }
 }
+
+pub fn Workout.settings_of(self, who: Who) -> Settings { @roster.members[who].settings }
+
+// Those of whoever is up.
+pub fn Workout.settings(self) -> Settings { @settings_of(@up) }
 
 pub spec fn Workout.reopens(self, later: Workout) -> Bool {
   not @is_set_open and later.is_set_open and later.sets.size <= @sets.size
 }
 
-// Whether the set that's under way has slowed by the coach's percentage.
+// Whether the set that's under way has slowed by its lifter's percentage.
 pub spec fn Workout.must_stop(self) -> Bool {
-  @is_set_open
-    and @sets.last() is some(set)
-    and any at in 0..set.reps.size { slowdown.has_slowed(set.reps, at, @stop_percent) }
+  @is_set_open and @sets.last() is some(set) and any at in 0..set.reps.size {
+    slowdown.has_slowed(set.reps, at, @settings_of(set.lifter).stop_percent)
+  }
 }
 
 pub fn Workout.bar_height(self) -> Height? { @recording?.detector.latest().height }
 
-// The sets that ended less than 6 hours before the latest reading.
+// The sets of whoever is up that ended less than 6 hours before the latest reading.
 pub fn Workout.todays_sets(self) -> List<LiftSet> {
   last = @sets.last() else return []
   now = @recording?.detector.latest() else last.last_rep().end
-  @sets.filter(set => Duration.from_ms(now.time - set.last_rep().end.time) < longest_day)
+  @sets.filter(
+    set => set.lifter == @up and Duration.from_ms(now.time - set.last_rep().end.time) < longest_day
+  )
 }
 
 pub fn Workout.rep_count(self) -> Int { @sets.sum(set => set.reps.size) }
@@ -138,7 +155,7 @@ pub fn Workout.apply(edit self, line: Line) {
     :reading(reading) => @add_reading(reading)
     :next_set(kind, load) => {
       @end_set()
-      @next = Plan { kind, load }
+      @change_settings(@up, Settings { ..@settings(), next: Plan { kind, load } })
     }
     :comment => {}
   }
@@ -203,7 +220,8 @@ fn Workout.detect(edit self, reading: Reading?) {
     :counted(rep) => if @is_set_open and not has_rested(@sets, rep.start, @rest) {
       @sets[@sets.size - 1].reps.push(rep)
     } else {
-      @sets.push(LiftSet { plan: @next, stop_percent: @stop_percent, reps: [rep] })
+      Settings { next, stop_percent, .. } = @roster.members[@up].settings
+      @sets.push(LiftSet { lifter: @up, plan: next, stop_percent, reps: [rep] })
       @is_set_open = true
     }
     // Its set may have ended while the bar was stuck.
@@ -215,16 +233,16 @@ fn Workout.detect(edit self, reading: Reading?) {
 }
 
 // A new repetition joins the set that's under way if it began within the rest, however long it
-// took. If not, it begins a set with the next plan.
+// took. If not, it begins a set for whoever is up, with their next plan.
 spec fn is_in_right_set(before: Workout, after: Workout) -> Bool {
   (some(set), some(rep)) = (after.sets.last(), found_in(after.recording).last()) else return false
-  if not after.is_set_open { return false }
+  if not after.is_set_open or set.lifter != before.up { return false }
   if before.is_set_open
       and before.sets.last() is some(open)
       and Duration.from_ms(rep.start.time - open.reps[open.reps.size - 1].end.time) < before.rest {
     after.sets.size == before.sets.size and set.plan == open.plan and set.reps == open.reps + [rep]
   } else {
-    after.sets == before.sets + [set] and set.plan == before.next and set.reps == [rep]
+    after.sets == before.sets + [set] and set.plan == before.settings().next and set.reps == [rep]
   }
 }
 
@@ -244,12 +262,34 @@ pub fn Workout.end_set(edit self) {
 }
 
 // Sets that are over keep the percentage that they were lifted under.
-pub fn Workout.set_stop_percent(edit self, percent: Percent) {
-  claim @stop_percent == percent
-  claim every at, set in old @sets { (@is_set_open and at == @sets.size - 1) or @sets[at] == set }
+pub fn Workout.change_settings(edit self, who: Who, settings: Settings) {
+  require who < @roster.members.size
+  claim @settings_of(who) == settings and @up == old @up
 
-  @stop_percent = percent
-  if @is_set_open { @sets[@sets.size - 1].stop_percent = percent }
+  // Nobody else's settings or sets change.
+  claim every other, member in old @roster.members {
+    other == who or @roster.members[other] == member
+  }
+
+  claim every at, set in old @sets {
+    (@is_set_open and at == @sets.size - 1 and set.lifter == who) or @sets[at] == set
+  }
+
+  @roster.change(who, settings)
+  if @is_set_open and who == @up { @sets[@sets.size - 1].stop_percent = settings.stop_percent }
+}
+
+pub fn Workout.enroll(edit self, name: Name) -> Who { @roster.enroll(name) }
+
+// Changing lifter ends the set under way.
+pub fn Workout.bring_up(edit self, who: Who) {
+  require who < @roster.members.size
+  claim @up == who and @roster == old @roster
+  claim if who == old @up { identical(self, old self) } else { not @is_set_open }
+
+  if who == @up { return }
+  @end_set()
+  @up = who
 }
 
 pub fn Workout.correct_plan(edit self, set: Size, plan: Plan) {

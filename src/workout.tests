@@ -1,8 +1,9 @@
+import ./gym { named, usual }
 import ./lifter { Lifter }
 import ./motion
 import ./steady { Moves, press, pull }
 
-fn new_workout() -> Workout { Workout.new(300, 20s, 20) }
+fn new_workout() -> Workout { Workout.new(300, 20s, usual) }
 
 fn Workout.read_all(edit self, readings: [Reading]) {
   for reading in readings { @apply(:reading(reading)) }
@@ -48,7 +49,7 @@ test "a slow lift that begins within the rest is in the set, and calls it" {
 test "a short rest doesn't end the set while the bar is stuck" {
   below_mm = each(100, 310)
   way_up: Moves = [(below_mm, 600), (0, 5500), (360 - below_mm, 500)]
-  var workout = Workout.new(300, 5s, 20)
+  var workout = Workout.new(300, 5s, usual)
   workout.read_all(steady.readings(1400, press + [(-360, 1000)] + way_up))
   expect workout.rep_counts() == [2] and workout.sets[0].stop_call() == 1 and workout.is_set_open
 }
@@ -68,7 +69,7 @@ test "how long a lift takes never decides its set, or ends the set under it" (
 ) {
   wait_ms = 1000 * rest_seconds + late_ms - 1800
   way_up: Moves = [(stuck_at, 2 * stuck_at), (0, stuck_ms), (360 - stuck_at, 720 - 2 * stuck_at)]
-  var workout = Workout.new(300, Duration.from_seconds(rest_seconds), 20)
+  var workout = Workout.new(300, Duration.from_seconds(rest_seconds), usual)
   is_in_time = late_ms.round_up(10) < 0
   for reading in steady.readings(1400, press + [(0, wait_ms), (-360, 1000)] + way_up) {
     workout.apply(:reading(reading))
@@ -87,7 +88,7 @@ test "a set ends during the rest, and a walk-out doesn't begin one" {
 test "a set ends on time unless the bar is left partway up, and then within 20 s" {
   (raised_mm, open_ms) = each((0, 5000), (40, 5000), (80, 12_600), (200, 22_200))
   for (after_ms, is_open) in [(open_ms - 100, true), (open_ms + 100, false)] {
-    var workout = Workout.new(300, 5s, 20)
+    var workout = Workout.new(300, 5s, usual)
     readings = steady.readings(225, pull + [(raised_mm, 400), (0, 30_000)])
     workout.read_all(readings.filter(reading => reading.time <= 2000 + after_ms))
     expect workout.is_set_open == is_open
@@ -117,9 +118,10 @@ test "however and whenever a set is ended, the lifts that are over are in it" {
   (lifts, lockout) = each((1, 200), (2, 520))
   cut = lockout + each(1..=40)
   var workout = after(readings[..cut])
-  match each("the coach", "the log", "a new recording") {
+  match each("the coach", "the log", "a new lifter", "a new recording") {
     "the coach" => workout.end_set()
     "the log" => workout.apply(:next_set(:work, 100))
+    "a new lifter" => workout.call_up("Ben")
     else => workout.end_recording()
   }
 
@@ -132,7 +134,7 @@ test "a lift that sticks is measured again even if its set ends meanwhile" {
   // The rest waits 10 s for a stuck bar.
   (ending, stuck_ms) = each(("a short rest", 11_000), ("the coach", 5000), ("the log", 5000))
   readings = steady.readings(225, pull + pull + [(400, 700), (0, stuck_ms), (150, 300)])
-  var workout = Workout.new(300, if ending == "a short rest" { 4s } else { 20s }, 20)
+  var workout = Workout.new(300, if ending == "a short rest" { 4s } else { 20s }, usual)
   for reading in readings {
     workout.apply(:reading(reading))
     is_stuck = reading.time == 9000
@@ -226,7 +228,7 @@ test "a new percentage applies to the open set, and not to those that are over" 
   // In each set, the second repetition is a sixth slower than the first.
   log: List<(Int, Int)> = [(0, 1000), (1, 400), (2, 1000), (3, 500), (4, 1000), (5, 1000)]
   var workout = after(by_the_second(log + log.map(((second, height)) => (second + 60, height))))
-  workout.set_stop_percent(10)
+  workout.change_settings(workout.up, Settings { ..usual, stop_percent: 10 })
   expect workout.sets.map(set => set.stop_call()) == [none, 1]
 }
 
@@ -238,6 +240,30 @@ test "a set is today's for 6 hours, and through a restart of the logger's clock"
   expect workout.todays_sets().size == 1
   workout.read_all(by_the_second([(second, 1000)]))
   expect workout.todays_sets().size == count and workout.sets.size == 1
+}
+
+fn Workout.call_up(edit self, text: Str) { @bring_up(@enroll(named(text))) }
+
+test "a set belongs to whoever is up, and only their own are today's" {
+  var workout = new_workout()
+  for text in ["Ana", "Ben", "ANA"] {
+    workout.call_up(text)
+    workout.read_all(squats([[800]]))
+  }
+
+  expect workout.sets.map(set => set.lifter) == [1, 2, 1]
+  expect workout.todays_sets() == [workout.sets[0], workout.sets[2]]
+}
+
+test "a new lifter starts afresh, and a percentage only judges its own lifter's set" {
+  var workout = new_workout()
+  workout.call_up("Ana")
+  workout.apply(:next_set(:work, 100))
+  workout.call_up("Ben")
+  workout.read_all(squats([[800, 950]]))
+  workout.change_settings(1, Settings { ..workout.settings_of(1), stop_percent: 10 })
+  expect workout.settings() == usual and workout.settings_of(1).next.load == 100
+  expect workout.is_set_open and workout.sets[0].stop_call() is none
 }
 
 test "a time that's logged twice changes nothing" {
