@@ -1,6 +1,7 @@
 // Passes the log's lines to the workout, and keeps track of how the log is doing.
 import ./follower { News }
 import ./log_line { Problem }
+import ./roster
 import ./workout { Workout }
 
 // Some loggers write nothing while the bar is still, so silence has to bring a repetition too. This
@@ -58,6 +59,8 @@ fn Feed.read_line(edit self, bytes: [u8], edit workout: Workout) {
       @last_bad_line = BadLine { number: @line_number, problem }
     }
 
+    // Somebody else is probably lifting, so the last lifter mustn't be given the sets.
+    if problem is :bad_name { workout.bring_up(roster.unnamed) }
     return
   }
 

@@ -38,6 +38,26 @@ test "a header may have units and numbered names" {
   expect after_lines([each("time (s), height (m)", "t,sensor1", "\u{feff}t,h")]) == (none, 0)
 }
 
+test "a lifter line with no good name is a bad line, even if it comes first" {
+  expect after_lines([each("lifter", "lifter Ana Maria")]) == (none, 1)
+}
+
+test "and it ends the set, so that nobody is credited wrongly" {
+  var feed = Feed.new(), workout = Workout.new(300, 20s, usual)
+  feed.receive(
+    news_of("lifter Ana\n0 1\n1 0.4\n2 1\nlifter B?n\n3 0.4\n4 1\n5 1"),
+    0s,
+    edit workout,
+  )
+  expect workout.sets.map(set => set.lifter) == [1, roster.unnamed] and feed.bad_line_count == 1
+}
+
+test "unless nobody was named anyway" {
+  var feed = Feed.new(), workout = Workout.new(300, 20s, usual)
+  feed.receive(news_of("0 1\n1 0.4\n2 1\nlifter B?n\n3 0.4\n4 1\n5 1"), 0s, edit workout)
+  expect workout.sets.map(set => set.reps.size) == [2]
+}
+
 test "silence finishes the last repetition, and then the set" {
   var feed = Feed.new(), workout = Workout.new(300, 20s, usual)
   feed.receive(news_of("0 1\n1 0.4\n2 1"), 5s, edit workout)

@@ -1,5 +1,6 @@
 // What one line of the log means.
 import ./motion { Height, Reading, Time }
+import ./name { Name }
 import ./weight { Weight }
 
 pub table Kind | title: Str {
@@ -7,25 +8,37 @@ pub table Kind | title: Str {
   work         | "work"
 }
 
-pub type Line = reading(Reading) | next_set(Kind, Weight) | comment
+pub type Line = reading(Reading) | next_set(Kind, Weight) | lifter(Name) | comment
 
 pub table Problem | message: Str {
   not_a_reading   | "expected seconds and meters"
   bad_time        | "the time isn't a count of seconds"
   bad_height      | "the height isn't within 10 meters"
   bad_load        | "expected a load in kilograms"
+  bad_name        | "expected a name"
 }
 
 const separators = ascii_set(", \t")
+const lifter_word = "lifter"
 const byte_order_mark = "\u{feff}"
 
-// Reads "12.34 1.402", "12.34,1.402", "warmup 60", "work 100", a blank line or a # comment.
+// Reads "12.34 1.402", "12.34,1.402", "warmup 60", "work 100", "lifter Ben", a blank line or a
+// # comment.
 pub fn parse(bytes: [u8]) -> Line {
   content = content_of(bytes)
   if content.is_empty() { return :comment }
 
-  text = content.utf8() else fail Problem.not_a_reading
-  fields = text.split_in(separators).filter(field => not field.is_empty())
+  text = content.utf8() else {
+    is_about_lifter = fields_of(content.utf8_lossy()).first() == lifter_word
+    fail if is_about_lifter { Problem.bad_name } else { Problem.not_a_reading }
+  }
+
+  fields = fields_of(text)
+  if fields.first() == lifter_word {
+    [_, given] = fields else fail Problem.bad_name
+    return :lifter(name.parse(given) else fail Problem.bad_name)
+  }
+
   [first, second] = fields else fail Problem.not_a_reading
   if Kind.from_name(first) is some(kind) {
     return :next_set(kind, weight.parse(second) else fail Problem.bad_load)
@@ -46,6 +59,10 @@ pub fn may_be_header(bytes: [u8]) -> Bool {
 
 fn content_of(line: [u8]) -> [u8] {
   (line.strip_prefix(byte_order_mark) else line).cut('#').0.trim()
+}
+
+fn fields_of(text: Str) -> List<Str> {
+  text.split_in(separators).filter(field => not field.is_empty())
 }
 
 fn parse_time(seconds: F64) -> Time? { Time.of(try (seconds * 1000.0).round().to_int()) }

@@ -157,6 +157,7 @@ pub fn Workout.apply(edit self, line: Line) {
       @end_set()
       @change_settings(@up, Settings { ..@settings(), next: Plan { kind, load } })
     }
+    :lifter(name) => @bring_up(@enroll(name))
     :comment => {}
   }
 }

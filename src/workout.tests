@@ -242,7 +242,7 @@ test "a set is today's for 6 hours, and through a restart of the logger's clock"
   expect workout.todays_sets().size == count and workout.sets.size == 1
 }
 
-fn Workout.call_up(edit self, text: Str) { @bring_up(@enroll(named(text))) }
+fn Workout.call_up(edit self, text: Str) { @apply(:lifter(named(text))) }
 
 test "a set belongs to whoever is up, and only their own are today's" {
   var workout = new_workout()
