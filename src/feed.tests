@@ -1,4 +1,4 @@
-import ./gym { usual }
+import ./gym { nobody }
 import ./lifter { Lifter }
 import ./motion { Reading }
 import ./steady { pull }
@@ -7,7 +7,7 @@ import ./weight { Weight }
 fn news_of(text: Str) -> News { News { lines: text.lines().map(line => copy line.bytes) } }
 
 test "a header is passed over, and other bad lines are counted and skipped" {
-  var feed = Feed.new(), workout = Workout.new(300, 20s, usual)
+  var feed = Feed.new(), workout = Workout.new(300, 20s, nobody)
   feed.receive(news_of("time,height\n0,1\n1,0.4\noops\n2,1000\n2,1\n3,1"), 0s, edit workout)
   expect feed.bad_line_count == 2
   expect feed.last_bad_line == BadLine { number: 5, problem: :bad_height }
@@ -16,7 +16,7 @@ test "a header is passed over, and other bad lines are counted and skipped" {
 
 // The next load and the count of bad lines, after these lines.
 fn after_lines(lines: [Text]) -> (Weight?, Size) {
-  var feed = Feed.new(), workout = Workout.new(300, 20s, usual)
+  var feed = Feed.new(), workout = Workout.new(300, 20s, nobody)
   feed.receive(News { lines: lines.map(line => copy line.bytes) }, 0s, edit workout)
   (workout.settings().next.load, feed.bad_line_count)
 }
@@ -43,7 +43,7 @@ test "a lifter line with no good name is a bad line, even if it comes first" {
 }
 
 test "and it ends the set, so that nobody is credited wrongly" {
-  var feed = Feed.new(), workout = Workout.new(300, 20s, usual)
+  var feed = Feed.new(), workout = Workout.new(300, 20s, nobody)
   feed.receive(
     news_of("lifter Ana\n0 1\n1 0.4\n2 1\nlifter B?n\n3 0.4\n4 1\n5 1"),
     0s,
@@ -53,13 +53,13 @@ test "and it ends the set, so that nobody is credited wrongly" {
 }
 
 test "unless nobody was named anyway" {
-  var feed = Feed.new(), workout = Workout.new(300, 20s, usual)
+  var feed = Feed.new(), workout = Workout.new(300, 20s, nobody)
   feed.receive(news_of("0 1\n1 0.4\n2 1\nlifter B?n\n3 0.4\n4 1\n5 1"), 0s, edit workout)
   expect workout.sets.map(set => set.reps.size) == [2]
 }
 
 test "silence finishes the last repetition, and then the set" {
-  var feed = Feed.new(), workout = Workout.new(300, 20s, usual)
+  var feed = Feed.new(), workout = Workout.new(300, 20s, nobody)
   feed.receive(news_of("0 1\n1 0.4\n2 1"), 5s, edit workout)
   feed.receive(News {}, 6s, edit workout)
   expect feed.status is :live and workout.rep_count() == 0
@@ -70,7 +70,7 @@ test "silence finishes the last repetition, and then the set" {
 }
 
 test "a stroke ends after 2 s of silence and a set after the rest, and no sooner" {
-  var feed = Feed.new(), workout = Workout.new(300, 20s, usual)
+  var feed = Feed.new(), workout = Workout.new(300, 20s, nobody)
   feed.receive(news_of("0 1\n1 0.4\n2 1"), 0s, edit workout)
   silence = each(1999ms, 2s, 19_999ms, 20s)
   feed.receive(News {}, silence, edit workout)
@@ -81,7 +81,7 @@ test "a stroke ends after 2 s of silence and a set after the rest, and no sooner
 type RestMs = Int where 1000 <= it <= 30_000
 
 test "whatever the rest, a lift that silence brings is in an open set for 2 s" (rest_ms: RestMs) {
-  var feed = Feed.new(), workout = Workout.new(300, Duration.from_ms(rest_ms), usual), shown_ms = 0
+  var feed = Feed.new(), workout = Workout.new(300, Duration.from_ms(rest_ms), nobody), shown_ms = 0
   feed.receive(news_of("0 1\n1 0.4\n2 1"), 0s, edit workout)
   for ms in 0..=30_000 by 50 {
     feed.receive(News {}, Duration.from_ms(ms), edit workout)
@@ -92,14 +92,14 @@ test "whatever the rest, a lift that silence brings is in an open set for 2 s" (
 }
 
 test "a log that has more to read isn't silent, even if no line has ended" {
-  var feed = Feed.new(), workout = Workout.new(300, 20s, usual)
+  var feed = Feed.new(), workout = Workout.new(300, 20s, nobody)
   feed.receive(news_of("0 1\n1 0.4\n2 1"), 0s, edit workout)
   feed.receive(News { has_more: true }, 30s, edit workout)
   expect feed.status is :catching_up and workout.rep_count() == 0
 }
 
 test "a rewritten log keeps today's sets, and no lift spans the two logs" {
-  var feed = Feed.new(), workout = Workout.new(300, 20s, usual)
+  var feed = Feed.new(), workout = Workout.new(300, 20s, nobody)
   feed.receive(news_of("0 1\n1 0.4\n2 1\n3 0.4"), 0s, edit workout)
   feed.receive(News { ..news_of("4 1\n5 1"), is_rewritten: true }, 1s, edit workout)
   expect workout.rep_count() == 1 and not workout.is_set_open
@@ -112,7 +112,7 @@ fn log_of(readings: [Reading]) -> News {
 
 // The logger is silent for 3 s at each cut, and then writes what it had kept back.
 fn in_batches(readings: [Reading], cuts: [Int]) -> Workout {
-  var feed = Feed.new(), workout = Workout.new(300, 20s, usual), done = 0, now = 0s
+  var feed = Feed.new(), workout = Workout.new(300, 20s, nobody), done = 0, now = 0s
   for cut in cuts + [readings.size] {
     feed.receive(log_of(readings[done..cut]), now, edit workout)
     (done, now) = (cut, now + 3s)

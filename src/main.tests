@@ -66,6 +66,8 @@ test "each option reaches the screen" {
     ("--cap=200", "80 kg at about"),
     ("--cap=200 --jump=30", "90 kg at about"),
     ("--cap=200 --target=0.8", "70 kg at about"),
+    ("--cap=74 --lifters=Ana:200,Ben", "80 kg at about"),
+    ("--cap=74 --lifters=Ben,Ana:200", "72.5 kg at about"),
     ("--cap=74 --bar=16", "73.5 kg at about"),
     ("--cap=74 --plates=20x3,1x2", "62 kg at about"),
   )
@@ -88,6 +90,12 @@ test "a bad option is refused" {
     each("--stop=0", "--stop=100", "--range=9", "--cap=0", "--target=0", "--rest=0s", "--plates=20")
   Env.arguments = ["bar.log", option]
   expect main() == 2
+}
+
+test "a bad list of lifters is refused, with a message" {
+  run_as_written()
+  Env.arguments = ["bar.log", "--lifters", each("Ana,ana", "Ana:0", "Maximiliano", "")]
+  expect main() == 2 and Log.lines.any(line => line.contains("--lifters takes"))
 }
 
 test "it takes a log or --demo, and not both" {

@@ -4,7 +4,7 @@ import ./advice { Target }
 import ./app { App }
 import ./demo
 import ./plates { Rack }
-import ./roster { Settings }
+import ./roster { Roster, Settings }
 import ./slowdown { Percent }
 import ./weight { Weight }
 import ./workout { Workout }
@@ -16,6 +16,7 @@ type Rest = Duration where it >= 1s, "has to be a second or more"
 pub data Options {
   log: cli.File?,  // has a line for each reading, with seconds and meters
   demo: Bool,  // watch a made-up session in place of a log
+  lifters: Text?,  // their names in turn order, each with any cap of their own, as in Ana:140,Ben
   stop: Percent = 20,  // call the set at this loss of speed
   range: Centimeters = 30,  // how far the bar has to rise for a repetition
   rest: Rest = 20s,  // a set ends after this long with no repetition
@@ -28,6 +29,7 @@ pub data Options {
 
 pub Options is cli.Cli {
   log as "LOG",
+  lifters as "--lifters LIST",
   stop as "--stop PERCENT",
   range as "--range CM",
   cap as "--cap KG",
@@ -41,9 +43,10 @@ pub fn Options.new_app(self) -> App {
   // The rules are kept with the coach's own settings.
   claim if succeeds {
     result.workout.range == 10 * @range
-      and result.workout.settings().stop_percent == @stop
+      and result.workout.roster.starting.stop_percent == @stop
       and result.workout.rest == @rest
-      and (result.goal().cap == @cap or (@demo and @cap is none))
+      and (result.workout.roster.starting.cap == @cap or (@demo and @cap is none))
+      and result.workout.roster == @roster(result.workout.roster.starting)
       and result.jump == @jump
       and result.rack.bar == @bar
       and plates.parse_stock(@plates) == result.rack.stock
@@ -52,13 +55,17 @@ pub fn Options.new_app(self) -> App {
   stock = plates.parse_stock(@plates)
     else fail cli.invalid("barslows", "--plates takes weights and counts, such as 20x4,10x2,2.5x2")
   cap = @cap else if @demo { some(demo.cap) } else { none }
+  lifters = @roster(Settings { stop_percent: @stop, target: @target, cap }) else fail cli.invalid(
+    "barslows",
+    "--lifters takes different names of 1 to 10 letters or digits, each with an optional cap from 0.01 to 1000, such as Ana:140,Ben",
+  )
   App {
-    workout: Workout.new(10 * @range, @rest, Settings {
-      stop_percent: @stop,
-      target: @target,
-      cap,
-    }),
+    workout: Workout.new(10 * @range, @rest, lifters),
     rack: Frozen.of(Rack.new(@bar, stock)),
     jump: @jump,
   }
+}
+
+fn Options.roster(self, starting: Settings) -> Roster? {
+  if @lifters is some(list) { Roster.parse(list, starting) } else { Roster.new(starting) }
 }

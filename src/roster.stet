@@ -32,6 +32,30 @@ pub fn Roster.new(starting: Settings) -> Roster {
   Roster { starting, members: [Member { name: none, settings: starting }] }
 }
 
+// Reads a list such as "Ana:140,Ben". Returns none if a name is bad or repeated, or a
+// cap is bad.
+pub fn Roster.parse(list: Str, starting: Settings) -> Roster? {
+  var roster = Roster.new(starting)
+  for entry in list.split(',') {
+    (given, cap) = entry.trim().cut(':')
+    lifter = try name.parse(given)
+    if roster.find(lifter) is not none { return none }
+
+    var settings = starting
+    if cap is some(text) { settings.cap = try weight.parse(text) }
+    roster.members.push(Member { name: lifter, settings })
+  }
+
+  roster
+}
+
+pub fn Roster.has_names(self) -> Bool { @members.size > 1 }
+
+// The first lifter follows the last, and follows `?` too.
+pub fn Roster.after(self, who: Who) -> Who {
+  if who + 1 < @members.size { who + 1 } else if @has_names() { 1 } else { unnamed }
+}
+
 // Finds the lifter with this name. A new one joins the end of the order.
 pub fn Roster.enroll(edit self, name: Name) -> Who {
   claim @members[result].name is some(known) and known.is_same(name)

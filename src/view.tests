@@ -1,6 +1,6 @@
 // A Session runs the view with no terminal.
 import ./follower { News }
-import ./gym { usual }
+import ./gym { nobody }
 import ./plates { Rack }
 import ./workout { Workout }
 
@@ -10,7 +10,7 @@ type Display { app: App, session: ui.Session, second: Int = 0 }
 fn Display.new(size: (Int, Int) = (80, 24)) -> Display {
   stock = plates.parse_stock("20x4,10x2,5x2,2.5x2") else panic("it's valid")
   app = App {
-    workout: Workout.new(300, 20s, usual),
+    workout: Workout.new(300, 20s, nobody),
     rack: Frozen.of(Rack.new(20, stock)),
     jump: 40,
   }
@@ -101,7 +101,7 @@ test "the last repetition is called even if the log can no longer be read" {
 
 test "a call that silence brings is shown even if the rest is short" {
   var display = Display.new()
-  display.app.workout = Workout.new(300, 2s, usual)
+  display.app.workout = Workout.new(300, 2s, nobody)
   display.log("0 1\n1 0.5\n2 1\n3 0.6\n4 1")
   display.app.receive(News {}, 2s)
   expect display.text().contains("STOP: rep 2")

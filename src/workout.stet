@@ -38,7 +38,7 @@ pub type Workout {
   pub readonly rest: Duration,
   pub readonly roster: Roster,
   // The next set to begin is this lifter's.
-  pub readonly up: Who = roster.unnamed,
+  pub readonly up: Who,
   // Everyone's, in the order that they were lifted.
   pub readonly sets: List<LiftSet> = [],
   // Whether the next repetition would join the last set.
@@ -117,8 +117,9 @@ proof fn follows_in_a_recording(all: [Detector], at: Int) {
   if at < found_by(earlier).size { follows_in_a_recording(earlier, at) }
 }
 
-pub fn Workout.new(range: Range, rest: Duration, starting: Settings) -> Workout {
-  Workout { range, rest, roster: Roster.new(starting) }
+// The first lifter is up, if there is one.
+pub fn Workout.new(range: Range, rest: Duration, take lifters: Roster) -> Workout {
+  Workout { range, rest, up: lifters.after(roster.unnamed), roster: lifters }
 }
 
 pub fn Workout.settings_of(self, who: Who) -> Settings { @roster.members[who].settings }

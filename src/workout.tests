@@ -1,9 +1,9 @@
-import ./gym { named, usual }
+import ./gym { named, nobody, usual }
 import ./lifter { Lifter }
 import ./motion
 import ./steady { Moves, press, pull }
 
-fn new_workout() -> Workout { Workout.new(300, 20s, usual) }
+fn new_workout() -> Workout { Workout.new(300, 20s, nobody) }
 
 fn Workout.read_all(edit self, readings: [Reading]) {
   for reading in readings { @apply(:reading(reading)) }
@@ -49,7 +49,7 @@ test "a slow lift that begins within the rest is in the set, and calls it" {
 test "a short rest doesn't end the set while the bar is stuck" {
   below_mm = each(100, 310)
   way_up: Moves = [(below_mm, 600), (0, 5500), (360 - below_mm, 500)]
-  var workout = Workout.new(300, 5s, usual)
+  var workout = Workout.new(300, 5s, nobody)
   workout.read_all(steady.readings(1400, press + [(-360, 1000)] + way_up))
   expect workout.rep_counts() == [2] and workout.sets[0].stop_call() == 1 and workout.is_set_open
 }
@@ -69,7 +69,7 @@ test "how long a lift takes never decides its set, or ends the set under it" (
 ) {
   wait_ms = 1000 * rest_seconds + late_ms - 1800
   way_up: Moves = [(stuck_at, 2 * stuck_at), (0, stuck_ms), (360 - stuck_at, 720 - 2 * stuck_at)]
-  var workout = Workout.new(300, Duration.from_seconds(rest_seconds), usual)
+  var workout = Workout.new(300, Duration.from_seconds(rest_seconds), nobody)
   is_in_time = late_ms.round_up(10) < 0
   for reading in steady.readings(1400, press + [(0, wait_ms), (-360, 1000)] + way_up) {
     workout.apply(:reading(reading))
@@ -88,7 +88,7 @@ test "a set ends during the rest, and a walk-out doesn't begin one" {
 test "a set ends on time unless the bar is left partway up, and then within 20 s" {
   (raised_mm, open_ms) = each((0, 5000), (40, 5000), (80, 12_600), (200, 22_200))
   for (after_ms, is_open) in [(open_ms - 100, true), (open_ms + 100, false)] {
-    var workout = Workout.new(300, 5s, usual)
+    var workout = Workout.new(300, 5s, nobody)
     readings = steady.readings(225, pull + [(raised_mm, 400), (0, 30_000)])
     workout.read_all(readings.filter(reading => reading.time <= 2000 + after_ms))
     expect workout.is_set_open == is_open
@@ -134,7 +134,7 @@ test "a lift that sticks is measured again even if its set ends meanwhile" {
   // The rest waits 10 s for a stuck bar.
   (ending, stuck_ms) = each(("a short rest", 11_000), ("the coach", 5000), ("the log", 5000))
   readings = steady.readings(225, pull + pull + [(400, 700), (0, stuck_ms), (150, 300)])
-  var workout = Workout.new(300, if ending == "a short rest" { 4s } else { 20s }, usual)
+  var workout = Workout.new(300, if ending == "a short rest" { 4s } else { 20s }, nobody)
   for reading in readings {
     workout.apply(:reading(reading))
     is_stuck = reading.time == 9000
