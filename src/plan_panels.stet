@@ -20,7 +20,14 @@ pub fn show(app: App) {
   }
 
   next = app.advice()
-  ui.panel("Suggested weight", height: :fixed(6), () => match next {
+  lifters = app.workout.roster
+  title = if lifters.label(app.workout.up) is some(up) {
+    "Suggested: {up}"
+  } else {
+    "Suggested weight"
+  }
+
+  ui.panel(title, height: :fixed(6), () => match next {
     :load(suggestion) => suggested_weight(suggestion, app.goal())
     :needs_cap => ui.text("Press c to set a cap first.", style: muted)
     :needs_warmups => ui.text("Warm up at two different loads first.", style: muted)
@@ -40,7 +47,8 @@ pub fn show(app: App) {
     shown = app.shown() else return
     first = max(shown + 1 - rows, 0)
     for at in first..min(first + rows, sets.size) {
-      ui.label(set_list.row(at, sets[at], columns), style: Style { reverse: at == shown })
+      row = set_list.row(at, sets[at], lifters.label(sets[at].lifter), columns)
+      ui.label(row, style: Style { reverse: at == shown })
     }
   }))
 }

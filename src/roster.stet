@@ -51,6 +51,11 @@ pub fn Roster.parse(list: Str, starting: Settings) -> Roster? {
 
 pub fn Roster.has_names(self) -> Bool { @members.size > 1 }
 
+// What to call a lifter. It's none until somebody has been named, since no names are shown then.
+pub fn Roster.label(self, who: Who) -> Text? {
+  if @has_names() { @members[who].name?.text else "?" } else { none }
+}
+
 // The first lifter follows the last, and follows `?` too.
 pub fn Roster.after(self, who: Who) -> Who {
   if who + 1 < @members.size { who + 1 } else if @has_names() { 1 } else { unnamed }

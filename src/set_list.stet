@@ -10,25 +10,39 @@ pub fn full_row(at: Int, set: LiftSet) -> Text {
   "{number(at)} {plan} {reps} {motion.format(set.best().speed())}{call(set)}"
 }
 
-// The fullest row that fits, so that the load, the count and the call are never cut off.
-pub fn row(at: Int, set: LiftSet, columns: Int) -> Text {
-  full = full_row(at, set)
-  if unicode.display_width(full) <= columns { return full }
-
-  "{number(at)} {details(set, columns - number(at).size - 1)}"
-}
-
-// If they don't fit, the unit is the first to go, and then the speed.
-fn details(set: LiftSet, columns: Int) -> Text {
-  (kind, load, reps) = (set.plan.kind.title, set.plan.load_text(), "×{set.reps.size}")
-  speed = motion.format(set.best().speed())
-  for shown in [load[..], load.trim_suffix(" kg")] {
-    text = "{kind} {shown} {reps} {speed}{call(set)}"
-    if unicode.display_width(text) <= columns { return text }
+// The fullest row that fits. The lifter's name gives way, so that the load, the count and the call
+// are never cut off.
+pub fn row(at: Int, set: LiftSet, lifter: Str?, columns: Int) -> Text {
+  room = columns - number(at).size - 1
+  name = lifter else {
+    full = full_row(at, set)
+    return if width(full) <= columns { full } else { "{number(at)} {details(set, room, room)}" }
   }
 
-  "{kind} {load.trim_suffix(" kg")} {reps}{call(set)}"
+  rest = details(set, room - width(name) - 1, room - width(initial(name)) - 1)
+  "{number(at)} {shorten(name, room - width(rest) - 1)} {rest}"
 }
+
+// An initial says more than an ellipsis, if there's only room for one of them.
+fn shorten(name: Str, columns: Int) -> Text {
+  unicode.truncate(name, columns, if columns > width(initial(name)) { "…" } else { "" })
+}
+
+fn initial(name: Str) -> Str { unicode.first_graphemes(name, 1) }
+
+// The unit is left out to fit `wanted` columns, and the speed only to fit the `most` there can be.
+fn details(set: LiftSet, wanted: Int, most: Int) -> Text {
+  (kind, load, reps) = (set.plan.kind.title, set.plan.load_text(), "×{set.reps.size}")
+  speed = motion.format(set.best().speed())
+  with_unit = "{kind} {load} {reps} {speed}{call(set)}"
+  if width(with_unit) <= wanted { return with_unit }
+
+  lifted = "{kind} {load.trim_suffix(" kg")} {reps}"
+  with_speed = "{lifted} {speed}{call(set)}"
+  if width(with_speed) <= most { with_speed } else { lifted + call(set) }
+}
+
+fn width(text: Str) -> Int { unicode.display_width(text) }
 
 fn number(at: Int) -> Text { "{at + 1}".pad_start(2) }
 

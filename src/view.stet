@@ -50,6 +50,10 @@ pub fn show(edit app: App) {
 fn lifting(app: App) {
   at = app.shown() else return welcome(app)
   set = app.workout.sets[at]
+  if app.workout.roster.label(set.lifter) is some(lifter) {
+    ui.label(lifter, style: Style { color: :cyan, bold: true })
+  }
+
   ui.row(() => {
     ui.label("Set {at + 1} · {set.plan.kind.title} · {set.plan.load_text()}", style: Style {
       bold: true,

@@ -1,0 +1,126 @@
+// Several lifters share the rack. These go through the whole screen, at 80 by 24.
+import ./follower { News }
+import ./gym { usual }
+import ./plates { Rack }
+import ./roster { Roster, Settings }
+import ./view
+import ./weight { Weight }
+import ./workout { Workout }
+
+// A running app, with a log that the test adds to.
+type Rig { app: App, session: ui.Session, ms: Int = 0 }
+
+// The other settings are the command line's defaults.
+fn Rig.new(lifters: Str? = none, cap: Weight? = none) -> Rig {
+  starting = Settings { ..usual, cap }
+  listed = if lifters is some(list) { Roster.parse(list, starting) } else { Roster.new(starting) }
+  stock = plates.parse_stock("25x4,20x4,15x2,10x2,5x2,2.5x2,1.25x2") else panic("it's valid")
+  app = App {
+    workout: Workout.new(300, 20s, listed else panic("the list is good")),
+    rack: Frozen.of(Rack.new(20, stock)),
+    jump: 20,
+  }
+
+  var rig = Rig { app, session: ui.Session.new((80, 24)) }
+  rig.reach(1.4, 0)
+  rig
+}
+
+fn Rig.log(edit self, line: Str) { @app.receive(News { lines: [copy line.bytes] }, 0s) }
+
+fn Rig.reach(edit self, meters: F64, ms: Int) {
+  @ms += ms
+  @log("{F64(@ms) / 1000.0} {meters}")
+}
+
+// A rise of 500, 600, 750, 1000 or 1250 ms gives 1.20, 1.00, 0.80, 0.60 or 0.48 m/s.
+fn Rig.squat(edit self, up_ms: Int) {
+  @reach(0.8, 1000)
+  @reach(1.4, up_ms)
+  @reach(1.4, 1000)
+}
+
+fn Rig.warm_up(edit self) {
+  for (lifter, load, up_ms) in [
+    ("Ana", 60, 600),
+    ("Ben", 40, 750),
+    ("Ana", 100, 750),
+    ("Ben", 60, 1000),
+  ] {
+    @log("lifter {lifter}")
+    @log("warmup {load}")
+    @squat(up_ms)
+  }
+}
+
+// Returns the text on the screen afterward.
+fn Rig.press(edit self, keys: Str) -> Text {
+  @session.send_keys(keys)
+  @session.render((edit provider) => with ui.View = edit provider { view.show(edit @app) }).text()
+}
+
+// Checks that each of `wanted` is on the screen after these keys.
+fn Rig.shows(edit self, keys: Str, wanted: [Str]) {
+  screen = @press(keys)
+  for text in wanted { expect screen.contains(text) }
+}
+
+// The rows in the list of sets.
+fn Rig.listed(edit self) -> List<Text> {
+  screen = @press("")
+  rows = (screen.cut_text("╭ Sets").1 else "").lines()
+  rows
+    .filter_map(row => row.split_text("│").get(1).map(cell => copy cell.trim()))
+    .filter(row => not row.is_empty())
+}
+
+const left = "\x1b[D"
+
+test "the list and the arrows go through everyone's sets, and the suggestion stays" {
+  var rig = Rig.new(cap: 200)
+  rig.warm_up()
+  expect rig.listed() == [
+    "1 Ana warm-up 60 kg ×1 1.00",
+    "2 Ben warm-up 40 kg ×1 0.80",
+    "3 Ana warm-up 100 kg ×1 0.80",
+    "4 Ben warm-up 60 kg ×1 0.60",
+  ]
+  expect rig.press("").starts_with("Ben ") and rig.press(left).starts_with("Ana ")
+  rig.shows("", ["Set 3 · warm-up · 100 kg", "Suggested: Ben ", "│70 kg at about 0.50 m/s"])
+}
+
+test "no names are shown until somebody is named, and earlier sets are then nobody's" {
+  var rig = Rig.new()
+  rig.log("warmup 60")
+  rig.squat(1000)
+  rig.log("lifter Ana Maria")
+  expect not rig.press("").contains("?") and rig.press("").starts_with("Set 1 ")
+  rig.log("lifter Ana")
+  expect rig.press("").starts_with("? ") and rig.listed() == ["1 ? warm-up 60 kg ×1 0.60"]
+}
+
+test "a lifter line straight after lockout ends the set, unless they're already up" {
+  (line, sets) = each(
+    ("lifter BEN", "1 Ana warm-up ? kg ×1 0.60, 2 Ben warm-up ? kg ×1 0.48"),
+    ("lifter ana", "1 Ana warm-up ? kg ×2 0.60 STOP"),
+  )
+
+  var rig = Rig.new("Ana,Ben")
+  rig.reach(0.8, 1000)
+  rig.reach(1.4, 1000)
+  rig.log(line)
+  rig.reach(1.4, 1000)
+  rig.squat(1250)
+  expect rig.listed().join(", ") == sets
+  expect rig.press("").contains("STOP: rep 2") == (line == "lifter ana")
+}
+
+test "a long name is whole over the bars and with the suggestion, and gives way in the list" {
+  (name, shortened) = each(("Alexandria", "Ale…"), ("李娜李娜李娜李娜李娜", "李…"))
+  var rig = Rig.new("{name},Ben")
+  rig.log("work 101.25")
+  for up_ms in List.filled(9, 1000) + [1250] { rig.squat(up_ms) }
+  expect rig.press("").starts_with("{name} ")
+  rig.shows("", ["Suggested: {name}", "Set 1 · work · 101.25 kg", "stop at -20%", "STOP: rep 10"])
+  expect rig.listed() == ["1 {shortened} work 101.25 ×10 0.60 STOP"]
+}
