@@ -5,13 +5,16 @@ import ./follower { News }
 import ./log_line { Kind }
 import ./motion { Speed }
 import ./plates { Loading, Rack }
-import ./roster { Settings }
+import ./roster { Settings, Who }
 import ./slowdown { Percent }
 import ./weight { Weight }
 import ./workout { Plan, Workout }
 
-// A question about a set names it, because another may begin while the coach is typing.
-pub type Question = next_load | load_of(Size) | stop_percent | cap | target
+// What a lifter has of their own, and the coach types in.
+pub type Setting = next_load | stop_percent | cap | target
+
+// A question names its lifter or its set, because the log may move on while the coach is typing.
+pub type Question = setting(Who, Setting) | load_of(Size)
 
 pub data Prompt { question: Question, typed: Text = "", is_refused: Bool = false }
 
@@ -108,6 +111,8 @@ fn other_kind(kind: Kind) -> Kind {
 
 pub fn App.ask(edit self, question: Question) { @prompt = Prompt { question } }
 
+pub fn App.ask_for(edit self, setting: Setting) { @ask(:setting(@workout.up, setting)) }
+
 // An answer that's refused stays on the screen, to be corrected.
 pub fn App.submit(edit self) {
   claim shows_new_call(old self, self)
@@ -118,32 +123,55 @@ pub fn App.submit(edit self) {
 }
 
 fn App.answer(edit self, question: Question, text: Str) -> Bool {
-  // The cap and the percentage become what the coach typed, and no other answer changes them.
-  claim @goal().cap
-    == if question is :cap and result { weight.parse(text) } else { (old self).goal().cap }
-  claim if question is :stop_percent and result {
-    parse_percent(text) == @workout.settings().stop_percent
-  } else {
-    @workout.settings().stop_percent == (old @workout).settings().stop_percent
+  // An answer changes the settings of the lifter that it was asked for, and nobody else's.
+  claim every who, member in old @workout.roster.members {
+    if question is :setting(asked, setting) and asked == who and result {
+      with_answer(member.settings, setting, text) == @workout.settings_of(who)
+    } else {
+      member.settings == @workout.settings_of(who)
+    }
   }
 
-  var settings = @workout.settings()
   match question {
-    :next_load => settings.next.load = weight.parse(text) else return false
+    :setting(who, setting) => {
+      settings = with_answer(@workout.settings_of(who), setting, text) else return false
+      @workout.change_settings(who, settings)
+
+      // It may call the set that's under way.
+      if setting is :stop_percent { @browsed = none }
+    }
     :load_of(at) => {
       load: Weight = weight.parse(text) else return false
       @workout.correct_plan(at, Plan { ..@workout.sets[at].plan, load })
     }
-    :stop_percent => {
-      settings.stop_percent = parse_percent(text) else return false
-      @browsed = none  // It may call the set that's under way.
-    }
-    :cap => settings.cap = weight.parse(text) else return false
-    :target => settings.target = parse_target(text) else return false
   }
 
-  @workout.change_settings(@workout.up, settings)
   true
+}
+
+fn with_answer(before: Settings, setting: Setting, text: Str) -> Settings? {
+  // The cap and the percentage become what the coach typed, and no other answer changes them.
+  claim if result is some(after) {
+    after.cap == if setting is :cap { weight.parse(text) } else { before.cap }
+  }
+
+  claim if result is some(after) {
+    if setting is :stop_percent {
+      parse_percent(text) == after.stop_percent
+    } else {
+      after.stop_percent == before.stop_percent
+    }
+  }
+
+  var after = before
+  match setting {
+    :next_load => after.next.load = try weight.parse(text)
+    :stop_percent => after.stop_percent = try parse_percent(text)
+    :cap => after.cap = try weight.parse(text)
+    :target => after.target = try parse_target(text)
+  }
+
+  after
 }
 
 fn parse_percent(text: Str) -> Percent? { Percent.of(try text.trim_suffix("%").to_int()) }

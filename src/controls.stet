@@ -50,11 +50,11 @@ fn keys(edit app: App) {
     }
   })
 
-  if ui.is_pressed(:char('l')) { app.ask(:next_load) }
+  if ui.is_pressed(:char('l')) { app.ask_for(:next_load) }
   if ui.is_pressed(:char('w')) { app.switch_next_kind() }
-  if ui.is_pressed(:char('s')) { app.ask(:stop_percent) }
-  if ui.is_pressed(:char('t')) { app.ask(:target) }
-  if ui.is_pressed(:char('c')) { app.ask(:cap) }
+  if ui.is_pressed(:char('s')) { app.ask_for(:stop_percent) }
+  if ui.is_pressed(:char('t')) { app.ask_for(:target) }
+  if ui.is_pressed(:char('c')) { app.ask_for(:cap) }
   if ui.is_pressed(:char('a')) { app.accept_advice() }
   if ui.is_pressed(:char(' ')) { app.workout.end_set() }
   if ui.is_pressed(:left) { app.show_earlier() }
@@ -91,18 +91,18 @@ fn prompt_row(edit app: App) {
 
 fn wording(question: Question) -> Text {
   match question {
-    :next_load => "Load for the next set (kg):"
+    :setting(_, :next_load) => "Load for the next set (kg):"
     :load_of(at) => "Load of set {at + 1} (kg):"
-    :stop_percent => "Stop when this much slower (%):"
-    :cap => "Never suggest more than (kg):"
-    :target => "Target speed (m/s):"
+    :setting(_, :stop_percent) => "Stop when this much slower (%):"
+    :setting(_, :cap) => "Never suggest more than (kg):"
+    :setting(_, :target) => "Target speed (m/s):"
   }
 }
 
 fn expected(question: Question) -> Str {
   match question {
-    :next_load | :load_of(_) | :cap => "Type a weight from 0.01 to 1000."
-    :stop_percent => "Type a whole number from 1 to 99."
-    :target => "Type a speed from 0.001 to 10."
+    :setting(_, :next_load | :cap) | :load_of(_) => "Type a weight from 0.01 to 1000."
+    :setting(_, :stop_percent) => "Type a whole number from 1 to 99."
+    :setting(_, :target) => "Type a speed from 0.001 to 10."
   }
 }

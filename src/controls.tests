@@ -124,3 +124,24 @@ test "a long name is whole over the bars and with the suggestion, and gives way 
   rig.shows("", ["Suggested: {name}", "Set 1 · work · 101.25 kg", "stop at -20%", "STOP: rep 10"])
   expect rig.listed() == ["1 {shortened} work 101.25 ×10 0.60 STOP"]
 }
+
+test "an answer that's being typed stays with the lifter it was asked for" {
+  var rig = Rig.new(cap: 200)
+  rig.warm_up()
+  rig.log("lifter Ana")
+  _ = rig.press("c90")
+  rig.log("lifter Ben")
+  rig.shows("\r", ["Suggested: Ben ", "c cap 200 kg", "│70 kg at about"])
+  rig.log("lifter Ana")
+  rig.shows("", ["Suggested: Ana ", "c cap 90 kg", "│90 kg at about 0.85"])
+}
+
+test "so a percentage that was meant for somebody else can't call my set" {
+  var rig = Rig.new(each(none, some("Ana")))
+  asked_for = rig.app.workout.up
+  _ = rig.press("s5")
+  rig.log("lifter Ben")
+  for up_ms in [1000, 1100] { rig.squat(up_ms) }
+  expect not rig.press("\r").contains("STOP") and rig.app.workout.settings().stop_percent == 20
+  expect rig.app.workout.settings_of(asked_for).stop_percent == 5
+}
