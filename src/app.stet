@@ -4,6 +4,7 @@ import ./feed { Feed }
 import ./follower { News }
 import ./log_line { Kind }
 import ./motion { Speed }
+import ./name
 import ./plates { Loading, Rack }
 import ./roster { Settings, Who }
 import ./slowdown { Percent }
@@ -14,7 +15,7 @@ import ./workout { Plan, Workout }
 pub type Setting = next_load | stop_percent | cap | target
 
 // A question names its lifter or its set, because the log may move on while the coach is typing.
-pub type Question = setting(Who, Setting) | load_of(Size)
+pub type Question = setting(Who, Setting) | load_of(Size) | who_is_up
 
 pub data Prompt { question: Question, typed: Text = "", is_refused: Bool = false }
 
@@ -90,6 +91,8 @@ pub fn App.show_later(edit self) {
   @browsed = if at + 2 < @workout.sets.size { at + 1 } else { none }
 }
 
+pub fn App.bring_up_next(edit self) { @workout.bring_up(@workout.roster.after(@workout.up)) }
+
 pub fn App.switch_next_kind(edit self) {
   var settings = @workout.settings()
   settings.next.kind = other_kind(settings.next.kind)
@@ -144,6 +147,7 @@ fn App.answer(edit self, question: Question, text: Str) -> Bool {
       load: Weight = weight.parse(text) else return false
       @workout.correct_plan(at, Plan { ..@workout.sets[at].plan, load })
     }
+    :who_is_up => @workout.apply(:lifter(name.parse(text) else return false))
   }
 
   true

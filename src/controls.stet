@@ -5,12 +5,17 @@ import ./app { App, Question }
 import ./motion
 import ./weight
 
+// A letter can be two columns wide, and the cursor needs one more.
+const name_columns = 21
+const number_columns = 9
+
 const key_style = Style { color: :cyan, bold: true }
 const warning = Style { color: :yellow, bold: true }
 
 pub fn show(edit app: App) {
-  ui.column(height: :fixed(2), () => {
+  ui.column(height: :fixed(3), () => {
     settings(app)
+    lifter_row(app)
     if app.prompt is none { keys(edit app) } else { prompt_row(edit app) }
   })
 }
@@ -30,6 +35,24 @@ fn settings(app: App) {
     hint("s", "stop at {own.stop_percent}%")
     hint("t", "target {motion.format(goal.target)} m/s")
     hint("c", "cap {cap}", if goal.cap is none or is_over_cap { warning } else { Style {} })
+  })
+}
+
+// While the coach is typing, it says who the answer is for, since somebody else may have come up.
+fn lifter_row(app: App) {
+  lifters = app.workout.roster
+  ui.row(gap: 2, () => {
+    if lifters.label(app.workout.up) is some(up) {
+      ui.label("{up} is up", style: Style { bold: true })
+    }
+
+    if app.prompt is none {
+      for (key, title) in [("tab", "next lifter"), ("n", "name lifter")] {
+        hint(key, title, Style { dim: true })
+      }
+    } else if app.prompt?.question is some(:setting(who, _)) and lifters.label(who) is some(asked) {
+      ui.label("This answer is for {asked}", style: key_style)
+    }
   })
 }
 
@@ -57,6 +80,8 @@ fn keys(edit app: App) {
   if ui.is_pressed(:char('c')) { app.ask_for(:cap) }
   if ui.is_pressed(:char('a')) { app.accept_advice() }
   if ui.is_pressed(:char(' ')) { app.workout.end_set() }
+  if ui.is_pressed(:tab) { app.bring_up_next() }
+  if ui.is_pressed(:char('n')) { app.ask(:who_is_up) }
   if ui.is_pressed(:left) { app.show_earlier() }
   if ui.is_pressed(:right) { app.show_later() }
   if ui.is_pressed(:char('L')) and app.shown() is some(at) { app.ask(:load_of(at)) }
@@ -77,7 +102,8 @@ fn prompt_row(edit app: App) {
   var is_submitted = false
   ui.row(gap: 1, () => {
     ui.label(wording(prompt.question), style: key_style)
-    is_submitted = ui.text_input("answer", edit prompt.typed, width: :fixed(9))
+    columns = if prompt.question is :who_is_up { name_columns } else { number_columns }
+    is_submitted = ui.text_input("answer", edit prompt.typed, width: :fixed(columns))
     if prompt.is_refused {
       ui.label(expected(prompt.question), style: warning)
     } else {
@@ -96,6 +122,7 @@ fn wording(question: Question) -> Text {
     :setting(_, :stop_percent) => "Stop when this much slower (%):"
     :setting(_, :cap) => "Never suggest more than (kg):"
     :setting(_, :target) => "Target speed (m/s):"
+    :who_is_up => "Lifter who's up:"
   }
 }
 
@@ -104,5 +131,6 @@ fn expected(question: Question) -> Str {
     :setting(_, :next_load | :cap) | :load_of(_) => "Type a weight from 0.01 to 1000."
     :setting(_, :stop_percent) => "Type a whole number from 1 to 99."
     :setting(_, :target) => "Type a speed from 0.001 to 10."
+    :who_is_up => "Type 1 to 10 letters or digits."
   }
 }

@@ -74,6 +74,7 @@ fn Rig.listed(edit self) -> List<Text> {
     .filter(row => not row.is_empty())
 }
 
+const tab = "\t"
 const left = "\x1b[D"
 
 test "the list and the arrows go through everyone's sets, and the suggestion stays" {
@@ -128,12 +129,11 @@ test "a long name is whole over the bars and with the suggestion, and gives way 
 test "an answer that's being typed stays with the lifter it was asked for" {
   var rig = Rig.new(cap: 200)
   rig.warm_up()
-  rig.log("lifter Ana")
-  _ = rig.press("c90")
+  _ = rig.press(tab + "c90")
   rig.log("lifter Ben")
+  rig.shows("", ["Ben is up  This answer is for Ana"])
   rig.shows("\r", ["Suggested: Ben ", "c cap 200 kg", "│70 kg at about"])
-  rig.log("lifter Ana")
-  rig.shows("", ["Suggested: Ana ", "c cap 90 kg", "│90 kg at about 0.85"])
+  rig.shows(tab, ["Suggested: Ana ", "c cap 90 kg", "│90 kg at about 0.85"])
 }
 
 test "so a percentage that was meant for somebody else can't call my set" {
@@ -144,4 +144,68 @@ test "so a percentage that was meant for somebody else can't call my set" {
   for up_ms in [1000, 1100] { rig.squat(up_ms) }
   expect not rig.press("\r").contains("STOP") and rig.app.workout.settings().stop_percent == 20
   expect rig.app.workout.settings_of(asked_for).stop_percent == 5
+}
+
+test "each lifter has their own suggestion and their own next set" {
+  var rig = Rig.new(cap: 200)
+  rig.warm_up()
+  rig.shows("", [
+    "Ben is up",
+    "│70 kg at about 0.50",
+    "held to the 0.50 m/s target",
+    "each side: 25 ",
+  ])
+  rig.shows(tab, ["Ana is up", "│120 kg at about 0.70", "held to a 20 kg jump"])
+  rig.shows("aw", ["l next 120 kg  w work"])
+  rig.shows(tab, ["Ben is up", "l next 60 kg  w warm-up"])
+  rig.shows(tab, ["Ana is up", "l next 120 kg  w work"])
+}
+
+test "each lifter has their own cap" {
+  var rig = Rig.new("Ana:111,Ben")
+  rig.warm_up()
+  rig.shows("", ["Suggested: Ben ", "Press c to set a cap"])
+  rig.shows("c65\r", ["│65 kg at about 0.55"])
+  rig.shows(tab, ["Suggested: Ana ", "│110 kg at about 0.75", "held to the cap"])
+}
+
+test "a new lifter has the command line's settings, and joins the end of the order" {
+  var rig = Rig.new(cap: 200)
+  rig.warm_up()
+  for line in ["lifter Ana Maria", "warmup 80"] { rig.log(line) }
+  rig.squat(500)
+  rig.shows("s30\rt0.7\rc90\rw", ["? is up", "l next 80 kg  w work  s stop at 30%  t target 0.70"])
+  rig.log("lifter José")
+  rig.shows("", ["1 bad line", "5 ? warm-up 80 kg ×1 1.20", "José is up"])
+  rig.shows("", ["l next ? kg  w warm-up  s stop at 20%  t target 0.50 m/s  c cap 200 kg"])
+  rig.shows(tab, ["Ana is up", "│120 kg at about"])
+  rig.shows(tab, ["Ben is up", "│70 kg at about"])
+  rig.shows(tab, ["José is up"])
+  rig.log("lifter ?")
+  rig.shows("", ["? is up", "l next 80 kg  w work"])
+  rig.shows(tab, ["Ana is up"])
+}
+
+test "n asks who's up, and refuses a bad name" {
+  var rig = Rig.new("Ana,Ben")
+  rig.shows("", ["Ana is up  tab next lifter  n name lifter"])
+  rig.shows("nBEN\r", ["Ben is up"])
+  rig.shows("nJosé\r", ["José is up"])
+  bad = each("", "?", "Ana Maria", "Maximiliano")
+  rig.shows("n{bad}\r", ["José is up", "Type 1 to 10 letters or digits."])
+  expect rig.app.workout.roster.members.size == 4
+}
+
+test "choosing whoever is already up doesn't end their set" {
+  (lifters, keys) = each<(Str?, Str)>((none, tab), ("Ana", tab), ("Ana,Ben", "nana\r"))
+  var rig = Rig.new(lifters)
+  rig.squat(1000)
+  _ = rig.press(keys)
+  rig.squat(1250)
+  rig.shows("", ["STOP: rep 2"])
+}
+
+test "Tab waits while the coach is typing" {
+  var rig = Rig.new("Ana,Ben")
+  rig.shows("l6{tab}0\r", ["Ana is up", "l next 60 kg"])
 }

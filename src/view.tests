@@ -261,7 +261,26 @@ test "nor is a call in a rewritten log, even if its set looks just like the last
 type Step = key(u8) | lift | slow_lift
 
 test "no keys or lifts make it panic" (steps: List<Step>) {
-  keys = ["l", "w", "s", "t", "c", "a", " ", "L", "W", "1", "50", ".", "\r", left, right, escape]
+  keys = [
+    "l",
+    "w",
+    "s",
+    "t",
+    "c",
+    "a",
+    " ",
+    "L",
+    "W",
+    "1",
+    "50",
+    ".",
+    "\r",
+    left,
+    right,
+    escape,
+    "\t",
+    "n",
+  ]
   var display = Display.new()
   for step in steps {
     match step {
