@@ -15,7 +15,7 @@ import ./workout { Plan, Workout }
 pub type Setting = next_load | stop_percent | cap | target
 
 // A question names its lifter or its set, because the log may move on while the coach is typing.
-pub type Question = setting(Who, Setting) | load_of(Size) | who_is_up
+pub type Question = setting(Who, Setting) | load_of(Size) | lifter_of(Size) | who_is_up
 
 pub data Prompt { question: Question, typed: Text = "", is_refused: Bool = false }
 
@@ -146,6 +146,13 @@ fn App.answer(edit self, question: Question, text: Str) -> Bool {
     :load_of(at) => {
       load: Weight = weight.parse(text) else return false
       @workout.correct_plan(at, Plan { ..@workout.sets[at].plan, load })
+    }
+    :lifter_of(at) => {
+      who = @workout.enroll(name.parse(text) else return false)
+      @workout.correct_lifter(at, who)
+
+      // Their percentage may call it.
+      if @workout.is_under_way(at) { @browsed = none }
     }
     :who_is_up => @workout.apply(:lifter(name.parse(text) else return false))
   }

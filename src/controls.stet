@@ -47,7 +47,7 @@ fn lifter_row(app: App) {
     }
 
     if app.prompt is none {
-      for (key, title) in [("tab", "next lifter"), ("n", "name lifter")] {
+      for (key, title) in [("tab", "next lifter"), ("n", "name lifter"), ("N", "fix lifter")] {
         hint(key, title, Style { dim: true })
       }
     } else if app.prompt?.question is some(:setting(who, _)) and lifters.label(who) is some(asked) {
@@ -86,6 +86,7 @@ fn keys(edit app: App) {
   if ui.is_pressed(:right) { app.show_later() }
   if ui.is_pressed(:char('L')) and app.shown() is some(at) { app.ask(:load_of(at)) }
   if ui.is_pressed(:char('W')) { app.switch_shown_kind() }
+  if ui.is_pressed(:char('N')) and app.shown() is some(at) { app.ask(:lifter_of(at)) }
   if ui.is_pressed(:char('q')) { ui.quit() }
 }
 
@@ -102,7 +103,12 @@ fn prompt_row(edit app: App) {
   var is_submitted = false
   ui.row(gap: 1, () => {
     ui.label(wording(prompt.question), style: key_style)
-    columns = if prompt.question is :who_is_up { name_columns } else { number_columns }
+    columns = if prompt.question is :who_is_up | :lifter_of(_) {
+      name_columns
+    } else {
+      number_columns
+    }
+
     is_submitted = ui.text_input("answer", edit prompt.typed, width: :fixed(columns))
     if prompt.is_refused {
       ui.label(expected(prompt.question), style: warning)
@@ -122,6 +128,7 @@ fn wording(question: Question) -> Text {
     :setting(_, :stop_percent) => "Stop when this much slower (%):"
     :setting(_, :cap) => "Never suggest more than (kg):"
     :setting(_, :target) => "Target speed (m/s):"
+    :lifter_of(at) => "Lifter of set {at + 1}:"
     :who_is_up => "Lifter who's up:"
   }
 }
@@ -131,6 +138,6 @@ fn expected(question: Question) -> Str {
     :setting(_, :next_load | :cap) | :load_of(_) => "Type a weight from 0.01 to 1000."
     :setting(_, :stop_percent) => "Type a whole number from 1 to 99."
     :setting(_, :target) => "Type a speed from 0.001 to 10."
-    :who_is_up => "Type 1 to 10 letters or digits."
+    :who_is_up | :lifter_of(_) => "Type 1 to 10 letters or digits."
   }
 }

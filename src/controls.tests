@@ -188,7 +188,7 @@ test "a new lifter has the command line's settings, and joins the end of the ord
 
 test "n asks who's up, and refuses a bad name" {
   var rig = Rig.new("Ana,Ben")
-  rig.shows("", ["Ana is up  tab next lifter  n name lifter"])
+  rig.shows("", ["Ana is up  tab next lifter  n name lifter  N fix lifter"])
   rig.shows("nBEN\r", ["Ben is up"])
   rig.shows("nJosé\r", ["José is up"])
   bad = each("", "?", "Ana Maria", "Maximiliano")
@@ -208,4 +208,52 @@ test "choosing whoever is already up doesn't end their set" {
 test "Tab waits while the coach is typing" {
   var rig = Rig.new("Ana,Ben")
   rig.shows("l6{tab}0\r", ["Ana is up", "l next 60 kg"])
+}
+
+// Ben stops at 30%, and has slowed by Ana's 20%.
+fn under_the_wrong_name() -> Rig {
+  var rig = Rig.new("Ana,Ben")
+  _ = rig.press(tab + "s30\rl80\rw")
+  for up_ms in [1000, 1250] { rig.squat(up_ms) }
+  expect not rig.press("").contains("STOP")
+  rig
+}
+
+test "a set under way that's corrected stays open, and is judged by its new lifter" {
+  var rig = under_the_wrong_name()
+  rig.shows("NAna\r", ["STOP: rep 2", "stop at -20%", "Ana is up", "l next ? kg  w warm-up"])
+  rig.squat(1000)
+  expect rig.listed() == ["1 Ana work 80 kg ×3 0.60 STOP"]
+}
+
+test "a finished set that's corrected keeps its percentage and its call" {
+  var rig = under_the_wrong_name()
+  rig.shows(" NAna\r", ["stop at -30%", "Ben is up"])
+  expect rig.listed() == ["1 Ana work 80 kg ×2 0.60"]
+}
+
+test "a correction stays with its set, even if another has begun" {
+  var rig = under_the_wrong_name()
+  _ = rig.press("NAna")
+  rig.log("work 90")
+  rig.squat(1000)
+  rig.shows("\r", ["Ben is up"])
+  expect rig.listed() == ["1 Ana work 80 kg ×2 0.60", "2 Ben work 90 kg ×1 0.60"]
+}
+
+test "both suggestions follow a correction" {
+  var rig = Rig.new(cap: 200)
+  rig.warm_up()
+  rig.shows(" NAna\r", ["4 Ana warm-up 60 kg", "Ben is up", "Warm up at two different loads"])
+  rig.shows(tab, ["Ana is up", "│120 kg at about"])
+  rig.shows(tab + "NBen\r", ["Ben is up", "│70 kg at about"])
+}
+
+test "N takes names as n does, for whichever set is shown" {
+  var rig = Rig.new(cap: 200)
+  expect not rig.press("N").contains("Lifter of set")
+  rig.warm_up()
+  rig.shows(left + "N?\r", ["Lifter of set 3:", "Type 1 to 10 letters or digits."])
+  rig.shows("\x7fJosé\r", ["3 José warm-up 100 kg", "Set 3 ", "Ben is up"])
+  rig.shows(tab, ["José is up"])
 }

@@ -280,6 +280,7 @@ test "no keys or lifts make it panic" (steps: List<Step>) {
     escape,
     "\t",
     "n",
+    "N",
   ]
   var display = Display.new()
   for step in steps {

@@ -299,3 +299,31 @@ pub fn Workout.correct_plan(edit self, set: Size, plan: Plan) {
 
   @sets[set].plan = plan
 }
+
+// A set that's under way stays open, so its new lifter comes up, and their percentage judges it.
+pub fn Workout.correct_lifter(edit self, set: Size, who: Who) {
+  require set < @sets.size and who < @roster.members.size
+  spec before = (old @sets)[set]
+  claim if old @is_set_open and set == (old @sets).size - 1 {
+    @up == who
+      and @sets[set]
+        == LiftSet { ..before, lifter: who, stop_percent: @settings_of(who).stop_percent }
+  } else {
+    @up == old @up and @sets[set] == LiftSet { ..before, lifter: who }
+  }
+
+  // Nothing else changes.
+  claim @roster == old @roster
+    and @is_set_open == old @is_set_open
+    and @sets.size == (old @sets).size
+  claim every at, other in old @sets { at == set or @sets[at] == other }
+
+  is_under_way = @is_under_way(set)
+  @sets[set].lifter = who
+  if is_under_way {
+    @up = who
+    @sets[set].stop_percent = @roster.members[who].settings.stop_percent
+  }
+}
+
+pub fn Workout.is_under_way(self, set: Size) -> Bool { @is_set_open and set == @sets.size - 1 }
