@@ -68,7 +68,7 @@ fn main() -> u8 {
 
   // Nothing is saved, so this leaves the coach a record of the day.
   state.app.workout.end_set()
-  for at, set in state.app.workout.sets { Console.print(set_list.full_row(at, set)) }
+  for line in set_list.record(state.app.workout) { Console.print(line) }
 
   match ending {
     :quit => 0

@@ -28,6 +28,43 @@ test "a repetition that ends just before q is in the sets that are printed" {
   expect main() == 0 and Stdout.out.ends_with(" 1 work      100 kg ×2  0.50 STOP\n")
 }
 
+// What the program printed after it left the full screen.
+fn printed() -> List<Text> {
+  after = Stdout.out.cut_bytes("\x1b[?1049l").1 else panic("it left the full screen")
+  after.utf8_lossy().lines().map(line => copy line)
+}
+
+test "the sets are printed under each lifter's name, in turn order, with ? last" {
+  run_as_written()
+  var log = "0 1.4\n"
+  for at, (lifter, load, up_seconds) in [
+    ("Ana", 60, 0.6),
+    ("Ben", 40, 0.75),
+    ("Ana", 100, 0.75),
+    ("Ben", 60, 1.0),
+    ("Ana Maria", 80, 0.5),
+  ] {
+    bottom = 3.0 * F64(at) + 1.0
+    log.add("lifter {lifter}\nwarmup {load}\n")
+    log.add("{bottom} 0.8\n{bottom + up_seconds} 1.4\n{bottom + 2.0} 1.4\n")
+  }
+
+  ana = "Ana\n 1 warm-up    60 kg ×1  1.00\n 3 warm-up   100 kg ×1  0.80\n"
+  ben = "Ben\n 2 warm-up    40 kg ×1  0.80\n 4 warm-up    60 kg ×1  0.60\n"
+  (option, named) = each(("--cap=200", ana + ben), ("--lifters=Cy,Ben", ben + ana))
+  Env.arguments = ["bar.log", option]
+  Fs.files["bar.log"] = concat([log, "lifter José\n"])
+  Stdin.after(1s, "q")
+  expect main() == 0 and printed().join("\n") == named + "?\n 5 warm-up    80 kg ×1  1.20"
+}
+
+test "if nobody was named, only the sets are printed, with nothing squeezed" {
+  run_as_written()
+  Fs.files["bar.log"] = copy "lifter ?\nwork 101.25\n0 1\n1 0.5\n2 1\n3 0.6\n4 1\n".bytes
+  Stdin.after(1s, "\tq")
+  expect main() == 0 and printed() == [" 1 work    101.25 kg ×2  0.50 STOP"]
+}
+
 // The warm-ups are on a line that reaches 0.5 m/s at 100 kg. The last repetition begins 3 s after
 // the one before, and is a tenth slower.
 const warmups = """

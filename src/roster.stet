@@ -56,6 +56,8 @@ pub fn Roster.label(self, who: Who) -> Text? {
   if @has_names() { @members[who].name?.text else "?" } else { none }
 }
 
+pub fn Roster.turn_order(self) -> List<Who> { List.filled_by(@members.size - 1, i => i + 1) }
+
 // The first lifter follows the last, and follows `?` too.
 pub fn Roster.after(self, who: Who) -> Who {
   if who + 1 < @members.size { who + 1 } else if @has_names() { 1 } else { unnamed }

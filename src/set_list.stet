@@ -1,10 +1,26 @@
 // The sets as rows of text, for the list on the screen and for the record that's printed.
 import unicode
 import ./motion
-import ./workout { LiftSet }
+import ./roster
+import ./workout { LiftSet, Workout }
+
+// Each lifter's sets under their name, in turn order, with `?` last.
+pub fn record(workout: Workout) -> List<Text> {
+  var rows = List.filled(workout.roster.members.size, List<Text>())
+  for at, set in workout.sets { rows[set.lifter].push(full_row(at, set)) }
+
+  var lines = List<Text>()
+  for who in workout.roster.turn_order() + [roster.unnamed] {
+    if rows[who].is_empty() { continue }
+    if workout.roster.label(who) is some(lifter) { lines.push(lifter) }
+    lines.extend(rows[who])
+  }
+
+  lines
+}
 
 // Its columns line up with those of the other sets.
-pub fn full_row(at: Int, set: LiftSet) -> Text {
+fn full_row(at: Int, set: LiftSet) -> Text {
   plan = "{set.plan.kind.title.pad_end(7)} {set.plan.load_text().pad_start(8)}"
   reps = "×{set.reps.size}".pad_end(3)
   "{number(at)} {plan} {reps} {motion.format(set.best().speed())}{call(set)}"
