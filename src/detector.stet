@@ -33,6 +33,8 @@ type Ascent {
   // What `Detector.peak` was when this ascent began.
   peak_before: Reading?,
   is_counted: Bool = false,
+  // The lifter has changed since it was counted.
+  is_handed_over: Bool = false,
 }
 
 pub type Detector {
@@ -150,6 +152,13 @@ spec fn is_still_up(paused: Rise, stroke: Rise, range: Int) -> Bool {
     and stroke.end.height - stroke.start.height < range
 }
 
+// Once the last lifter's repetition is back at the top and has stopped, the next rise isn't theirs.
+spec fn is_left_behind(paused: Ascent, stroke: Rise, detector: Detector) -> Bool {
+  paused.is_handed_over
+    and detector.lowerings.is_back_at_top(paused.rise)
+    and stroke.start != paused.rise.end
+}
+
 // Whatever is reported is the ascent that those rules are about.
 spec fn is_ascent(finding: Finding?, detector: Detector) -> Bool {
   if finding is some(:counted(rep) | :extended(rep)) { detector.ascent?.rise == rep }
@@ -214,6 +223,16 @@ pub fn Detector.judge_so_far(edit self) -> Finding? {
   if ascent.is_counted or ascent.is_repetition(@range) { @advance(finder, stroke) } else { none }
 }
 
+// Call it when the lifter changes, since people differ in height. A lift that's still under way is
+// followed to its end.
+pub fn Detector.hand_over(edit self) {
+  claim @range == old @range and @latest() == old @latest() and @seen == old @seen
+  claim @reps == old @reps
+
+  @lowerings.lockout = none
+  if edit @ascent is some(ascent) { ascent.is_handed_over = ascent.is_counted }
+}
+
 // Moves on to the finder's next state, with the stroke that it found on the way there.
 fn Detector.advance(edit self, finder: strokes.Finder, found: Rise?) -> Finding? {
   proved require finder.is_within(@seen) and strokes.is_step(@finder, found, finder, @seen)
@@ -225,6 +244,7 @@ fn Detector.advance(edit self, finder: strokes.Finder, found: Rise?) -> Finding?
   // A lift that crawls or sticks is timed from where it began, with all the time that it lost.
   claim if found is some(stroke)
       and old @ascent is some(paused)
+      and not is_left_behind(paused, stroke, old self)
       and goes_on(paused.rise, stroke, old self) {
     @ascent is some(whole)
       and whole.rise.start == paused.rise.start
@@ -234,8 +254,16 @@ fn Detector.advance(edit self, finder: strokes.Finder, found: Rise?) -> Finding?
   // Nor does a short rise make it lose what it has done so far.
   claim if found is some(stroke)
       and old @ascent is some(paused)
+      and not is_left_behind(paused, stroke, old self)
       and is_still_up(paused.rise, stroke, @range) {
     @ascent is some(kept) and kept.rise.start == paused.rise.start
+  }
+
+  // The next lifter can't make a finished repetition slower.
+  claim if found is some(stroke)
+      and old @ascent is some(paused)
+      and is_left_behind(paused, stroke, old self) {
+    result is not some(:extended(_))
   }
 
   var finding: Finding? = none
@@ -252,7 +280,7 @@ fn Detector.advance(edit self, finder: strokes.Finder, found: Rise?) -> Finding?
 
     if ascent.is_counted {
       (@peak, @highest) = (stroke.end, higher(stroke.end, finder.latest))
-      @lowerings.lockout = stroke.end
+      if not ascent.is_handed_over { @lowerings.lockout = stroke.end }
     }
 
     @ascent = ascent
@@ -267,6 +295,11 @@ fn Detector.advance(edit self, finder: strokes.Finder, found: Rise?) -> Finding?
 fn Detector.ascent_with(self, stroke: Rise) -> Ascent? {
   fresh = Ascent { rise: stroke, peak_before: @peak }
   paused = @ascent else return fresh
+
+  // After a finished repetition, a rise that doesn't run straight on from it is the next lifter's.
+  is_finished = paused.is_handed_over and @lowerings.has_reached_top(paused.rise)
+  if is_finished and stroke.start != paused.rise.end { return fresh }
+
   match @link(paused.rise, stroke) {
     :resumes => Ascent { ..paused, rise: Rise { start: paused.rise.start, end: stroke.end } }
     :fidgets => none

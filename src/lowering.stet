@@ -17,7 +17,7 @@ pub type Watcher {
   // A shorter drop may be the bar going into the rack, or coming back from a bounce.
   shortest_mm: Int,
   last: Lowering? = none,
-  // Where the last repetition ended.
+  // Where the last repetition ended, unless that was somebody else's.
   pub lockout: Reading? = none,
 }
 
@@ -61,6 +61,20 @@ pub fn Watcher.was_stuck(self, paused: Rise, resumed: Reading) -> Bool {
   last.bottom.height + margin_mm <= paused.end.height <= last.top - margin_mm
     and paused.start.time - last.bottom.time <= longest_stop_ms
     and resumed.time - paused.end.time <= longest_stop_ms
+}
+
+// Whether `lift` came back up to within 4.5 cm of the top of the lowering just before it.
+pub fn Watcher.has_reached_top(self, lift: Rise) -> Bool {
+  claim result == @is_back_at_top(lift)
+
+  last = @last else return false
+  lift.end.height > last.top - margin_mm and lift.start.time - last.bottom.time <= longest_stop_ms
+}
+
+pub spec fn Watcher.is_back_at_top(self, lift: Rise) -> Bool {
+  @last is some(last)
+    and last.top - lift.end.height < 45
+    and lift.start.time - last.bottom.time <= 10_000
 }
 
 fn flip(reading: Reading) -> Reading { Reading { ..reading, height: -reading.height } }

@@ -291,6 +291,7 @@ pub fn Workout.bring_up(edit self, who: Who) {
 
   if who == @up { return }
   @end_set()
+  if edit @recording is some(recording) { recording.detector.hand_over() }
   @up = who
 }
 

@@ -341,3 +341,45 @@ test "no lines make it panic" (lines: List<Line>) {
   var workout = new_workout()
   for line in lines { workout.apply(line) }
 }
+
+const squat: Moves = [(-600, 1000), (600, 1000), (0, 1000)]
+
+// The log names Ben this long after it starts, and its first move is 1 s in.
+fn handed_over(from: Int, moves: Moves, at_ms: Int) -> Workout {
+  var workout = new_workout()
+  workout.call_up("Ana")
+  for reading in steady.readings(from, moves) {
+    workout.apply(:reading(reading))
+    if reading.time == at_ms { workout.call_up("Ben") }
+  }
+
+  workout
+}
+
+// How many milliseconds each repetition took, in each set.
+fn Workout.durations(self) -> List<List<Int>> {
+  @sets.map(set => set.reps.map(rep => rep.duration()))
+}
+
+test "a taller lifter's unrack isn't timed with the last lifter's repetition" {
+  changeover: Moves = [(-50, 300), (0, 4000), (180, 600), (0, 2000)]
+  workout = handed_over(1400, squat + squat + changeover + squat, each(5900, 6000, 6100, 9000))
+  expect workout.durations() == [[1000, 1000], [1000]] and workout.sets[0].stop_call() is none
+}
+
+test "a shorter lifter's lockout doesn't hide my sticking, and call my next repetition" {
+  sticking: Moves = [(-600, 1000), (520, 600), (0, 1000), (80, 200), (0, 1000)]
+  workout = handed_over(1400, squat + [(90, 400), (0, 2000)] + sticking + squat, each(2900, 4000))
+  expect workout.durations() == [[1000], [1800, 1000]] and workout.sets[1].stop_call() is none
+}
+
+test "nor does a taller one's make my racking look like sticking" {
+  workout = handed_over(1400, squat + [(-90, 400), (0, 2000)] + squat + [(60, 300)], 4000)
+  expect workout.durations() == [[1000], [1000]]
+}
+
+test "a lift that's stuck when the lifter changes is still one, and is timed in full" {
+  (before, at_ms) = each<(Moves, Int)>(([], 3000), (pull, 6000))
+  workout = handed_over(225, before + [(400, 700), (0, 3000), (150, 300)], at_ms)
+  expect workout.sets.size == 1 and workout.sets[0].last_rep().duration() == 4000
+}
