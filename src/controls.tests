@@ -1,8 +1,10 @@
 // Several lifters share the rack. These go through the whole screen, at 80 by 24.
+import ./advice { Advice }
 import ./follower { News }
 import ./gym { usual }
 import ./plates { Rack }
 import ./roster { Roster, Settings }
+import ./set_list
 import ./view
 import ./weight { Weight }
 import ./workout { Workout }
@@ -76,6 +78,7 @@ fn Rig.listed(edit self) -> List<Text> {
 
 const tab = "\t"
 const left = "\x1b[D"
+const right = "\x1b[C"
 
 test "the list and the arrows go through everyone's sets, and the suggestion stays" {
   var rig = Rig.new(cap: 200)
@@ -256,4 +259,174 @@ test "N takes names as n does, for whichever set is shown" {
   rig.shows(left + "N?\r", ["Lifter of set 3:", "Type 1 to 10 letters or digits."])
   rig.shows("\x7fJosé\r", ["3 José warm-up 100 kg", "Set 3 ", "Ben is up"])
   rig.shows(tab, ["José is up"])
+}
+
+table Person | typed: Str {
+  ana        | "Ana"
+  ben        | "Ben"
+  cy         | "Cy"
+}
+
+type Tens = Int where 1 <= it <= 12
+type Pace = Int where 5 <= it <= 12
+
+type Turn =
+  | squat(Pace)
+  | announce(is_work: Bool, load: Tens)
+  | set_percent(Tens)
+  | set_cap(Tens)
+  | space
+  | next_lifter
+  | type_name(Person)
+  | log_name(Person)
+  | log_bad_name
+  | correct(sets_back: u8, Person)
+
+data Own { kind: Text = "warmup", load: Int? = none, percent: Int = 20, cap: Int = 200 }
+data Lifted { lifter: Text, under: Own, up_times: List<Int> }
+
+// The rules for taking turns, with no code in common.
+data TurnModel {
+  order: List<Text> = [],
+  own: Map<Text, Own> = Map.of_pairs([("?", Own {})]),
+  up: Text = "?",
+  sets: List<Lifted> = [],
+  is_open: Bool = false,
+}
+
+fn TurnModel.join(edit self, lifter: Str) {
+  if @own.has(lifter) { return }
+  @own[lifter] = Own {}
+  @order.push(lifter)
+}
+
+fn TurnModel.choose(edit self, lifter: Str) {
+  @join(lifter)
+  if lifter != @up { (@up, @is_open) = (lifter, false) }
+}
+
+// Takes the turn on the rig and in the model.
+fn TurnModel.play(edit self, turn: Turn, edit rig: Rig) {
+  match turn {
+    :squat(pace) => {
+      rig.squat(100 * pace)
+      if not @is_open {
+        @sets.push(Lifted { lifter: @up, under: @own[@up], up_times: [] })
+      }
+
+      @sets[@sets.size - 1].up_times.push(100 * pace)
+      @is_open = true
+    }
+    :announce(is_work, tens) => {
+      kind = if is_work { "work" } else { "warmup" }
+      rig.log("{kind} {10 * tens}")
+      @own[@up] = Own { ..@own[@up], kind, load: 10 * tens }
+      @is_open = false
+    }
+    :set_percent(tens) => {
+      _ = rig.press("s{5 * tens}\r")
+      @own[@up].percent = 5 * tens
+    }
+    :set_cap(tens) => {
+      _ = rig.press("c{10 * tens}\r")
+      @own[@up].cap = 10 * tens
+    }
+    :space => {
+      _ = rig.press(" ")
+      @is_open = false
+    }
+    :next_lifter => {
+      _ = rig.press(tab)
+      at = if @order.find(@up) is some(place) { place + 1 } else { 0 }
+      if not @order.is_empty() { @choose(@order[at % @order.size]) }
+    }
+    :type_name(person) => {
+      _ = rig.press("n{person.typed}\r")
+      @choose(person.typed)
+    }
+    :log_name(person) => {
+      rig.log("lifter {person.typed}")
+      @choose(person.typed)
+    }
+    :log_bad_name => {
+      rig.log("lifter")
+      @choose("?")
+    }
+    :correct(sets_back, person) => {
+      if @sets.is_empty() { return }
+      back = Int(sets_back) % @sets.size
+      _ = rig.press(left.repeat(back) + "N{person.typed}\r" + right.repeat(back))
+      @join(person.typed)
+      @sets[@sets.size - 1 - back].lifter = person.typed
+      if @is_open and back == 0 { @up = person.typed }
+    }
+  }
+
+  if @is_open { @sets[@sets.size - 1].under.percent = @own[@up].percent }
+}
+
+fn Lifted.is_called(self) -> Bool {
+  var quickest = @up_times[0]
+  for up_ms in @up_times {
+    quickest = min(quickest, up_ms)
+    if 100 * quickest <= (100 - @under.percent) * up_ms { return true }
+  }
+
+  false
+}
+
+// What whoever is up would be told if they had had the rack to themselves.
+fn TurnModel.advice_alone(self) -> Advice {
+  var alone = Rig.new(cap: weight.parse("{@own[@up].cap}"))
+  for set in @sets {
+    if set.lifter != @up or set.under.load is none { continue }
+    alone.log("{set.under.kind} {set.under.load else 0}")
+    for up_ms in set.up_times { alone.squat(up_ms) }
+  }
+
+  alone.app.advice()
+}
+
+// The printed record, with each set as its number, its count and any call.
+fn TurnModel.record(self) -> List<Text> {
+  var lines = List<Text>()
+  for lifter in @order + ["?"] {
+    if not @order.is_empty() and @sets.any(set => set.lifter == lifter) { lines.push(lifter) }
+    for at, set in @sets {
+      if set.lifter == lifter {
+        lines.push("{at + 1} ×{set.up_times.size} {set.is_called()}")
+      }
+    }
+  }
+
+  lines
+}
+
+fn Rig.record(self) -> List<Text> {
+  set_list.record(@app.workout).map(line => match line.words().list() {
+    [number, _, _, _, count, ..] => "{number} {count} {line.ends_with("STOP")}"
+    else => line
+  })
+}
+
+test "however we take turns, each has their own sets, calls and suggestion" (
+  is_warmed_up: Bool,
+  turns: List<Turn>,
+) {
+  var rig = Rig.new(cap: 200), model = TurnModel {}, opening = List<Turn>()
+  if is_warmed_up {
+    for (person, tens, pace) in [(Person.ana, 6, 6), (:ben, 4, 8), (:ana, 10, 8), (:ben, 6, 10)] {
+      opening.extend([:log_name(person), :announce(false, tens), :squat(pace)])
+    }
+  }
+
+  for turn in opening + turns {
+    model.play(turn, edit rig)
+    screen = rig.press("")
+    expect rig.record() == model.record()
+    expect rig.app.advice() == model.advice_alone()
+    expect screen.contains("\n{model.up} is up") == not model.order.is_empty()
+    expect screen.contains("STOP: rep")
+      == (model.is_open and model.sets.last()?.is_called() == true)
+  }
 }
