@@ -57,6 +57,22 @@ pub fn App.goal(self) -> Goal {
 
 pub fn App.advice(self) -> Advice { advice.advise(@workout.todays_sets(), @rack, @goal()) }
 
+// Nobody else's sets or settings change my suggestion. With the same rack at the same time, it only
+// depends on mine.
+pub proof fn others_change_no_advice(a: App, b: App) {
+  require identical(a.rack, b.rack)
+    and a.jump == b.jump
+    and a.workout.latest() == b.workout.latest()
+
+  spec me = a.workout.up
+
+  require b.workout.up == me and a.workout.roster.members[me] == b.workout.roster.members[me]
+  require a.workout.sets.filter(set => set.lifter == me)
+    == b.workout.sets.filter(set => set.lifter == me)
+
+  claim if a.advice() returns mine { b.advice() == mine }
+}
+
 // Whether it can be loaded evenly from the rack, and is within the cap of whoever is up.
 pub spec fn App.may_suggest(self, loading: Loading) -> Bool {
   plates.is_even(loading, @rack.bar, @rack.stock)

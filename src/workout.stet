@@ -140,13 +140,17 @@ pub spec fn Workout.must_stop(self) -> Bool {
 
 pub fn Workout.bar_height(self) -> Height? { @recording?.detector.latest().height }
 
+// The latest reading, which tells the time for everyone.
+pub fn Workout.latest(self) -> Reading? {
+  @recording?.detector.latest() else @sets.last()?.last_rep().end
+}
+
+pub fn Workout.own_sets(self) -> List<LiftSet> { @sets.filter(set => set.lifter == @up) }
+
 // The sets of whoever is up that ended less than 6 hours before the latest reading.
 pub fn Workout.todays_sets(self) -> List<LiftSet> {
-  last = @sets.last() else return []
-  now = @recording?.detector.latest() else last.last_rep().end
-  @sets.filter(
-    set => set.lifter == @up and Duration.from_ms(now.time - set.last_rep().end.time) < longest_day
-  )
+  now = @latest() else return []
+  @own_sets().filter(set => Duration.from_ms(now.time - set.last_rep().end.time) < longest_day)
 }
 
 pub fn Workout.rep_count(self) -> Int { @sets.sum(set => set.reps.size) }
