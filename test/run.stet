@@ -32,6 +32,12 @@ fn main() {
   wait_for(terminal, edit screen, "100 kg ×1  0.50")
   io.append_lines("bar.log", "4 0.6\n5 1\n6 1\n")
   wait_for(terminal, edit screen, "100 kg ×2  0.50 STOP")
+  io.append_lines("bar.log", "lifter Ana\nlifter José\n7 0.5\n8 1\n9 1\n")
+  wait_for(terminal, edit screen, "2 José warm-up")
+  terminal.add("\t".bytes)
+  wait_for(terminal, edit screen, "Ana is up")
+  terminal.add("\x1b[DNana\r".bytes)
+  wait_for(terminal, edit screen, "1 Ana work 100 kg ×2 0.50 STOP")
   terminal.add("q".bytes)
 
   // Read to the end, since it can't end while the terminal's buffer is full.
