@@ -22,6 +22,7 @@ Lifters
 - `?` has the sets from before anyone is named, and from after a `lifter` line with no good name, even if that's the log's first line. The word has to be `lifter` exactly, so `Lifter Ben` is an ordinary bad line.
 - An answer that's being typed stays with the lifter or the set that it was asked for. Like the other keys, Tab waits until it's entered or canceled.
 - `N` on a finished set changes only whose it is. On the set that's under way, it also brings that lifter up, with their percentage. Which it is depends on when Enter is pressed. Nobody's next load changes.
+- Once the lifter has changed, a repetition that came back to within 4.5 cm of the top of its lowering is finished when it stops.
 - Whoever is up stays up when the log is emptied or replaced.
 - A row that's too long for the list loses its padding, then "kg", and then the end of the name. Only if an initial still wouldn't fit does it lose its speed.
 

@@ -5,8 +5,9 @@ A weight room display for the terminal. It follows a log of bar height, finds th
     stet build
     tmp/main --demo                            # a made-up squat session, about a minute long
     tmp/main bar.log --stop 20 --cap 140 --range 40 --plates 20x4,10x2,5x2,2.5x2
+    tmp/main bar.log --lifters Ana:140,Ben --cap 100
 
-It needs a terminal of 80 by 24, and the bars and numbers grow with a larger one. `--help` lists every option. One run is for one lifter and one exercise. Nothing is saved, but the sets are printed when you quit.
+It needs a terminal of 80 by 24, and the bars and numbers grow with a larger one. `--help` lists every option. One run is for one exercise. Nothing is saved, but the sets are printed when you quit.
 
 ## The log
 Have the sensor's logger append a line for each reading, with the time in seconds and the height in meters. They're read to the nearest millisecond and millimeter. Loads can come from the keyboard, or from lines such as `warmup 60` and `work 100`. This log has two repetitions, and the second is called:
@@ -19,12 +20,23 @@ Have the sensor's logger append a line for each reading, with the time in second
     4.25, 1.40  # 0.48 m/s
     5.0, 1.40
 
+## Sharing the rack
+`--lifters Ana:140,Ben` gives the lifters in turn order, each with an optional cap that replaces `--cap`. The first is up. A name is 1 to 10 letters or digits. Capitals don't matter, and the first spelling is shown. Tab brings up the next lifter, and `n` or a log line such as `lifter Ben` names one. A new name joins the end of the order.
+
+A set belongs to whoever is up when it begins, and changing lifter ends the set under way. Each lifter has their own next load, warm-up or work, stop percentage, target and cap, and the keys and the log's loads apply to whoever is up. So do the suggestion and the plot, which come from that lifter's sets alone. The bar, plates, range, rest and size of the jump are shared.
+
+If you forget to press Tab, `N` corrects whose the shown set is. A finished set keeps its percentage and its call. One that's under way stays open, its new lifter is up, and their percentage judges it at once.
+
+Sets from before anyone is named belong to `?`. So do those after a `lifter` line with no good name, so that nobody is credited wrongly. On quitting, the sets are printed under each lifter's name, with `?` last. If nobody is ever named, no names are shown or printed.
+
+The sensor can't tell who is under the bar, so **change lifter before the next one unracks.** `N` moves a set, but doesn't measure it again. And a lift that may still be stuck is followed to its end, whoever is up. So if the last lift ended 4.5 cm or more short of the top, or had no lowering before it, a rise from there within 20 s can still be timed with it.
+
 ## A bar that sticks
 A lift is timed from leaving the bottom to reaching the top, including any pause, and any crawl of 2 cm or more. Under 0.02 m/s counts as standing still.
 
 **A standstill has to last 0.4 s after a slow rise, or a quarter of a second after a brisk one.** With a shorter wait, a rise just before or after a lift can be timed as part of it. So a deadlift that takes up 2 cm of slack in 0.5 s and waits 0.3 s is timed with the slack, which can call STOP. With a wait of 0.4 s it isn't. Noise, or a rise that tails off, can add to the wait that's needed, and 0.8 s is enough with up to 3 mm of noise.
 
-Near either end, a standstill with a short rise beside it looks just like an unrack or a grip adjustment. The rule is that **the bar is stuck if it stands still on its way back up from a lowering, at least 4.5 cm from both ends.** The top end is where the repetition just before ended, or else where the bar was lowered from. So these are its limits:
+Near either end, a standstill with a short rise beside it looks just like an unrack or a grip adjustment. The rule is that **the bar is stuck if it stands still on its way back up from a lowering, at least 4.5 cm from both ends.** The top end is where the same lifter's repetition just before ended, or else where the bar was lowered from. So these are its limits:
 
 - Sticking within 4.5 cm of either end is ignored, and the rest of the lift has to cover the range.
 - With no lowering before it, as in a set's first deadlift or overhead press, a rise of under 10 cm that a standstill cuts off is ignored too. So a first pull that sticks 8 cm short of lockout looks fast, and an ordinary second one can get STOP. The same goes once the bar has stood still for over 10 s. A crawl is still timed.
@@ -41,15 +53,16 @@ Near either end, a standstill with a short rise beside it looks just like an unr
 ## Keys
 | Key | What it does |
 |-|-|
+| Tab, `n` | Bring up the next lifter, or name who's up |
 | `l`, `w` | Set the next set's load, and whether it's a warm-up or work |
 | `a` | Accept the suggestion as the next load |
 | `s`, `t`, `c` | Set the stop percentage, the target speed and the cap |
 | Space | End the set now, without waiting for the rest (`--rest`, 20 s) |
-| ←, → | Look at earlier sets |
-| `L`, `W` | Correct the load, or warm-up or work, of the set that's shown |
+| ←, → | Look at earlier sets, whoever lifted them |
+| `L`, `W`, `N` | Correct the load, warm-up or work, or the lifter of the set that's shown |
 | `q` | Quit |
 
-The suggestion is the heaviest even loading that should still move at the target speed (`--target`, 0.5 m/s), is within the cap, and is at most one jump (`--jump`, 20 kg) above today's heaviest set. It needs a cap, and warm-ups at two loads. Today's sets are those of the last 6 hours on the log's clock, so if your logger restarts its clock, give it a new log each day.
+The suggestion is the heaviest even loading that should still move at the target speed (`--target`, 0.5 m/s), is within the lifter's cap, and is at most one jump (`--jump`, 20 kg) above their heaviest set today. It needs a cap, and warm-ups at two loads. Today's sets are those of the last 6 hours on the log's clock, so if your logger restarts its clock, give it a new log each day.
 
 ## What's proved
 Repetitions and sets
@@ -57,22 +70,29 @@ Repetitions and sets
 - Each repetition that's found is in the sets just once, in order, and they hold nothing else. It joins the set that's under way if it began within the rest. One that's measured again keeps its start, gets a later end, and replaces only itself.
 - A pause can't make two repetitions, in one set or across two. Between one and the next, the readings came down by the required range. That holds within a recording, which lasts until the log is rewritten, or the sensor's clock or zero is reset.
 - Once the readings have gone 0.8 s without rising, a lift is only timed across that standstill in two cases. Either it rose 10 cm before and 10 cm after, or it stood at least 4.5 cm inside the last lowering and then rose 4.5 cm more. So any other walk-out or grip adjustment that such a standstill cuts off adds nothing to a lift's time. Shorter and noisy standstills are only tested.
-- The parts of a lift that crawls, sticks or pauses are joined, within the limits above and in NOTES.md, and timed from the start of the first to the end of the last. If that covers the range it's a repetition, unless it began less than the range below the peak since the last one. A rise that's short of the range never makes a lift that's held 15 cm up lose its start. Finding the parts, the lowering and the peak is only tested.
+- The parts of a lift that crawls, sticks or pauses are joined, within the limits above and in NOTES.md, and timed from the start of the first to the end of the last. If that covers the range it's a repetition, unless it began less than the range below the peak since the last one. A rise that's short of the range never makes a lift that's held 15 cm up lose its start. The exception is a repetition that's back at the top of its lowering when the lifter has changed: once it stops, no later rise is joined to it. Finding the parts, the lowering and the peak is only tested, and so is telling the detector that the lifter has changed.
 
 The stop call
-- Of a set's measured repetitions, the one that's called is the first that's slower than an earlier one by the coach's percentage or more, with no rounding. Later repetitions don't move the call.
-- The screen chooses the STOP banner exactly when the set that's under way has such a repetition, by the percentage as it stands, unless the coach has turned to an earlier set. The banner is given that repetition. A new call, from the log or from a new percentage, brings the screen back from an earlier set. Drawing the banner is only tested.
+- Of a set's measured repetitions, the one that's called is the first that's slower than an earlier one by the set's percentage or more, with no rounding. Later repetitions don't move the call.
+- The screen chooses the STOP banner exactly when the set that's under way has such a repetition, by its lifter's percentage as it stands, unless the coach has turned to an earlier set. The banner is given that repetition. A new call, from the log, a new percentage or a correction, brings the screen back from an earlier set. Drawing the banner is only tested.
 
 The suggestion
-- A suggested weight is the bar plus the same plates on each side, uses no more of any plate than there are, and is at most the cap as it stands. That same weight and its plates are what the screen is given to show, and what `a` accepts. Writing them out is only tested.
+- A suggested weight is the bar plus the same plates on each side, uses no more of any plate than there are, and is at most the cap of whoever is up, as it stands. That same weight and its plates are what the screen is given to show, and what `a` accepts. Writing them out is only tested.
 - It's at most one jump above the heaviest set. Given a cap and a line, there's a suggestion if any known loading is allowed, and no heavier one is. Picking out today's sets, fitting the line, reading the target's weight off it, and finding every loading that the plates allow are only tested.
 
-These rules start with the range, percentage, rest, cap, jump, bar and plates that were read from the command line. They're about calls that return, so they don't rule out a panic.
+Sharing the rack
+- Each set belongs to just one lifter, so each repetition does too. A new repetition goes to whoever is up, and changing lifter ends the set under way. Choosing whoever is already up changes nothing.
+- A correction changes a finished set's lifter and nothing else. For the set under way, it also changes who's up and gives the set their percentage.
+- With the same rack and jump, at the same time on the log's clock, my suggestion depends only on my own sets and settings. Changing one lifter's settings leaves everyone else's settings and sets as they were, and so their calls. This is about the repetitions as they were measured, and "Sharing the rack" says where one lifter's movement can still be timed as another's.
+- A typed answer changes the settings of the lifter that its question names, and nobody else's. That the question names whoever was up is only tested.
+
+These rules start with the range, percentage, rest, cap, jump, bar and plates that were read from the command line. Reading each lifter's own cap from `--lifters` is only tested. They're about calls that return, so they don't rule out a panic.
 
 ## What's only tested
 - That every full repetition is found and timed from end to end, and that walk-outs, grip adjustments, bounces short of the range, lone spikes and dropouts are ignored. "Other limits" lists the sensor's faults that get through. The limits under "A bar that sticks" on heights and times are tried from both sides. This was tested on a simulated lifter, and not on a real sensor. There, at 100 readings a second, a measured loss of speed is typically within two points of the true one.
 - That a set ends during the rest, or when the log or the coach says so, and that the rest waits for a lift that began in time.
 - That a logger which writes in batches gives the same sets in the end, if it's never silent for the whole rest. Have it write each line at once, or the call comes late.
+- Names, the turn order, `?`, that `w`, `a` and the log's loads go to nobody but whoever is up, and the record that's printed. Random turns and corrections are compared with a plain model, and each suggestion with what that lifter would get alone.
 - Reading the log and the options, the keys, and everything that's drawn. An hour's log of 3.6 million readings opens in about a second.
 
 ## What's checked as it runs
