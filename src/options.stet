@@ -52,6 +52,14 @@ pub fn Options.new_app(self) -> App {
       and plates.parse_stock(@plates) == result.rack.stock
   }
 
+  // Everyone begins with them, apart from a cap of their own.
+  claim if succeeds {
+    every member in result.workout.roster.members {
+      member.settings.stop_percent == @stop
+        and (@lifters is not none or member.settings == result.workout.roster.starting)
+    }
+  }
+
   stock = plates.parse_stock(@plates)
     else fail cli.invalid("barslows", "--plates takes weights and counts, such as 20x4,10x2,2.5x2")
   cap = @cap else if @demo { some(demo.cap) } else { none }
