@@ -1,7 +1,8 @@
 # Notes
 
 ## Open questions
-1. Whose is a rise that comes after the lifter has changed, if the last lift may not have finished? It goes to that lift, since rule 7 outranks rule 8. So if Ana's last lift ended 4.5 cm or more short of the top, or had no lowering before it, and Ben raises the bar from there within 20 s, her repetition can get slower. Once her lift is back at the top, nothing that he does is timed with it.
+1. What if the weight that a work set calls for can't be loaded, or is over the cap? Rules 5 and 6 outrank the ticket, so it's the heaviest loading below both, and the panel gives the change that's left. That can be under 2.5 kg, or downward after a good set. With no 1.25 kg plates, 70 kg that was a step too fast gives `70 kg, same again`, and not 75 kg.
+2. What if it calls for less than the empty bar? There's no suggestion, and the panel says that even the bar is too heavy, as it does for the line. That's so even if the bar is lighter than the set was.
 
 ## Rules that must always hold
 1. A movement short of the required range never counts as a repetition.
@@ -11,8 +12,12 @@
 5. I can always load a suggested weight evenly, with the plates that I have.
 6. A weight that's suggested to me never exceeds my own cap.
 7. A full lift that sticks or crawls counts once, and the time that it lost counts toward the stop call, within the limits that README.md gives.
-8. Nobody else's sets or settings ever change my suggestion or my stop call.
+8. Nobody else's sets or settings ever change my suggestion or my stop call, except that a lift that may still be stuck is followed to its end, as README.md says.
 9. Every repetition is in just one lifter's sets, however we take turns or correct them.
+10. After a work set that was a step or more too slow, I'm never told to lift as much again.
+11. After a work set, I'm only told to go heavier if it was a step or more too fast.
+
+In rules 10 and 11, the work set is my latest one today that has a load, and a step is 0.06 m/s between its best speed, unrounded, and my target as it stands.
 
 ## Other rules
 Lifters
@@ -52,8 +57,10 @@ Sets
 - A load above the cap can be entered, since it records what's on the bar. It's highlighted.
 
 Suggestions
-- Sets from over 6 hours ago are left out of the line and the jump, but are still listed and printed. The clock is the log's, so it's the same for everyone.
-- The line is a least-squares fit of the lifter's fastest warm-up repetition at each load. There's no suggestion unless it slopes down.
+- Once whoever is up has a work set today with a load, the suggestion comes from their latest one, finished or not. Each whole step changes its load by 5%. The change is rounded to the nearest 2.5 kg, with a tie going to the larger, and is at least 2.5 kg. Upward, it's at most the jump.
+- A suggestion from a work set still needs a cap. It names the set by its number in the list, which counts everyone's sets.
+- Sets from over 6 hours ago are left out of the suggestion and the plot, but are still listed and printed. The clock is the log's, so it's the same for everyone.
+- The line is a least-squares fit of the lifter's fastest warm-up repetition at each load. It gives no suggestion unless it slopes down.
 - Weights are kilograms, with up to two decimal places, and at most 1000. `--plates` counts single plates, up to 255 in an entry, so an entry's odd one isn't used, even if another entry has the same weight.
 
 The log
