@@ -2,6 +2,7 @@
 import ./motion { Speed }
 import ./plates { Loading, Rack }
 import ./profile
+import ./steering
 import ./weight { Kg, Weight }
 import ./workout { LiftSet }
 
@@ -18,7 +19,10 @@ pub data Goal {
 // What keeps the suggestion from being heavier.
 pub type Limit = target | cap | jump | plates
 
-pub data Suggestion { loading: Loading, speed: Speed, limit: Limit }
+// What a suggestion was worked out from.
+pub type Basis = line(predicted: Speed, Limit) | work_set(load: Weight, best: Speed)
+
+pub data Suggestion { loading: Loading, basis: Basis }
 
 pub type Advice =
   | load(Suggestion)
@@ -27,14 +31,18 @@ pub type Advice =
   | no_slowing
   | bar_is_too_heavy(Limit)
 
+// It comes from the latest work set that has a load, or from the line until there's one.
 pub fn advise(sets: [LiftSet], rack: Rack, goal: Goal) -> Advice {
   claim if result is :load(next) { plates.is_even(next.loading, rack.bar, rack.stock) }
   claim if result is :load(next) { goal.cap is some(most) and next.loading.total <= most }
 
-  // With a cap and a line, it's the heaviest of the rack's loadings that's within all three limits.
-  // There's none only if they all break one.
+  // With a cap, a line and no work set, it's the heaviest of the rack's loadings that's within all
+  // three limits. There's none only if they all break one.
   spec warmups = profile.warmup_points(sets)
-  claim if goal.cap is some(most) and warmups.size >= 2 and profile.fit(warmups) is some(line) {
+  claim if goal.cap is some(most)
+      and not sets.any(set => set.is_work_with_load())
+      and warmups.size >= 2
+      and profile.fit(warmups) is some(line) {
     every loading in rack.loadings {
       if loading.total <= line.heaviest_at(goal.target, most)
           and is_within_jump(loading.total, sets, goal.jump) {
@@ -46,11 +54,30 @@ pub fn advise(sets: [LiftSet], rack: Rack, goal: Goal) -> Advice {
   claim if result is :load(next) { is_within_jump(next.loading.total, sets, goal.jump) }
 
   // A setting is only given as the reason if the plates could have made more.
-  claim if result is :load(next) and next.limit is :target | :cap | :jump {
+  claim if result is :load(next) and next.basis is :line(_, :target | :cap | :jump) {
     any loading in rack.loadings { loading.total > next.loading.total }
   }
 
   cap = goal.cap else return :needs_cap
+  if sets.find_last_where(set => set.is_work_with_load()) is some(at) {
+    from_work_set(sets[at], rack, goal, cap)
+  } else {
+    from_warmups(sets, rack, goal, cap)
+  }
+}
+
+// The weight is rounded down to the plates, so they can never undo a drop or add to a rise.
+fn from_work_set(set: LiftSet, rack: Rack, goal: Goal, cap: Weight) -> Advice {
+  load = set.plan.load else panic("only a set with a load steers")
+  best = set.best()
+  at_target: Kg = load + steering.change_for(load, steering.steps_from(best, goal.target))
+  allowed: Kg = min(min(at_target, load + goal.jump), cap)
+  loading =
+    rack.heaviest_up_to(allowed) else return :bar_is_too_heavy(limit_for(allowed, cap, at_target))
+  :load(Suggestion { loading, basis: :work_set(load, best.speed()) })
+}
+
+fn from_warmups(sets: [LiftSet], rack: Rack, goal: Goal, cap: Weight) -> Advice {
   points = profile.warmup_points(sets)
   if points.size < 2 { return :needs_warmups }
   line = profile.fit(points) else return :no_slowing
@@ -58,14 +85,17 @@ pub fn advise(sets: [LiftSet], rack: Rack, goal: Goal) -> Advice {
   heaviest = sets.filter_map(set => set.plan.load).max() else panic("the warm-ups have loads")
   at_target = line.heaviest_at(goal.target, cap)
   allowed: Kg = min(at_target, heaviest + goal.jump)
-  limit: Limit = if allowed == cap { :cap } else if allowed == at_target { :target } else { :jump }
+  limit = limit_for(allowed, cap, at_target)
   loading = rack.heaviest_up_to(allowed) else return :bar_is_too_heavy(limit)
   has_more = rack.loadings.any(other => other.total > loading.total)
   :load(Suggestion {
     loading,
-    speed: line.speed_at(loading.total),
-    limit: if has_more { limit } else { :plates },
+    basis: :line(line.speed_at(loading.total), if has_more { limit } else { :plates }),
   })
+}
+
+fn limit_for(allowed: Kg, cap: Weight, at_target: Kg) -> Limit {
+  if allowed == cap { :cap } else if allowed == at_target { :target } else { :jump }
 }
 
 spec fn is_within_jump(total: Weight, sets: [LiftSet], jump: Weight) -> Bool {

@@ -22,7 +22,7 @@ pub data Options {
   rest: Rest = 20s,  // a set ends after this long with no repetition
   cap: Weight?,  // never suggest more than this
   target: Target = 0.5,  // suggest a weight that should move at this speed
-  jump: Weight = 20,  // the most to suggest above today's heaviest set
+  jump: Weight = 20,  // the most to add to the last work set, or to the heaviest warm-up
   bar: Weight = 20,  // what the empty bar weighs
   plates: Text = "25x4,20x4,15x2,10x2,5x2,2.5x2,1.25x2",  // each weight of plate, and how many
 } where demo == (log is none), "give either a LOG or --demo"

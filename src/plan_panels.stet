@@ -8,7 +8,7 @@ import ./plates { Loading }
 import ./profile { Point }
 import ./profile_plot
 import ./set_list
-import ./weight { Weight }
+import ./weight { Kg, Weight }
 
 const muted = Style { dim: true }
 
@@ -28,7 +28,7 @@ pub fn show(app: App) {
   }
 
   ui.panel(title, height: :fixed(6), () => match next {
-    :load(suggestion) => suggested_weight(suggestion, app.goal())
+    :load(suggestion) => suggested_weight(suggestion, app)
     :needs_cap => ui.text("Press c to set a cap first.", style: muted)
     :needs_warmups => ui.text("Warm up at two different loads first.", style: muted)
     :no_slowing =>
@@ -55,20 +55,33 @@ pub fn show(app: App) {
 
 fn suggested_point(next: Advice) -> Point? {
   :load(suggestion) = next else return none
-  Point { load: suggestion.loading.total, speed: suggestion.speed }
+  :line(speed, _) = suggestion.basis else return none
+  Point { load: suggestion.loading.total, speed }
 }
 
-fn suggested_weight(suggestion: Suggestion, goal: Goal) {
+fn suggested_weight(suggestion: Suggestion, app: App) {
   claim weight_run called and plate_runs called
   claim before weight_run(total) { total == suggestion.loading.total }
   claim before plate_runs(loading) { loading == suggestion.loading }
 
-  ui.styled_text([
-    weight_run(suggestion.loading.total),
-    Run { text: " at about {motion.format(suggestion.speed)} m/s" },
-  ])
-  ui.label("held to {limit_text(suggestion.limit, goal)}", style: muted)
+  (remark, reason) = match suggestion.basis {
+    :line(speed, limit) =>
+      (" at about {motion.format(speed)} m/s", "held to {limit_text(limit, app.goal())}")
+    :work_set(load, best) => {
+      at = app.workout.latest_work_set() else panic("the suggestion came from one")
+      lifted = "set {at + 1}: {weight.format(load)} kg at {motion.format(best)} m/s"
+      (", {change_text(suggestion.loading.total - load)}", lifted)
+    }
+  }
+
+  ui.styled_text([weight_run(suggestion.loading.total), Run { text: remark }])
+  ui.label(reason, style: muted)
   ui.styled_text(plate_runs(suggestion.loading))
+}
+
+fn change_text(change: Kg) -> Text {
+  if change == 0 { return "same again" }
+  "{if change > 0 { "up" } else { "down" }} {weight.format(change.abs())}"
 }
 
 fn weight_run(total: Weight) -> Run {

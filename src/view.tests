@@ -146,6 +146,14 @@ test "it says so when the plates have run out" {
   expect display.text().contains("60 kg at about") and display.text().contains("held to the plates")
 }
 
+test "a work set takes over from the line, and the panel names it" {
+  var display = warmed_up()
+  display.log("work 100")
+  display.lift(["0.35"])
+  expect display.plan()[1..4].map(row => row.trim_suffix("│").trim())
+    == ["90 kg, down 10", "set 3: 100 kg at 0.35 m/s", "each side: 20 10 5"]
+}
+
 test "yesterday's sets in the same log don't raise today's suggestion" {
   var display = Display.new()
   for (announcement, speed) in [("warmup 20", "1.6"), ("warmup 60", "1.3"), ("work 140", "0.5")] {
@@ -216,7 +224,7 @@ test "an earlier set can be looked at and corrected" {
   var display = warmed_up()
   expect display.press(left + left).contains("Set 1 · warm-up · 20 kg")
   expect display.press("L40\r").contains("80 kg at about 0.50 m/s")
-  expect display.press("W").contains("Warm up at two different loads")
+  expect display.press("W").contains("65 kg, up 25")
   expect display.press(right + right).contains("Set 2 · warm-up · 60 kg")
 }
 
@@ -455,7 +463,12 @@ test "an earlier day changes neither the suggestion nor the plot" (
   for set in today {
     both.lift_all([set])
     alone.lift_all([set])
-    expect both.app.advice() == alone.app.advice() and both.plan() == alone.plan()
+
+    // A work set is named by its number in the list, which has the earlier day's three sets too.
+    renumbered = alone.plan().map(
+      row => row.replace("set 1:", "set 4:").replace("set 2:", "set 5:").replace("set 3:", "set 6:")
+    )
+    expect both.app.advice() == alone.app.advice() and both.plan() == renumbered
   }
 }
 

@@ -29,6 +29,8 @@ pub fn LiftSet.best(self) -> Rise { slowdown.running_best(@reps)[@reps.size - 1]
 
 pub fn LiftSet.last_rep(self) -> Rise { @reps[@reps.size - 1] }
 
+pub fn LiftSet.is_work_with_load(self) -> Bool { @plan.kind is :work and @plan.load is not none }
+
 // A run of readings that share a clock and a zero.
 type Recording { spikes: spikes.Filter, filter: glitches.Filter, detector: Detector }
 
@@ -150,7 +152,17 @@ pub fn Workout.own_sets(self) -> List<LiftSet> { @sets.filter(set => set.lifter 
 // The sets of whoever is up that ended less than 6 hours before the latest reading.
 pub fn Workout.todays_sets(self) -> List<LiftSet> {
   now = @latest() else return []
-  @own_sets().filter(set => Duration.from_ms(now.time - set.last_rep().end.time) < longest_day)
+  @own_sets().filter(set => is_today(set, now))
+}
+
+// Of those, the latest work set that has a load, as a position among everyone's sets.
+pub fn Workout.latest_work_set(self) -> Size? {
+  now = try @latest()
+  @sets.find_last_where(set => set.lifter == @up and is_today(set, now) and set.is_work_with_load())
+}
+
+fn is_today(set: LiftSet, now: Reading) -> Bool {
+  Duration.from_ms(now.time - set.last_rep().end.time) < longest_day
 }
 
 pub fn Workout.rep_count(self) -> Int { @sets.sum(set => set.reps.size) }
