@@ -1,0 +1,68 @@
+// The whole app on a screen of 80 by 24, for the tests of several modules.
+import extra/term_ui as ui
+import ./app { App }
+import ./follower { News }
+import ./gym { usual }
+import ./plates { Rack }
+import ./roster { Roster, Settings }
+import ./view
+import ./weight { Weight }
+import ./workout { Workout }
+
+// A running app, with a log that the test adds to.
+pub data Rig { app: App, session: ui.Session, ms: Int = 0 }
+
+// The other settings are the command line's defaults.
+pub fn Rig.new(lifters: Str? = none, cap: Weight? = none) -> Rig {
+  starting = Settings { ..usual, cap }
+  listed = if lifters is some(list) { Roster.parse(list, starting) } else { Roster.new(starting) }
+  stock = plates.parse_stock("25x4,20x4,15x2,10x2,5x2,2.5x2,1.25x2") else panic("it's valid")
+  app = App {
+    workout: Workout.new(300, 20s, listed else panic("the list is good")),
+    rack: Frozen.of(Rack.new(20, stock)),
+    jump: 20,
+  }
+
+  var rig = Rig { app, session: ui.Session.new((80, 24)) }
+  rig.reach(1.4, 0)
+  rig
+}
+
+pub fn Rig.log(edit self, line: Str) { @app.receive(News { lines: [copy line.bytes] }, 0s) }
+
+pub fn Rig.reach(edit self, meters: F64, ms: Int) {
+  @ms += ms
+  @log("{F64(@ms) / 1000.0} {meters}")
+}
+
+// A rise of 500, 600, 750, 1000 or 1250 ms gives 1.20, 1.00, 0.80, 0.60 or 0.48 m/s.
+pub fn Rig.squat(edit self, up_ms: Int) {
+  @reach(0.8, 1000)
+  @reach(1.4, up_ms)
+  @reach(1.4, 1000)
+}
+
+// Returns the text on the screen afterward.
+pub fn Rig.press(edit self, keys: Str) -> Text {
+  @session.send_keys(keys)
+  @session.render((edit provider) => with ui.View = edit provider { view.show(edit @app) }).text()
+}
+
+// Checks that each of `wanted` is on the screen after these keys.
+pub fn Rig.shows(edit self, keys: Str, wanted: [Str]) {
+  screen = @press(keys)
+  for text in wanted { expect screen.contains(text) }
+}
+
+// The rows in the list of sets.
+pub fn Rig.listed(edit self) -> List<Text> {
+  screen = @press("")
+  rows = (screen.cut_text("╭ Sets").1 else "").lines()
+  rows
+    .filter_map(row => row.split_text("│").get(1).map(cell => copy cell.trim()))
+    .filter(row => not row.is_empty())
+}
+
+pub const tab = "\t"
+pub const left = "\x1b[D"
+pub const right = "\x1b[C"
