@@ -1,0 +1,149 @@
+// The last work set steers the next weight. These go through the whole screen, at 80 by 24.
+import ./rig { Rig, left, tab }
+
+// Each squat takes a second to come up, so its depth in meters is also its speed.
+fn Rig.lift(edit self, announcement: Str, speeds: [F64]) {
+  @log(announcement)
+  for speed in speeds {
+    @reach(1.4 - speed, 1000)
+    @reach(1.4, 1000)
+    @reach(1.4, 1000)
+  }
+}
+
+fn Rig.do_warmups(edit self) {
+  @lift("warmup 60", [0.9])
+  @lift("warmup 80", [0.8])
+}
+
+fn Rig.grind(edit self) { @lift("work 100", [0.33, 0.35, 0.31]) }
+
+// The rows that aren't blank in the panel with this title, after these keys.
+fn Rig.panel(edit self, title: Str, keys: Str) -> List<Text> {
+  screen = @press(keys)
+  rows = (screen.cut_text("╭ {title}").1 else panic("no {title} panel")).cut_text("╰").0.lines()
+  rows
+    .filter_map(row => row.cut_text("│").1.map(cell => copy cell.trim_suffix("│").trim()))
+    .filter(row => not row.is_empty())
+}
+
+fn Rig.suggested(edit self, keys: Str = "") -> List<Text> { @panel("Suggested", keys) }
+
+fn after_grinding() -> Rig {
+  var rig = Rig.new(cap: 200)
+  rig.do_warmups()
+  rig.grind()
+  rig
+}
+
+test "a slow work set brings the weight down, finished or not, and a accepts it" {
+  var rig = Rig.new(cap: 200)
+  rig.do_warmups()
+  expect rig.suggested()[0] == "100 kg at about 0.70 m/s"
+  rig.grind()
+  for keys in ["", " "] {
+    expect rig.suggested(keys)
+      == ["90 kg, down 10", "set 3: 100 kg at 0.35 m/s", "each side: 20 15"]
+  }
+
+  rig.shows("a", ["l next 90 kg"])
+}
+
+test "one work set is enough, with no warm-ups" {
+  (load, speed, wanted) = each(
+    ("100", 0.559, "100 kg, same again"),
+    ("100", 0.441, "100 kg, same again"),
+    ("100", 0.56, "105 kg, up 5"),
+    ("100", 0.44, "95 kg, down 5"),
+    ("100", 0.62, "110 kg, up 10"),
+    ("70", 0.56, "72.5 kg, up 2.5"),
+    ("75", 0.56, "80 kg, up 5"),
+    ("22.5", 0.56, "25 kg, up 2.5"),
+    ("75", 0.44, "70 kg, down 5"),
+    ("100", 0.8, "120 kg, up 20"),
+  )
+
+  var rig = Rig.new(cap: 200)
+  rig.lift("work {load}", [speed])
+  expect rig.suggested()[0] == wanted
+}
+
+test "the jump limits a change upward, and not one downward" {
+  var fast = Rig.new(cap: 200), slow = after_grinding()
+  fast.lift("work 100", [0.8])
+  (fast.app.jump, slow.app.jump) = (5, 5)
+  expect fast.suggested()[0] == "105 kg, up 5" and slow.suggested()[0] == "90 kg, down 10"
+}
+
+test "a later warm-up doesn't change it, and a new target does" {
+  var rig = after_grinding()
+  rig.lift("work 90", [0.5])
+  rig.lift("warmup 40", [0.95])
+  expect rig.suggested()[..2] == ["90 kg, same again", "set 4: 90 kg at 0.50 m/s"]
+  expect rig.suggested("t0.7\r")[0] == "77.5 kg, down 12.5"
+}
+
+test "it follows a correction of the set's load or kind" {
+  var rig = after_grinding()
+  expect rig.suggested("L110\r")[..2] == ["100 kg, down 10", "set 3: 110 kg at 0.35 m/s"]
+  expect rig.suggested("W")[0] == "97.5 kg at about 0.52 m/s"
+}
+
+test "a work set only steers its own lifter, and follows a correction of whose it is" {
+  var rig = Rig.new("Ana,Ben", cap: 200)
+  rig.do_warmups()
+  _ = rig.press(tab)
+  rig.lift("work 100", [0.35])
+  expect rig.suggested(" ")[..2] == ["90 kg, down 10", "set 3: 100 kg at 0.35 m/s"]
+  expect rig.suggested(tab)[0] == "100 kg at about 0.70 m/s"
+  expect rig.suggested("NAna\r")[0] == "90 kg, down 10"
+  rig.shows(tab, ["Suggested: Ben", "Warm up at two different loads"])
+}
+
+test "a work set from 7 hours ago doesn't steer it" {
+  var rig = Rig.new(cap: 200)
+  rig.lift("work 100", [0.35])
+  rig.reach(1.4, 7 * 3600 * 1000)
+  rig.do_warmups()
+  expect rig.suggested()[0] == "100 kg at about 0.70 m/s"
+}
+
+test "nor does one with no load, until it's given one" {
+  var rig = Rig.new(cap: 200)
+  _ = rig.press("w")
+  rig.squat(1000)
+  rig.do_warmups()
+  expect rig.suggested()[0] == "100 kg at about 0.70 m/s"
+  expect rig.suggested(left + left + "L50\r")[..2]
+    == ["52.5 kg, up 2.5", "set 1: 50 kg at 0.60 m/s"]
+}
+
+test "the change on the screen is what's left after the cap and the plates" {
+  var rig = Rig.new(cap: 200)
+  rig.lift("work 100", [0.62])
+  expect rig.suggested("c104\r")[0] == "102.5 kg, up 2.5"
+  expect rig.suggested("c100\r")[0] == "100 kg, same again"
+  expect rig.suggested("c90\r")[0] == "90 kg, down 10"
+  expect rig.suggested("c200\rt0.62\rL101\r")[0] == "100 kg, down 1"
+}
+
+test "the plot keeps the warm-ups and their line, and nothing else" {
+  var rig = after_grinding(), uncapped = Rig.new()
+  uncapped.do_warmups()
+  plot = rig.panel("Load and speed", "").join("\n")
+  expect plot.count("●") == 2 and not plot.contains("◆")
+  expect plot == uncapped.panel("Load and speed", "").join("\n")
+}
+
+test "a late set, a long load and every plate all fit" {
+  var rig = Rig.new("Alexandria", cap: 1000)
+  for _ in 0..100 { rig.lift("work 281.25", [0.44]) }
+  expect rig.suggested()
+    == ["265 kg, down 16.25", "set 100: 281.25 kg at 0.44 m/s", "each side: 25×2 20×2 15 10 5 2.5"]
+  expect rig.suggested("t0.44\r") == [
+    "267.5 kg, down 13.75",
+    "set 100: 281.25 kg at 0.44 m/s",
+    "each side: 25×2 20×2 15 10 5 2.5",
+    "1.25",
+  ]
+}
