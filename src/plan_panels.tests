@@ -147,3 +147,60 @@ test "a late set, a long load and every plate all fit" {
     "1.25",
   ]
 }
+
+// Loads are in quarters of a kilogram, and speeds in centimeters a second, so ties are common.
+type Quarters = Int where 60 <= it <= 1200
+type Pace = Int where 31 <= it <= 120
+type Jump = Int where 1 <= it <= 120
+
+data Lifted { is_work: Bool, load: Quarters, paces: [Pace; 2] }
+
+fn kg(quarters: Int) -> Text { "{F64(quarters) / 4.0}" }
+
+// The ticket's rule, with no code in common. The plates make each multiple of 2.5 kg to 267.5 kg.
+fn modeled(set: Lifted, target: Pace, cap: Quarters, jump: Jump) -> Text {
+  best = max(set.paces[0], set.paces[1])
+  var steps = 0, change = 0
+  while 6 * (steps + 1) <= (best - target).abs() { steps += 1 }
+  if steps > 0 {
+    exact = 5 * steps * set.load
+    change = 10
+    while (exact - 100 * (change + 10)).abs() <= (exact - 100 * change).abs() { change += 10 }
+  }
+
+  wanted = if best > target { set.load + min(change, jump) } else { set.load - change }
+  var total = 1070
+  while total > wanted or total > cap { total -= 10 }
+  if total < 80 { return "Even the empty bar is too heavy" }
+  if total == set.load { return "{kg(total)} kg, same again" }
+  "{kg(total)} kg, {if total > set.load { "up" } else { "down" }} {kg((total - set.load).abs())}"
+}
+
+test "after any sets, the panel says what a plain model does" (
+  sets: [Lifted; 4],
+  target: Pace,
+  cap: Quarters,
+  jump: Jump,
+) {
+  var rig = Rig.new(), latest: (Int, Lifted)? = none
+  rig.app.jump = Kg.units(25 * jump)
+  _ = rig.press("c{kg(cap)}\rt{F64(target) / 100.0}\r")
+  for at, set in sets {
+    kind = if set.is_work { "work" } else { "warmup" }
+    rig.lift("{kind} {kg(set.load)}", set.paces.map(pace => F64(pace) / 100.0))
+    if set.is_work { latest = (at + 1, set) }
+
+    rows = rig.suggested()
+    (number, work) = latest else {
+      expect not rows.any(row => row.starts_with("set "))
+      continue
+    }
+
+    expect rows[0] == modeled(work, target, cap, jump)
+    if rows[0].cut_text(" kg, ") is (total, some(_)) {
+      best = F64(max(work.paces[0], work.paces[1])) / 100.0
+      expect rows[1] == "set {number}: {kg(work.load)} kg at {best.to_fixed(2)} m/s"
+      rig.shows("a", ["l next {total} kg"])
+    }
+  }
+}
