@@ -36,11 +36,46 @@ pub fn advise(sets: [LiftSet], rack: Rack, goal: Goal) -> Advice {
   claim if result is :load(next) { plates.is_even(next.loading, rack.bar, rack.stock) }
   claim if result is :load(next) { goal.cap is some(most) and next.loading.total <= most }
 
+  // After a work set that was a step or more too slow, I'm never told to lift as much again. I'm
+  // only told to go heavier if it was a step or more too fast, and by one jump at most.
+  spec latest = sets.find_last_where(set => set.is_work_with_load())
+  claim if latest is some(at) and sets[at].plan.load is some(load) and result is :load(next) {
+    if sets[at].reps.all(rep => steering.is_too_slow_by(rep, goal.target, 1)) {
+      next.loading.total < load
+    }
+  }
+
+  claim if latest is some(at) and sets[at].plan.load is some(load) and result is :load(next) {
+    if next.loading.total > load {
+      sets[at].reps.any(rep => steering.is_too_fast_by(rep, goal.target, 1))
+        and next.loading.total <= load + goal.jump
+    }
+  }
+
+  // With a cap and a work set, it's the heaviest of the rack's loadings that the set's steps, the
+  // jump and the cap allow. There's none only if they allow none.
+  claim if goal.cap is some(most) and latest is some(at) and sets[at].plan.load is some(load) {
+    best = sets[at].best()
+    change = steering.change_for(load, steering.steps_from(best, goal.target))
+    allowed = min(load.units + min(change.units, goal.jump.units), most.units)
+    if result is :load(next) {
+      next.basis == :work_set(load, best.speed())
+        and next.loading.total.units <= allowed
+        and every other in rack.loadings {
+          other.total.units > allowed or other.total <= next.loading.total
+        }
+    } else {
+      every loading in rack.loadings { loading.total.units > allowed }
+    }
+  }
+
+  claim if latest is none and result is :load(next) { next.basis is :line(_, _) }
+
   // With a cap, a line and no work set, it's the heaviest of the rack's loadings that's within all
   // three limits. There's none only if they all break one.
   spec warmups = profile.warmup_points(sets)
   claim if goal.cap is some(most)
-      and not sets.any(set => set.is_work_with_load())
+      and latest is none
       and warmups.size >= 2
       and profile.fit(warmups) is some(line) {
     every loading in rack.loadings {

@@ -25,7 +25,11 @@ pub data LiftSet { lifter: Who, plan: Plan, stop_percent: Percent, reps: List<Ri
 
 pub fn LiftSet.stop_call(self) -> Size? { slowdown.stop_call(@reps, @stop_percent) }
 
-pub fn LiftSet.best(self) -> Rise { slowdown.running_best(@reps)[@reps.size - 1] }
+pub fn LiftSet.best(self) -> Rise {
+  claim @reps.has(result) and every rep in @reps { slowdown.is_slower_by(rep, result, 0) }
+
+  slowdown.running_best(@reps)[@reps.size - 1]
+}
 
 pub fn LiftSet.last_rep(self) -> Rise { @reps[@reps.size - 1] }
 
@@ -157,6 +161,14 @@ pub fn Workout.todays_sets(self) -> List<LiftSet> {
 
 // Of those, the latest work set that has a load, as a position among everyone's sets.
 pub fn Workout.latest_work_set(self) -> Size? {
+  // It's the one that the suggestion comes from.
+  spec today = @todays_sets()
+  claim if today.find_last_where(set => set.is_work_with_load()) is some(own) {
+    result is some(at) and @sets[at] == today[own]
+  } else {
+    result is none
+  }
+
   now = try @latest()
   @sets.find_last_where(set => set.lifter == @up and is_today(set, now) and set.is_work_with_load())
 }
