@@ -32,6 +32,9 @@ fn main() {
   wait_for(terminal, edit screen, "100 kg ×1  0.50")
   io.append_lines("bar.log", "4 0.6\n5 1\n6 1\n")
   wait_for(terminal, edit screen, "100 kg ×2  0.50 STOP")
+  terminal.add("c200\rt0.62\r".bytes)
+  wait_for(terminal, edit screen, "90 kg, down 10")
+  wait_for(terminal, edit screen, "set 1: 100 kg at 0.50 m/s")
   io.append_lines("bar.log", "lifter Ana\nlifter José\n7 0.5\n8 1\n9 1\n")
   wait_for(terminal, edit screen, "2 José warm-up")
   terminal.add("\t".bytes)
