@@ -57,8 +57,7 @@ Sets
 - A load above the cap can be entered, since it records what's on the bar. It's highlighted.
 
 Suggestions
-- Once whoever is up has a work set today with a load, the suggestion comes from their latest one, finished or not. Each whole step changes its load by 5%. The change is rounded to the nearest 2.5 kg, with a tie going to the larger, and is at least 2.5 kg. Upward, it's at most the jump.
-- A suggestion from a work set still needs a cap. It names the set by its number in the list, which counts everyone's sets.
+- A suggestion from a work set names it by its number in the list, which counts everyone's sets. It doesn't say whether the jump, the cap or the plates held it back.
 - Sets from over 6 hours ago are left out of the suggestion and the plot, but are still listed and printed. The clock is the log's, so it's the same for everyone.
 - The line is a least-squares fit of the lifter's fastest warm-up repetition at each load. It gives no suggestion unless it slopes down.
 - Weights are kilograms, with up to two decimal places, and at most 1000. `--plates` counts single plates, up to 255 in an entry, so an entry's odd one isn't used, even if another entry has the same weight.

@@ -1,6 +1,6 @@
 # When the Bar Slows
 
-A weight room display for the terminal. It follows a log of bar height, finds the sets and repetitions, and shows each lift's upward speed against the best of its set. When the bar has slowed by the coach's percentage, it calls the set. From the warm-ups it fits a line of speed against load, and suggests the next weight and its plates.
+A weight room display for the terminal. It follows a log of bar height, finds the sets and repetitions, and shows each lift's upward speed against the best of its set. When the bar has slowed by the coach's percentage, it calls the set. From the warm-ups it fits a line of speed against load, and suggests the next weight and its plates. After a work set, it suggests from how that set moved.
 
     stet build
     tmp/main --demo                            # a made-up squat session, about a minute long
@@ -46,7 +46,7 @@ Near either end, a standstill with a short rise beside it looks just like an unr
 
 ## Other limits
 - Three faults of a sensor get through. Two wrong readings in a row, under 10 m/s, can make a repetition or a false STOP. So can a dropout to zero with the bar on the floor, at 50 readings a second or fewer. One time that jumps forward splits the set.
-- No rise is refused for being too fast, or for how it began. A dropped bar that bounces by the whole range counts as a repetition, and so does lifting the bar from the floor to a rack. Either may become the set's best. A longer `--range` keeps bounces out.
+- No rise is refused for being too fast, or for how it began. A dropped bar that bounces by the whole range counts as a repetition, and so does lifting the bar from the floor to a rack. Either may become the set's best, and so raise the next weight. A longer `--range` keeps bounces out.
 - Don't edit the log while it's followed. If its length changes, it's read again and every set is listed twice, with the old load still in the line. If not, the edit usually goes unnoticed. Correct a set with the keys.
 - "Today" is the last 6 hours. That keeps yesterday evening out of this morning, and also the morning out of the evening.
 
@@ -62,7 +62,16 @@ Near either end, a standstill with a short rise beside it looks just like an unr
 | `L`, `W`, `N` | Correct the load, warm-up or work, or the lifter of the set that's shown |
 | `q` | Quit |
 
-The suggestion is the heaviest even loading that should still move at the target speed (`--target`, 0.5 m/s), is within the lifter's cap, and is at most one jump (`--jump`, 20 kg) above their heaviest set today. It needs a cap, and warm-ups at two loads. Today's sets are those of the last 6 hours on the log's clock, so if your logger restarts its clock, give it a new log each day.
+## The next weight
+Until whoever is up has a work set today with a load, the suggestion is the heaviest even loading that should still move at the target speed (`--target`, 0.5 m/s), is within the lifter's cap, and is at most one jump (`--jump`, 20 kg) above their heaviest set today. It needs a cap, and warm-ups at two loads. Today's sets are those of the last 6 hours on the log's clock, so if your logger restarts its clock, give it a new log each day.
+
+After that, it comes from their latest such set, finished or not. It still needs a cap, but no warm-ups, and later warm-ups don't change it. It counts the whole steps of 0.06 m/s between that set's best speed and their target as it stands:
+
+- With no step, it's the same load again. The speed isn't rounded, so 0.559 m/s is no step from 0.50, though it's shown as 0.56.
+- Each step changes the load by 5%, up if the set was faster and down if it was slower. The change is rounded to the nearest 2.5 kg, with a tie going to the larger. It's at least 2.5 kg, but upward it's at most `--jump`.
+- If that's over the cap, or the plates can't make it, it's the heaviest even loading below. If it's less than the bar, there's no suggestion.
+
+The panel gives the change that's left, as in `90 kg, down 10`, over the set that it came from and the plates. It predicts no speed, so the plot has only the warm-ups and their line.
 
 ## What's proved
 Repetitions and sets
@@ -78,7 +87,10 @@ The stop call
 
 The suggestion
 - A suggested weight is the bar plus the same plates on each side, uses no more of any plate than there are, and is at most the cap of whoever is up, as it stands. That same weight and its plates are what the screen is given to show, and what `a` accepts. Writing them out is only tested.
-- It's at most one jump above the heaviest set. Given a cap and a line, there's a suggestion if any known loading is allowed, and no heavier one is. Picking out today's sets, fitting the line, reading the target's weight off it, and finding every loading that the plates allow are only tested.
+- If the latest work set with a load was a step or more too slow, any suggestion is lighter than that set. It's only heavier if that set was a step or more too fast, and then by one jump at most.
+- Given a cap and such a set, the steps are counted exactly from its fastest repetition, and the change is 5% a step, rounded as above. The suggestion is the heaviest known loading that the change, the jump and the cap allow, and there's one if they allow any. Writing out the change and the set is only tested.
+- It's always at most one jump above the heaviest set. Given a cap and a line, and no such work set, there's a suggestion if any known loading is allowed, and no heavier one is.
+- Picking out today's sets, telling which are work sets with a load, fitting the line, reading the target's weight off it, and finding every loading that the plates allow are only tested.
 
 Sharing the rack
 - Each set belongs to just one lifter, so each repetition does too. A new repetition goes to whoever is up, and changing lifter ends the set under way. Choosing whoever is already up changes nothing.
