@@ -12,7 +12,8 @@ pub data Goal {
   // How fast the best repetition of a work set should be.
   target: Target,
   cap: Weight?,
-  // The most to add to the heaviest load so far. A line through light warm-ups can be far out.
+  // The most to add to the last work set, or until then to the heaviest load so far. A line
+  // through light warm-ups can be far out.
   jump: Weight,
 }
 
