@@ -74,31 +74,34 @@ After that, it comes from their latest such set, finished or not. It still needs
 The panel gives the change that's left, as in `90 kg, down 10`, over the set that it came from and the plates. It predicts no speed, so the plot has only the warm-ups and their line.
 
 ## What's proved
+These rules are about the repetitions as they were measured, and the loads as they were entered. Reading the log, the options and the keys is only tested, and so are leaving out wrong readings and drawing the screen. Once they're read, the range, percentage, rest, `--cap`, bar and plates are proved to be the ones that these rules start with. No rule here says that the program can't crash.
+
 Repetitions and sets
-- Every repetition runs between two readings that are at least the required range apart, and no set holds a shorter one. Its speed is that distance over the time between them. Leaving out wrong readings is only tested.
-- Each repetition that's found is in the sets just once, in order, and they hold nothing else. It joins the set that's under way if it began within the rest. One that's measured again keeps its start, gets a later end, and replaces only itself.
-- A pause can't make two repetitions, in one set or across two. Between one and the next, the readings came down by the required range. That holds within a recording, which lasts until the log is rewritten, or the sensor's clock or zero is reset.
-- Once the readings have gone 0.8 s without rising, a lift is only timed across that standstill in two cases. Either it rose 10 cm before and 10 cm after, or it stood at least 4.5 cm inside the last lowering and then rose 4.5 cm more. So any other walk-out or grip adjustment that such a standstill cuts off adds nothing to a lift's time. Shorter and noisy standstills are only tested.
-- The parts of a lift that crawls, sticks or pauses are joined, within the limits above and in NOTES.md, and timed from the start of the first to the end of the last. If that covers the range it's a repetition, unless it began less than the range below the peak since the last one. A rise that's short of the range never makes a lift that's held 15 cm up lose its start. The exception is a repetition that's back at the top of its lowering when the lifter has changed: once it stops, no later rise is joined to it. Finding the parts, the lowering and the peak is only tested, and so is telling the detector that the lifter has changed.
+- Every repetition runs between two readings that are at least the required range apart. Its speed is that distance over the time between them.
+- The sets hold each repetition that's found just once, in order, and nothing else. One that began within the rest joins the set that's under way. If a lift goes on after it's shown, its longer measurement replaces the first.
+- A pause can't make two repetitions, in one set or across two: the bar has to come down by the required range between them. That starts afresh if the log is rewritten, or the sensor's clock or zero is reset.
+- A walk-out or grip adjustment adds nothing to a lift's time if the readings go 0.8 s without rising between the two. There are two exceptions, which look like sticking: the bar rose 10 cm both before and after the standstill, or it stood at least 4.5 cm from both ends of the last lowering and then rose 4.5 cm more. Shorter and noisy standstills are only tested.
+- A lift that crawls, sticks or pauses is timed as a whole, within the limits above and in NOTES.md. It counts if it covers the range, and the bar came down by the range since the last repetition. Once it's 15 cm up and held there, a further rise that's short of the range can't restart its timing. Finding the parts of the lift, and how far the bar came down before it, is only tested.
+- After a change of lifter, nothing more is timed with a repetition that has stopped back at the top. That every change of lifter has this effect is only tested.
 
 The stop call
-- Of a set's measured repetitions, the one that's called is the first that's slower than an earlier one by the set's percentage or more, with no rounding. Later repetitions don't move the call.
-- The screen chooses the STOP banner exactly when the set that's under way has such a repetition, by its lifter's percentage as it stands, unless the coach has turned to an earlier set. The banner is given that repetition. A new call, from the log, a new percentage or a correction, brings the screen back from an earlier set. Drawing the banner is only tested.
+- A set is called at the first repetition that's slower than an earlier one by the set's percentage or more, with no rounding. Later repetitions don't move the call.
+- The STOP banner is up exactly when the set that's under way has such a repetition, by its lifter's current percentage, unless the coach has turned to an earlier set. It names that repetition. That a set stays under way for as long as it should is only tested.
+- A new call brings the screen back from an earlier set, whether the log, a new percentage or a correction caused it.
 
 The suggestion
-- A suggested weight is the bar plus the same plates on each side, uses no more of any plate than there are, and is at most the cap of whoever is up, as it stands. That same weight and its plates are what the screen is given to show, and what `a` accepts. Writing them out is only tested.
-- If the latest work set with a load was a step or more too slow, any suggestion is lighter than that set. It's only heavier if that set was a step or more too fast, and then by one jump at most.
-- Given a cap and such a set, the steps are counted exactly from its fastest repetition, and the change is 5% a step, rounded as above. The suggestion is the heaviest known loading that the change, the jump and the cap allow, and there's one if they allow any. Writing out the change and the set is only tested.
-- It's always at most one jump above the heaviest set. Given a cap and a line, and no such work set, there's a suggestion if any known loading is allowed, and no heavier one is.
-- Picking out today's sets, telling which are work sets with a load, fitting the line, reading the target's weight off it, and finding every loading that the plates allow are only tested.
+- A suggested weight is the bar plus the same plates on each side, and uses no more of any plate than there are. It's never over the current cap of whoever is up. It's the weight that the panel is given to show, and the one that `a` accepts.
+- It's at most one jump above the lifter's heaviest set today.
+- If their latest work set was a step or more too slow, any suggestion is lighter than that set. It's only heavier if that set was a step or more too fast, and then by one jump at most.
+- After a work set, the steps are counted exactly from its fastest repetition, and the change is 5% a step, rounded as above. Once there's a cap, the suggestion is the heaviest even loading that the change, the jump and the cap allow.
+- Before any work set, once there's a cap and a line, the suggestion is at least as heavy as any even loading that the line, the jump and the cap allow. That it's light enough to move at the target is only tested.
+- What these rules are given is only tested: that the target and the jump are the ones that the coach set, which sets are today's work sets with a load, what `L` and `W` change, the line through the warm-ups, and that no loading of the plates is overlooked.
 
 Sharing the rack
-- Each set belongs to just one lifter, so each repetition does too. A new repetition goes to whoever is up, and changing lifter ends the set under way. Choosing whoever is already up changes nothing.
-- A correction changes a finished set's lifter and nothing else. For the set under way, it also changes who's up and gives the set their percentage.
-- With the same rack and jump, at the same time on the log's clock, my suggestion depends only on my own sets and settings. Changing one lifter's settings leaves everyone else's settings and sets as they were, and so their calls. This is about the repetitions as they were measured, and "Sharing the rack" says where one lifter's movement can still be timed as another's.
-- A typed answer changes the settings of the lifter that its question names, and nobody else's. That the question names whoever was up is only tested.
-
-These rules start with the range, percentage, rest, cap, jump, bar and plates that were read from the command line. Reading each lifter's own cap from `--lifters` is only tested. They're about calls that return, so they don't rule out a panic.
+- Each set belongs to just one lifter. A new repetition goes to whoever is up, and changing lifter ends the set under way. Choosing whoever is already up changes nothing.
+- Correcting a finished set's lifter changes nothing else, not even its load. Correcting the set under way also brings that lifter up, and gives the set their percentage.
+- With the same plates and jump, at the same time on the log's clock, my suggestion depends only on my own sets and settings. Changing my settings leaves everyone else's settings, sets and calls as they were. "Sharing the rack", above, says where one lifter's movement can still be timed as another's.
+- A typed setting changes only the lifter that the question names. That it names whoever was up is only tested.
 
 ## What's only tested
 - That every full repetition is found and timed from end to end, and that walk-outs, grip adjustments, bounces short of the range, lone spikes and dropouts are ignored. "Other limits" lists the sensor's faults that get through. The limits under "A bar that sticks" on heights and times are tried from both sides. This was tested on a simulated lifter, and not on a real sensor. There, at 100 readings a second, a measured loss of speed is typically within two points of the true one.
