@@ -1,6 +1,7 @@
 import ./gym { nobody }
 import ./lifter { Lifter }
 import ./motion { Reading }
+import ./rig { line_for }
 import ./steady { pull }
 import ./weight { Weight }
 
@@ -105,10 +106,7 @@ test "a rewritten log keeps today's sets, and no lift spans the two logs" {
   expect workout.rep_count() == 1 and not workout.is_set_open
 }
 
-fn log_of(readings: [Reading]) -> News {
-  lines = readings.map(reading => "{F64(reading.time) / 1000.0} {F64(reading.height) / 1000.0}")
-  news_of(lines.join("\n"))
-}
+fn log_of(readings: [Reading]) -> News { news_of(readings.map(line_for).join("\n")) }
 
 // The logger is silent for 3 s at each cut, and then writes what it had kept back.
 fn in_batches(readings: [Reading], cuts: [Int]) -> Workout {

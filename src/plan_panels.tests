@@ -18,17 +18,6 @@ fn Rig.do_warmups(edit self) {
 
 fn Rig.grind(edit self) { @lift("work 100", [0.33, 0.35, 0.31]) }
 
-// The rows that aren't blank in the panel with this title, after these keys.
-fn Rig.panel(edit self, title: Str, keys: Str) -> List<Text> {
-  screen = @press(keys)
-  rows = (screen.cut_text("╭ {title}").1 else panic("no {title} panel")).cut_text("╰").0.lines()
-  rows
-    .filter_map(row => row.cut_text("│").1.map(cell => copy cell.trim_suffix("│").trim()))
-    .filter(row => not row.is_empty())
-}
-
-fn Rig.suggested(edit self, keys: Str = "") -> List<Text> { @panel("Suggested", keys) }
-
 fn after_grinding() -> Rig {
   var rig = Rig.new(cap: 200)
   rig.do_warmups()

@@ -3,6 +3,7 @@ import extra/term_ui as ui
 import ./app { App }
 import ./follower { News }
 import ./gym { usual }
+import ./motion { Reading }
 import ./plates { Rack }
 import ./roster { Roster, Settings }
 import ./view
@@ -12,8 +13,15 @@ import ./workout { Workout }
 // A running app, with a log that the test adds to.
 pub data Rig { app: App, session: ui.Session, ms: Int = 0 }
 
-// The other settings are the command line's defaults.
+// The bar has been seen at 1.40 m.
 pub fn Rig.new(lifters: Str? = none, cap: Weight? = none) -> Rig {
+  var rig = Rig.with_empty_log(lifters, cap)
+  rig.reach(1.4, 0)
+  rig
+}
+
+// The other settings are the command line's defaults.
+pub fn Rig.with_empty_log(lifters: Str? = none, cap: Weight? = none) -> Rig {
   starting = Settings { ..usual, cap }
   listed = if lifters is some(list) { Roster.parse(list, starting) } else { Roster.new(starting) }
   stock = plates.parse_stock("25x4,20x4,15x2,10x2,5x2,2.5x2,1.25x2") else panic("it's valid")
@@ -23,9 +31,19 @@ pub fn Rig.new(lifters: Str? = none, cap: Weight? = none) -> Rig {
     jump: 20,
   }
 
-  var rig = Rig { app, session: ui.Session.new((80, 24)) }
-  rig.reach(1.4, 0)
+  Rig { app, session: ui.Session.new((80, 24)) }
+}
+
+// The log has `work 100` and then these lines, and the cap is 200 kg.
+pub fn Rig.working(lines: [Text]) -> Rig {
+  var rig = Rig.with_empty_log(cap: 200)
+  rig.log("work 100")
+  for line in lines { rig.log(line) }
   rig
+}
+
+pub fn line_for(reading: Reading) -> Text {
+  "{F64(reading.time) / 1000.0} {F64(reading.height) / 1000.0}"
 }
 
 pub fn Rig.log(edit self, line: Str) { @app.receive(News { lines: [copy line.bytes] }, 0s) }
@@ -62,6 +80,17 @@ pub fn Rig.listed(edit self) -> List<Text> {
     .filter_map(row => row.split_text("│").get(1).map(cell => copy cell.trim()))
     .filter(row => not row.is_empty())
 }
+
+// The rows that aren't blank in the panel with this title, after these keys.
+pub fn Rig.panel(edit self, title: Str, keys: Str) -> List<Text> {
+  screen = @press(keys)
+  rows = (screen.cut_text("╭ {title}").1 else panic("no {title} panel")).cut_text("╰").0.lines()
+  rows
+    .filter_map(row => row.cut_text("│").1.map(cell => copy cell.trim_suffix("│").trim()))
+    .filter(row => not row.is_empty())
+}
+
+pub fn Rig.suggested(edit self, keys: Str = "") -> List<Text> { @panel("Suggested", keys) }
 
 pub const tab = "\t"
 pub const left = "\x1b[D"

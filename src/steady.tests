@@ -10,8 +10,13 @@ pub const pull: Moves = [(550, 1000), (0, 600), (-550, 600), (0, 1000)]
 
 // There are 100 a second, and the bar is still for 1 s at the start and 1.5 s at the end.
 pub fn readings(from: Int, moves: Moves, noise_mm: Size = 0, seed: u64 = 1) -> List<Reading> {
+  just(from, [(0, 1000)] + moves + [(0, 1500)], noise_mm, seed)
+}
+
+// The same, with nothing before the moves or after them.
+pub fn just(from: Int, moves: Moves, noise_mm: Size = 0, seed: u64 = 1) -> List<Reading> {
   var rng = random.new(seed), height = from, log: List<Reading> = [Reading { time: 0, height }]
-  for (mm, ms) in [(0, 1000)] + moves + [(0, 1500)] {
+  for (mm, ms) in moves {
     steps = ms.ceil_div(10)
     for step in 1..=steps {
       moved = mm.mul_div(step, steps, :half_even) else panic("a share of an Int is an Int")
