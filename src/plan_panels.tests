@@ -1,5 +1,6 @@
 // The last work set steers the next weight. These go through the whole screen, at 80 by 24.
-import ./rig { Rig, left, tab }
+import ./rig { Rig, left, line_for, tab }
+import ./steady { Moves }
 
 // Each squat takes a second to come up, so its depth in meters is also its speed.
 fn Rig.lift(edit self, announcement: Str, speeds: [F64]) {
@@ -192,4 +193,47 @@ test "after any sets, the panel says what a plain model does" (
       rig.shows("a", ["l next {total} kg"])
     }
   }
+}
+
+// The rest are about repetitions that are short of the top.
+
+fn after_moves(from: Int, moves: Moves) -> Rig {
+  Rig.working(steady.just(from, moves + [(0, 1000)]).map(line_for))
+}
+
+const miss: Moves = [(-600, 1000), (350, 550), (0, 500), (-350, 1000)]
+
+test "a missed lift is listed, but suggests nothing, and a leaves the next load alone" {
+  var rig = after_moves(1400, each(miss, [(-600, 1000), (350, 550), (-110, 500), (360, 3000)]))
+  expect rig.listed() == ["1 work      100 kg ×1  0.64"]
+  expect rig.suggested() == ["No full lift in set 1."]
+  rig.shows("a", ["l next 100 kg"])
+}
+
+test "a miss doesn't fall back on an earlier work set or the line" {
+  var rig = Rig.new(cap: 200)
+  has_warmed_up = each(false, true)
+  if has_warmed_up { rig.do_warmups() } else { rig.lift("work 90", [0.62]) }
+  rig.log("work 100")
+  for (meters, ms) in [(0.8, 1000), (1.15, 550), (1.15, 500), (0.8, 1000)] { rig.reach(meters, ms) }
+  expect rig.suggested() == ["No full lift in set {if has_warmed_up { 3 } else { 2 }}."]
+}
+
+test "a repetition is short from 10 cm below the top, unless it goes on" {
+  (way_up, wanted) = each<(Moves, Str)>(
+    ([(510, 800)], "110 kg, up 10"),
+    ([(501, 800)], "110 kg, up 10"),
+    ([(500, 800)], "No full lift in set 1."),
+    ([(350, 550), (0, 500), (250, 450)], "95 kg, down 5"),
+  )
+
+  var rig = after_moves(1400, [(-600, 1000)] + way_up)
+  expect rig.suggested()[0] == wanted
+}
+
+test "a dropped deadlift's bounce is listed, but doesn't steer" {
+  moves: Moves = [(0, 1000), (560, 1400), (0, 500), (-560, 340), (320, 260), (-320, 260)]
+  var rig = after_moves(225, moves)
+  expect rig.listed() == ["1 work      100 kg ×2  1.23"]
+  expect rig.suggested()[..2] == ["95 kg, down 5", "set 1: 100 kg at 0.40 m/s"]
 }
