@@ -237,3 +237,32 @@ test "a dropped deadlift's bounce is listed, but doesn't steer" {
   expect rig.listed() == ["1 work      100 kg ×2  1.23"]
   expect rig.suggested()[..2] == ["95 kg, down 5", "set 1: 100 kg at 0.40 m/s"]
 }
+
+// It leaves the bottom, takes this many tenths of a second to rise, and comes back down.
+data Attempt { mm: Int, tenths: Int } where 300 <= mm <= 700 and 3 <= tenths <= 20
+
+test "however far each attempt gets, only the best that isn't short steers" (
+  is_pull: Bool,
+  attempts: [Attempt; 3],
+) {
+  // A squat is first lowered by 60 cm, and a first pull has no top end.
+  var moves: Moves = if is_pull { [] } else { [(-600, 1000)] }
+  var top_mm: Int? = if is_pull { none } else { 600 }, full = List<Attempt>()
+  for attempt in attempts {
+    moves += [(attempt.mm, 100 * attempt.tenths), (0, 500), (-attempt.mm, 1000)]
+    is_short = top_mm is some(top) and attempt.mm <= top - 100
+    if not is_short { full.push(attempt) }
+    top_mm = attempt.mm
+  }
+
+  var rig = after_moves(1400, moves)
+  rows = rig.suggested()
+  expect rig.app.workout.rep_count() == 3
+  best = full.map(attempt => 10 * attempt.mm / attempt.tenths).max() else {
+    expect rows == ["No full lift in set 1."]
+    return
+  }
+
+  expect rows[1] == "set 1: 100 kg at {(F64(best) / 1000.0).to_fixed(2)} m/s"
+  expect rows[0].contains(", up ") == (best >= 560)
+}
