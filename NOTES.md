@@ -1,8 +1,8 @@
 # Notes
 
 ## Open questions
-1. What if the weight that a work set calls for can't be loaded, or is over the cap? Rules 5 and 6 outrank the ticket, so it's the heaviest loading below both, and the panel gives the change that's left. That can be under 2.5 kg, or downward after a good set. With no 1.25 kg plates, 70 kg that was a step too fast gives `70 kg, same again`, and not 75 kg.
-2. What if it calls for less than the empty bar? There's no suggestion, and the panel says that even the bar is too heavy, as it does for the line. That's so even if the bar is lighter than the set was.
+1. Should a miss lower the top end for the next attempt? It does, since the top end is where the repetition just before ended. So a second miss to the same height, lowered within 10 s of the first, isn't short, and can add weight.
+2. Should the last lifter's lowering give my first pull a top end? Rule 8 outranks the ticket, so it doesn't. Otherwise a taller lifter's deadlift would make mine short, and take away my suggestion.
 
 ## Rules that must always hold
 1. A movement short of the required range never counts as a repetition.
@@ -15,9 +15,9 @@
 8. Nobody else's sets or settings ever change my suggestion or my stop call, except that a lift that may still be stuck is followed to its end, as README.md says.
 9. Every repetition is in just one lifter's sets, however we take turns or correct them.
 10. After a work set that was a step or more too slow, I'm never told to lift as much again.
-11. After a work set, I'm only told to go heavier if it was a step or more too fast.
+11. After a work set, I'm only told to go heavier if a repetition of it that wasn't short was a step or more too fast.
 
-In rules 10 and 11, the work set is my latest one today that has a load, and a step is 0.06 m/s between its best speed, unrounded, and my target as it stands.
+In rules 10 and 11, the work set is my latest one today that has a load, and a step is 0.06 m/s between the speed of its best repetition that isn't short, unrounded, and my target as it stands.
 
 ## Other rules
 Lifters
@@ -58,6 +58,9 @@ Sets
 
 Suggestions
 - A suggestion from a work set names it by its number in the list, which counts everyone's sets. It doesn't say whether the jump, the cap or the plates held it back.
+- The plates and the cap round a work set's weight down, and the panel gives the change that's left. That can be under 2.5 kg, or downward after a good set. With no 1.25 kg plates, 70 kg that was a step too fast gives `70 kg, same again`.
+- If a work set calls for less than the empty bar, the panel says that even the bar is too heavy, as it does for the line. That's so even if the bar is lighter than the set was.
+- A lift that's stuck after covering the range is short until it goes on. With no cap, the panel asks for one before it says that there was no full lift.
 - Sets from over 6 hours ago are left out of the suggestion and the plot, but are still listed and printed. The clock is the log's, so it's the same for everyone.
 - The line is a least-squares fit of the lifter's fastest warm-up repetition at each load. It gives no suggestion unless it slopes down.
 - Weights are kilograms, with up to two decimal places, and at most 1000. `--plates` counts single plates, up to 255 in an entry, so an entry's odd one isn't used, even if another entry has the same weight.

@@ -46,7 +46,7 @@ Near either end, a standstill with a short rise beside it looks just like an unr
 
 ## Other limits
 - Three faults of a sensor get through. Two wrong readings in a row, under 10 m/s, can make a repetition or a false STOP. So can a dropout to zero with the bar on the floor, at 50 readings a second or fewer. One time that jumps forward splits the set.
-- No rise is refused for being too fast, or for how it began. A dropped bar that bounces by the whole range counts as a repetition, and so does lifting the bar from the floor to a rack. Either may become the set's best, and so raise the next weight. A longer `--range` keeps bounces out.
+- No rise is refused for being too fast, or for how it began. A dropped bar that bounces by the whole range counts as a repetition, and so does lifting the bar from the floor to a rack. Either may become the set's best, and so call STOP. A bounce is short, but a lift to the rack can raise the next weight. A longer `--range` keeps bounces out.
 - Don't edit the log while it's followed. If its length changes, it's read again and every set is listed twice, with the old load still in the line. If not, the edit usually goes unnoticed. Correct a set with the keys.
 - "Today" is the last 6 hours. That keeps yesterday evening out of this morning, and also the morning out of the evening.
 
@@ -65,13 +65,20 @@ Near either end, a standstill with a short rise beside it looks just like an unr
 ## The next weight
 Until whoever is up has a work set today with a load, the suggestion is the heaviest even loading that should still move at the target speed (`--target`, 0.5 m/s), is within the lifter's cap, and is at most one jump (`--jump`, 20 kg) above their heaviest set today. It needs a cap, and warm-ups at two loads. Today's sets are those of the last 6 hours on the log's clock, so if your logger restarts its clock, give it a new log each day.
 
-After that, it comes from their latest such set, finished or not. It still needs a cap, but no warm-ups, and later warm-ups don't change it. It counts the whole steps of 0.06 m/s between that set's best speed and their target as it stands:
+After that, it comes from their latest such set, finished or not. It still needs a cap, but no warm-ups, and later warm-ups don't change it. It counts the whole steps of 0.06 m/s between that set's best repetition that isn't short and their target as it stands:
 
 - With no step, it's the same load again. The speed isn't rounded, so 0.559 m/s is no step from 0.50, though it's shown as 0.56.
 - Each step changes the load by 5%, up if the set was faster and down if it was slower. The change is rounded to the nearest 2.5 kg, with a tie going to the larger. It's at least 2.5 kg, but upward it's at most `--jump`.
 - If that's over the cap, or the plates can't make it, it's the heaviest even loading below. If it's less than the bar, there's no suggestion.
 
 The panel gives the change that's left, as in `90 kg, down 10`, over the set that it came from and the plates. It predicts no speed, so the plot has only the warm-ups and their line.
+
+**A repetition is short if it ends 10 cm or more below the top end,** as "A bar that sticks" defines that. So a missed lift or a bounce doesn't steer, though it's still counted, drawn, listed and judged for STOP, and a short warm-up is still in the line. If all of the work set is short, the panel says `No full lift in set 1.` and suggests nothing. These are the limits:
+
+- With no top end, a repetition isn't short. So a missed first deadlift still steers, as does a lift that waited over 10 s at the bottom.
+- A miss gives the top end of an attempt that's lowered within 10 s of it. So a second miss to the same height steers.
+- A miss that's short of the range isn't seen at all.
+- The last lifter's lowering gives no top end, if the lifter changes after it has begun. If the change comes sooner, a taller lifter's deadlift can make the next lifter's short, when that's pulled within 10 s.
 
 ## What's proved
 These rules are about the repetitions as they were measured, and the loads as they were entered. Reading the log, the options and the keys is only tested, and so are leaving out wrong readings and drawing the screen. Once they're read, the range, percentage, rest, `--cap`, bar and plates are proved to be the ones that these rules start with. No rule here says that the program can't crash.
@@ -92,10 +99,10 @@ The stop call
 The suggestion
 - A suggested weight is the bar plus the same plates on each side, and uses no more of any plate than there are. It's never over the current cap of whoever is up. It's the weight that the panel is given to show, and the one that `a` accepts.
 - It's at most one jump above the lifter's heaviest set today.
-- If their latest work set was a step or more too slow, any suggestion is lighter than that set. It's only heavier if that set was a step or more too fast, and then by one jump at most.
-- After a work set, the steps are counted exactly from its fastest repetition, and the change is 5% a step, rounded as above. Once there's a cap, the suggestion is the heaviest even loading that the change, the jump and the cap allow.
+- If their latest work set was a step or more too slow, any suggestion is lighter than that set. It's only heavier if a repetition of that set that isn't short was a step or more too fast, and then by one jump at most. If all of them are short, there's no suggestion.
+- After a work set, the steps are counted exactly from its fastest repetition that isn't short, and the change is 5% a step, rounded as above. Once there's a cap, the suggestion is the heaviest even loading that the change, the jump and the cap allow.
 - Before any work set, once there's a cap and a line, the suggestion is at least as heavy as any even loading that the line, the jump and the cap allow. That it's light enough to move at the target is only tested.
-- What these rules are given is only tested: that the target and the jump are the ones that the coach set, which sets are today's work sets with a load, what `L` and `W` change, the line through the warm-ups, and that no loading of the plates is overlooked.
+- What these rules are given is only tested: that the target and the jump are the ones that the coach set, which sets are today's work sets with a load, each repetition's top end, what `L` and `W` change, the line through the warm-ups, and that no loading of the plates is overlooked.
 
 Sharing the rack
 - Each set belongs to just one lifter. A new repetition goes to whoever is up, and changing lifter ends the set under way. Choosing whoever is already up changes nothing.

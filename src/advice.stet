@@ -30,6 +30,7 @@ pub type Advice =
   | needs_cap
   | needs_warmups
   | no_slowing
+  | no_full_lift
   | bar_is_too_heavy(Limit)
 
 // It comes from the latest work set that has a load, or from the line until there's one.
@@ -38,25 +39,35 @@ pub fn advise(sets: [LiftSet], rack: Rack, goal: Goal) -> Advice {
   claim if result is :load(next) { goal.cap is some(most) and next.loading.total <= most }
 
   // After a work set that was a step or more too slow, I'm never told to lift as much again. I'm
-  // only told to go heavier if it was a step or more too fast, and by one jump at most.
+  // only told to go heavier if a repetition of it that wasn't short was a step or more too fast,
+  // and by one jump at most.
   spec latest = sets.find_last_where(set => set.is_work_with_load())
   claim if latest is some(at) and sets[at].plan.load is some(load) and result is :load(next) {
-    if sets[at].reps.all(rep => steering.is_too_slow_by(rep, goal.target, 1)) {
+    if sets[at].reps.all(
+      rep => rep.is_short() or steering.is_too_slow_by(rep.rise, goal.target, 1)
+    ) {
       next.loading.total < load
     }
   }
 
   claim if latest is some(at) and sets[at].plan.load is some(load) and result is :load(next) {
     if next.loading.total > load {
-      sets[at].reps.any(rep => steering.is_too_fast_by(rep, goal.target, 1))
-        and next.loading.total <= load + goal.jump
+      sets[at].reps.any(
+        rep => not rep.is_short() and steering.is_too_fast_by(rep.rise, goal.target, 1)
+      ) and next.loading.total <= load + goal.jump
     }
   }
 
-  // With a cap and a work set, it's the heaviest of the rack's loadings that the set's steps, the
+  // If all of its repetitions were short, nothing is suggested, whatever came before it.
+  claim (result is :no_full_lift)
+    == (goal.cap is not none and latest is some(at) and sets[at].reps.all(rep => rep.is_short()))
+
+  // With a cap and a full lift, it's the heaviest of the rack's loadings that the set's steps, the
   // jump and the cap allow. There's none only if they allow none.
-  claim if goal.cap is some(most) and latest is some(at) and sets[at].plan.load is some(load) {
-    best = sets[at].best()
+  claim if goal.cap is some(most)
+      and latest is some(at)
+      and sets[at].plan.load is some(load)
+      and sets[at].best_full() is some(best) {
     change = steering.change_for(load, steering.steps_from(best, goal.target))
     allowed = min(load.units + min(change.units, goal.jump.units), most.units)
     if result is :load(next) {
@@ -105,7 +116,7 @@ pub fn advise(sets: [LiftSet], rack: Rack, goal: Goal) -> Advice {
 // The weight is rounded down to the plates, so they can never undo a drop or add to a rise.
 fn from_work_set(set: LiftSet, rack: Rack, goal: Goal, cap: Weight) -> Advice {
   load = set.plan.load else panic("only a set with a load steers")
-  best = set.best()
+  best = set.best_full() else return :no_full_lift
   at_target: Kg = load + steering.change_for(load, steering.steps_from(best, goal.target))
   allowed: Kg = min(min(at_target, load + goal.jump), cap)
   loading =

@@ -142,6 +142,8 @@ pub fn App.submit(edit self) {
 }
 
 fn App.answer(edit self, question: Question, text: Str) -> Bool {
+  claim shows_new_call(old self, self)
+
   // An answer changes the settings of the lifter that it was asked for, and nobody else's.
   claim every who, member in old @workout.roster.members {
     if question is :setting(asked, setting) and asked == who and result {

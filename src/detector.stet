@@ -7,7 +7,7 @@
 // 3. An ascent is a repetition if it covers the required range, and the bar has come down by that
 //    range since the repetition before.
 import ./lowering
-import ./motion { Reading, Rise }
+import ./motion { Height, Reading, Rep, Rise }
 import ./strokes
 
 // Steps and grip adjustments are shorter than this.
@@ -22,14 +22,15 @@ const longest_ascent_ms = 20_000
 pub type Range = Int where fidget_mm <= it <= 10_000
 
 pub type Finding =
-  | counted(Rise)
-  | extended(Rise)  // The latest repetition went further, and this is all of it.
+  | counted(Rep)
+  | extended(Rep)  // The latest repetition went further, and this is all of it.
 
 // How a stroke relates to the ascent before it.
 type Link = resumes | fidgets | starts_again
 
 type Ascent {
   rise: Rise,
+  top: Height?,
   // What `Detector.peak` was when this ascent began.
   peak_before: Reading?,
   is_counted: Bool = false,
@@ -49,31 +50,35 @@ pub type Detector {
   peak: Reading? = none,
   // Every reading that was given, and every repetition that was reported, as it was last extended.
   pub readonly seen: ProofOnly<List<Reading>>,
-  pub readonly reps: ProofOnly<List<Rise>> = proof_only([]),
+  pub readonly reps: ProofOnly<List<Rep>> = proof_only([]),
 }
   // A movement short of the required range never counts.
   claim every rep in @reps {
-    @seen.has(rep.start) and @seen.has(rep.end) and rep.end.height - rep.start.height >= @range
+    @seen.has(rep.rise.start)
+      and @seen.has(rep.rise.end)
+      and rep.rise.end.height - rep.rise.start.height >= @range
   }
 
   // A pause never makes two: between one repetition and the next, the bar came down by the range.
-  claim every i in 1..@reps.size { was_lowered(@seen, @reps[i - 1], @reps[i].start, @range) }
+  claim every i in 1..@reps.size {
+    was_lowered(@seen, @reps[i - 1].rise, @reps[i].rise.start, @range)
+  }
 
   // An ascent that covers the range is counted, unless the bar hasn't come down since the last.
   claim if @ascent is some(ascent) and ascent.rise.end.height - ascent.rise.start.height >= @range {
-    @reps.last() == ascent.rise
+    @reps.last() == ascent.rep()
       or (ascent.peak_before is some(peak) and peak.height - ascent.rise.start.height < @range)
   }
 
   // The rest are what the proofs need.
   claim @finder.is_within(@seen) and @finder.heeds_standstills() and @seen.has(@highest)
-  claim if @reps.last() is some(rep) { rep.end.time <= @highest.time }
+  claim if @reps.last() is some(rep) { rep.rise.end.time <= @highest.time }
   claim is_peak_since(@peak, @reps, @finder.earliest_start(), @seen)
   claim if @ascent is some(ascent) {
     @seen.has(ascent.rise.start)
       and ascent.rise.end.time <= @finder.earliest_start().time
       and if ascent.is_counted {
-        @reps.last() == ascent.rise
+        @reps.last() == ascent.rep()
       } else {
         is_peak_since(ascent.peak_before, @reps, ascent.rise.start, @seen)
       }
@@ -85,13 +90,13 @@ pub spec fn was_lowered(seen: [Reading], rep: Rise, bottom: Reading, range: Int)
   }
 }
 
-spec fn is_peak_since(peak: Reading?, reps: [Rise], until: Reading, seen: [Reading]) -> Bool {
+spec fn is_peak_since(peak: Reading?, reps: [Rep], until: Reading, seen: [Reading]) -> Bool {
   top = peak else return reps.size == 0
-  reps.size > 0 and seen.has(top) and reps[reps.size - 1].end.time <= top.time <= until.time
+  reps.size > 0 and seen.has(top) and reps[reps.size - 1].rise.end.time <= top.time <= until.time
 }
 
 // Whether `finding` tells a caller exactly how the repetitions changed.
-spec fn reports(finding: Finding?, before: [Rise], after: [Rise]) -> Bool {
+spec fn reports(finding: Finding?, before: [Rep], after: [Rep]) -> Bool {
   change = finding else return after == before
   match change {
     :counted(rep) => after == before + [rep]
@@ -101,10 +106,11 @@ spec fn reports(finding: Finding?, before: [Rise], after: [Rise]) -> Bool {
 
 // Only the last repetition changes, and it's the same lift: it starts where it did, and goes on
 // for longer.
-spec fn is_remeasured(before: [Rise], rep: Rise, after: [Rise]) -> Bool {
+spec fn is_remeasured(before: [Rep], rep: Rep, after: [Rep]) -> Bool {
   last = before.last() else return false
-  rep.start == last.start
-    and rep.end.time > last.end.time
+  rep.rise.start == last.rise.start
+    and rep.rise.end.time > last.rise.end.time
+    and rep.top == last.top
     and after == before[..before.size - 1] + [rep]
 }
 
@@ -161,7 +167,7 @@ spec fn is_left_behind(paused: Ascent, stroke: Rise, detector: Detector) -> Bool
 
 // Whatever is reported is the ascent that those rules are about.
 spec fn is_ascent(finding: Finding?, detector: Detector) -> Bool {
-  if finding is some(:counted(rep) | :extended(rep)) { detector.ascent?.rise == rep }
+  if finding is some(:counted(rep) | :extended(rep)) { detector.ascent?.rise == rep.rise }
 }
 
 pub fn Detector.new(range: Range, first: Reading) -> Detector {
@@ -229,7 +235,7 @@ pub fn Detector.hand_over(edit self) {
   claim @range == old @range and @latest() == old @latest() and @seen == old @seen
   claim @reps == old @reps
 
-  @lowerings.lockout = none
+  @lowerings.hand_over()
   if edit @ascent is some(ascent) { ascent.is_handed_over = ascent.is_counted }
 }
 
@@ -270,11 +276,11 @@ fn Detector.advance(edit self, finder: strokes.Finder, found: Rise?) -> Finding?
   if found is some(stroke) and @ascent_with(stroke) is some(joined) {
     var ascent = joined
     if ascent.is_counted {
-      finding = :extended(ascent.rise)
-      @reps = proof_only(@reps[..@reps.size - 1] + [ascent.rise])
+      finding = :extended(ascent.rep())
+      @reps = proof_only(@reps[..@reps.size - 1] + [ascent.rep()])
     } else if ascent.is_repetition(@range) {
-      finding = :counted(ascent.rise)
-      @reps = proof_only(@reps + [ascent.rise])
+      finding = :counted(ascent.rep())
+      @reps = proof_only(@reps + [ascent.rep()])
       ascent.is_counted = true
     }
 
@@ -293,7 +299,7 @@ fn Detector.advance(edit self, finder: strokes.Finder, found: Rise?) -> Finding?
 
 // Returns the ascent that a stroke belongs to, or none if it's to be ignored.
 fn Detector.ascent_with(self, stroke: Rise) -> Ascent? {
-  fresh = Ascent { rise: stroke, peak_before: @peak }
+  fresh = Ascent { rise: stroke, top: @lowerings.top_for(stroke.start), peak_before: @peak }
   paused = @ascent else return fresh
 
   // After a finished repetition, a rise that doesn't run straight on from it is the next lifter's.
@@ -340,6 +346,8 @@ fn is_too_long(paused: Rise, now: Reading) -> Bool {
 }
 
 fn unrack_limit_mm(range: Range) -> Int { min(highest_unrack_mm, range / 2) }
+
+fn Ascent.rep(self) -> Rep { Rep { rise: @rise, top: @top } }
 
 fn Ascent.is_repetition(self, range: Range) -> Bool {
   if @rise.distance() < range { return false }

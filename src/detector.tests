@@ -10,8 +10,8 @@ fn repetitions(readings: [Reading], range: Range = 300) -> List<Rise> {
 
 fn record(edit reps: List<Rise>, finding: Finding?) {
   match finding else return {
-    :counted(rep) => reps.push(rep)
-    :extended(rep) => reps[reps.size - 1] = rep
+    :counted(rep) => reps.push(rep.rise)
+    :extended(rep) => reps[reps.size - 1] = rep.rise
   }
 }
 
@@ -179,7 +179,9 @@ test "a repetition is found a quarter of a second after it ends" {
   athlete.squat(600, 900)
   var detector = Detector.new(300, athlete.readings[0]), delays = List<Int>()
   for reading in athlete.readings[1..] {
-    if detector.add(reading) is some(:counted(rep)) { delays.push(reading.time - rep.end.time) }
+    if detector.add(reading) is some(:counted(rep)) {
+      delays.push(reading.time - rep.rise.end.time)
+    }
   }
 
   expect delays == [250]

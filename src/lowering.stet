@@ -1,6 +1,6 @@
 // Tells a bar that has stuck from an unrack or a grip adjustment. Each is a standstill with a short
 // rise beside it, but only a lift goes back up through heights that the bar has just come down.
-import ./motion { Height, Reading, Rise }
+import ./motion { Height, Reading, Rise, Time }
 import ./strokes
 
 // A lift's ends vary a little from one repetition to the next.
@@ -9,7 +9,7 @@ pub const margin_mm = 45
 // A bar that stands still for longer has been put down, and its next rise may be an unrack.
 const longest_stop_ms = 10_000
 
-data Lowering { top: Height, bottom: Reading }
+data Lowering { top: Height, began_at: Time, bottom: Reading }
 
 pub type Watcher {
   // A lowering is a stroke upside down, so this is given each reading with its height negated.
@@ -19,6 +19,8 @@ pub type Watcher {
   last: Lowering? = none,
   // Where the last repetition ended, unless that was somebody else's.
   pub lockout: Reading? = none,
+  // A lowering that began before this put down somebody else's lift.
+  mine_from: Int = 0,
 }
 
 pub fn Watcher.new(first: Reading, shortest_mm: Int) -> Watcher {
@@ -26,12 +28,21 @@ pub fn Watcher.new(first: Reading, shortest_mm: Int) -> Watcher {
 }
 
 pub fn Watcher.add(edit self, reading: Reading) {
-  drop = @drops.add(flip(reading)) else return
+  if @drops.add(flip(reading)) is some(drop) { @note(drop) }
+}
+
+// Call it when the lifter changes, since people differ in height.
+pub fn Watcher.hand_over(edit self) {
+  lockout = @lockout.take() else return
+  @mine_from = min(@drops.latest.time, lockout.time + longest_stop_ms)
+}
+
+fn Watcher.note(edit self, drop: Rise) {
   (start, end) = (flip(drop.start), flip(drop.end))
   if edit @last is some(last) and last.bottom == start {
     last.bottom = end
   } else if drop.distance() >= @shortest_mm {
-    @last = Lowering { top: @top_before(start), bottom: end }
+    @last = Lowering { top: @top_before(start), began_at: start.time, bottom: end }
   }
 }
 
@@ -40,6 +51,17 @@ pub fn Watcher.add(edit self, reading: Reading) {
 fn Watcher.top_before(self, start: Reading) -> Height {
   lockout = @lockout else return start.height
   if start.time - lockout.time <= longest_stop_ms { lockout.height } else { start.height }
+}
+
+// The top end of a lift that left the bottom at `start`, if its lifter had just lowered the bar.
+pub fn Watcher.top_for(self, start: Reading) -> Height? {
+  // A quick bounce can be over before the drop that caused it is reported.
+  var ended = copy self
+  if ended.drops.report_so_far() is some(drop) and drop.end.time <= start.time { ended.note(drop) }
+
+  last = try ended.last
+  is_recent = start.time - last.bottom.time <= longest_stop_ms
+  if is_recent and last.began_at >= @mine_from { last.top } else { none }
 }
 
 // Whether `height` is one that the last lowering came down through, at least 4.5 cm from both ends.

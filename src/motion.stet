@@ -32,5 +32,17 @@ pub fn Rise.is_faster_than(self, other: Rise) -> Bool {
   @distance() * other.duration() > other.distance() * @duration()
 }
 
+// A repetition, and the top end that it should have come back up to, if it has one.
+pub data Rep { rise: Rise, top: Height? = none }
+
+const shortfall_mm = 100
+
+// A missed lift is short, and so is the bounce of a bar that was dropped.
+pub fn Rep.is_short(self) -> Bool {
+  claim result == (@top is some(top) and @rise.end.height <= top - 100)
+
+  @top is some(top) and top - @rise.end.height >= shortfall_mm
+}
+
 // Writes a speed to the nearest hundredth, as in "0.75".
 pub fn format(speed: Speed) -> Text { (F64(speed.units) / 1000.0).to_fixed(2) }

@@ -248,7 +248,8 @@ test "however far each attempt gets, only the best that isn't short steers" (
   // A squat is first lowered by 60 cm, and a first pull has no top end.
   var moves: Moves = if is_pull { [] } else { [(-600, 1000)] }
   var top_mm: Int? = if is_pull { none } else { 600 }, full = List<Attempt>()
-  for attempt in attempts {
+  count = each(1..=3)
+  for attempt in attempts[..count] {
     moves += [(attempt.mm, 100 * attempt.tenths), (0, 500), (-attempt.mm, 1000)]
     is_short = top_mm is some(top) and attempt.mm <= top - 100
     if not is_short { full.push(attempt) }
@@ -257,7 +258,7 @@ test "however far each attempt gets, only the best that isn't short steers" (
 
   var rig = after_moves(1400, moves)
   rows = rig.suggested()
-  expect rig.app.workout.rep_count() == 3
+  expect rig.app.workout.rep_count() == count
   best = full.map(attempt => 10 * attempt.mm / attempt.tenths).max() else {
     expect rows == ["No full lift in set 1."]
     return

@@ -1,5 +1,5 @@
 import ./log_line { Kind }
-import ./motion { Reading, Rise }
+import ./motion { Reading, Rep, Rise }
 import ./weight { Weight }
 import ./workout { Plan }
 
@@ -10,7 +10,7 @@ const columns = 33
 fn called_set(kind: Kind, load: Weight, count: Int) -> LiftSet {
   start = Reading { time: 0, height: 0 }
   heights = List.filled(count - 1, 600) + [480]
-  reps = heights.map(height => Rise { start, end: Reading { time: 1000, height } })
+  reps = heights.map(height => Rep { rise: Rise { start, end: Reading { time: 1000, height } } })
   LiftSet { lifter: 0, plan: Plan { kind, load }, stop_percent: 20, reps }
 }
 

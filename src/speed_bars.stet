@@ -31,7 +31,8 @@ pub fn draw(edit frame: Frame, set: LiftSet) {
 
   slot = max(frame.columns / max(set.reps.size, fewest_slots), narrowest_slot)
   first = max(set.reps.size - frame.columns / slot, 0)
-  bests = slowdown.running_best(set.reps)
+  timed = set.timed()
+  bests = slowdown.running_best(timed)
   best = set.best()
 
   // The line steps up with each new best, since a repetition is judged by those before it.
@@ -48,7 +49,7 @@ pub fn draw(edit frame: Frame, set: LiftSet) {
   }
 
   for at in first..set.reps.size {
-    (rep, left, width) = (set.reps[at], (at - first) * slot, slot - 1 - slot / 10)
+    (rep, left, width) = (timed[at], (at - first) * slot, slot - 1 - slot / 10)
     lost = slowdown.percent_lost(rep, bests[at])
     style = Style { color: color_for(lost, set.stop_percent) }
     level = max(share(rep, best, 8 * rows), 1)

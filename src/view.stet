@@ -30,7 +30,7 @@ pub fn show(edit app: App) {
   // It names the first repetition that was that slow.
   claim before stop_banner(at, _) {
     workout.sets.last() is some(set) and at < set.reps.size and every i in 0..=at {
-      slowdown.has_slowed(set.reps, i, workout.settings().stop_percent) == (i == at)
+      slowdown.has_slowed(set.timed(), i, workout.settings().stop_percent) == (i == at)
     }
   }
 
@@ -84,7 +84,8 @@ fn welcome(app: App) {
 
 fn live_banner(set: LiftSet) {
   if set.stop_call() is some(at) {
-    lost = slowdown.percent_lost(set.reps[at], slowdown.running_best(set.reps)[at])
+    timed = set.timed()
+    lost = slowdown.percent_lost(timed[at], slowdown.running_best(timed)[at])
     return stop_banner(at, lost)
   }
 

@@ -2,7 +2,7 @@
 import ./detector { Detector, Finding, Range }
 import ./glitches
 import ./log_line { Kind, Line }
-import ./motion { Height, Reading, Rise }
+import ./motion { Height, Reading, Rep, Rise }
 import ./name { Name }
 import ./roster { Roster, Settings, Who }
 import ./slowdown { Percent }
@@ -20,18 +20,34 @@ pub fn Plan.load_text(self) -> Text {
   if @load is some(load) { "{weight.format(load)} kg" } else { "? kg" }
 }
 
-pub data LiftSet { lifter: Who, plan: Plan, stop_percent: Percent, reps: List<Rise> }
+pub data LiftSet { lifter: Who, plan: Plan, stop_percent: Percent, reps: List<Rep> }
   where reps.size > 0
 
-pub fn LiftSet.stop_call(self) -> Size? { slowdown.stop_call(@reps, @stop_percent) }
+// What was timed of each repetition.
+pub fn LiftSet.timed(self) -> List<Rise> { @reps.map(rep => rep.rise) }
+
+pub fn LiftSet.stop_call(self) -> Size? { slowdown.stop_call(@timed(), @stop_percent) }
 
 pub fn LiftSet.best(self) -> Rise {
-  claim @reps.has(result) and every rep in @reps { slowdown.is_slower_by(rep, result, 0) }
+  claim @timed().has(result) and every rep in @timed() { slowdown.is_slower_by(rep, result, 0) }
 
-  slowdown.running_best(@reps)[@reps.size - 1]
+  slowdown.running_best(@timed())[@reps.size - 1]
 }
 
-pub fn LiftSet.last_rep(self) -> Rise { @reps[@reps.size - 1] }
+// The best of the repetitions that aren't short.
+pub fn LiftSet.best_full(self) -> Rise? {
+  claim if result is some(best) {
+    (any rep in @reps { not rep.is_short() and rep.rise == best })
+      and every rep in @reps { rep.is_short() or slowdown.is_slower_by(rep.rise, best, 0) }
+  } else {
+    every rep in @reps { rep.is_short() }
+  }
+
+  full = @reps.filter(rep => not rep.is_short())
+  slowdown.running_best(full.map(rep => rep.rise)).last()
+}
+
+pub fn LiftSet.last_rep(self) -> Rise { @reps[@reps.size - 1].rise }
 
 pub fn LiftSet.is_work_with_load(self) -> Bool { @plan.kind is :work and @plan.load is not none }
 
@@ -60,7 +76,7 @@ pub type Workout {
 
   // No set holds a movement that's short of the required range.
   claim every set in @sets {
-    every rep in set.reps { rep.end.height - rep.start.height >= @range }
+    every rep in set.reps { rep.rise.end.height - rep.rise.start.height >= @range }
   }
 
   // Each set belongs to one of the lifters.
@@ -88,11 +104,11 @@ pub type Workout {
   claim every used in @ended { used.range == @range }
   claim if @recording is some(recording) { recording.detector.range == @range }
 
-spec fn all_reps(sets: [LiftSet]) -> [Rise] { sets.flat_map(set => set.reps) }
+spec fn all_reps(sets: [LiftSet]) -> [Rep] { sets.flat_map(set => set.reps) }
 
-spec fn found_by(all: [Detector]) -> [Rise] { all.flat_map(used => used.reps) }
+spec fn found_by(all: [Detector]) -> [Rep] { all.flat_map(used => used.reps) }
 
-spec fn found_in(recording: Recording?) -> [Rise] {
+spec fn found_in(recording: Recording?) -> [Rep] {
   if recording is some(current) { current.detector.reps } else { [] }
 }
 
@@ -108,9 +124,9 @@ pub proof fn no_pause_makes_two(workout: Workout) {
   }
 }
 
-spec fn may_follow(used: Detector, before: Rise, rep: Rise, range: Int) -> Bool {
+spec fn may_follow(used: Detector, before: Rep, rep: Rep, range: Int) -> Bool {
   used.reps.first() == rep
-    or (used.reps.has(rep) and detector.was_lowered(used.seen, before, rep.start, range))
+    or (used.reps.has(rep) and detector.was_lowered(used.seen, before.rise, rep.rise.start, range))
 }
 
 proof fn follows_in_a_recording(all: [Detector], at: Int) {
@@ -140,7 +156,7 @@ pub spec fn Workout.reopens(self, later: Workout) -> Bool {
 // Whether the set that's under way has slowed by its lifter's percentage.
 pub spec fn Workout.must_stop(self) -> Bool {
   @is_set_open and @sets.last() is some(set) and any at in 0..set.reps.size {
-    slowdown.has_slowed(set.reps, at, @settings_of(set.lifter).stop_percent)
+    slowdown.has_slowed(set.timed(), at, @settings_of(set.lifter).stop_percent)
   }
 }
 
@@ -247,7 +263,7 @@ fn Workout.detect(edit self, reading: Reading?) {
   }
 
   match finding else return {
-    :counted(rep) => if @is_set_open and not has_rested(@sets, rep.start, @rest) {
+    :counted(rep) => if @is_set_open and not has_rested(@sets, rep.rise.start, @rest) {
       @sets[@sets.size - 1].reps.push(rep)
     } else {
       Settings { next, stop_percent, .. } = @roster.members[@up].settings
@@ -269,7 +285,8 @@ spec fn is_in_right_set(before: Workout, after: Workout) -> Bool {
   if not after.is_set_open or set.lifter != before.up { return false }
   if before.is_set_open
       and before.sets.last() is some(open)
-      and Duration.from_ms(rep.start.time - open.reps[open.reps.size - 1].end.time) < before.rest {
+      and Duration.from_ms(rep.rise.start.time - open.reps[open.reps.size - 1].rise.end.time)
+        < before.rest {
     after.sets.size == before.sets.size and set.plan == open.plan and set.reps == open.reps + [rep]
   } else {
     after.sets == before.sets + [set] and set.plan == before.settings().next and set.reps == [rep]

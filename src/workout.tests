@@ -98,7 +98,7 @@ test "a set ends on time unless the bar is left partway up, and then within 20 s
 test "each set is called against its own best" {
   workout = after(squats([[600, 640, 800], [1000, 1060]]))
   expect workout.sets.map(set => set.stop_call()) == [2, none]
-  expect workout.sets[1].best() == workout.sets[1].reps[0]
+  expect workout.sets[1].best() == workout.sets[1].timed()[0]
 }
 
 test "a repetition that's paused past the range is still one" {
@@ -110,7 +110,7 @@ test "a repetition that's paused past the range is still one" {
   }
 
   workout = after(athlete.readings)
-  expect workout.rep_counts() == [1] and workout.sets[0].reps[0].distance() > 690
+  expect workout.rep_counts() == [1] and workout.sets[0].timed()[0].distance() > 690
 }
 
 test "however and whenever a set is ended, the lifts that are over are in it" {
@@ -150,7 +150,7 @@ test "a lift that sticks is measured again even if its set ends meanwhile" {
 // The speeds as they're shown, with the call after the repetition that brought it.
 fn shown(from: Int, moves: Moves) -> Text {
   [set] = after(steady.readings(from, moves)).sets else panic("one set")
-  var words = set.reps.map(rep => motion.format(rep.speed()))
+  var words = set.timed().map(rep => motion.format(rep.speed()))
   if set.stop_call() is some(at) { words[at].add(" STOP") }
   words.join(", ")
 }
@@ -358,7 +358,7 @@ fn handed_over(from: Int, moves: Moves, at_ms: Int) -> Workout {
 
 // How many milliseconds each repetition took, in each set.
 fn Workout.durations(self) -> List<List<Int>> {
-  @sets.map(set => set.reps.map(rep => rep.duration()))
+  @sets.map(set => set.timed().map(rep => rep.duration()))
 }
 
 test "a taller lifter's unrack isn't timed with the last lifter's repetition" {
@@ -382,4 +382,29 @@ test "a lift that's stuck when the lifter changes is still one, and is timed in 
   (before, at_ms) = each<(Moves, Int)>(([], 3000), (pull, 6000))
   workout = handed_over(225, before + [(400, 700), (0, 3000), (150, 300)], at_ms)
   expect workout.sets.size == 1 and workout.sets[0].last_rep().duration() == 4000
+}
+
+// Whether each repetition is short, across all of the sets.
+fn Workout.shorts(self) -> List<Bool> { @sets.flat_map(set => set.reps.map(rep => rep.is_short())) }
+
+test "a lift has a top end for 10 s after its lowering" {
+  (bottom_ms, is_short) = each((10_000, true), (10_010, false))
+  expect after(steady.readings(1400, [(-600, 1000), (0, bottom_ms), (350, 550)])).shorts()
+    == [is_short]
+}
+
+test "a bounce is short however soon it's over" {
+  log = [(0, 225), (1400, 785), (1900, 785), (2240, 225), (2450, 545), (2660, 225)]
+  expect after(log.map(((time, height)) => Reading { time, height })).shorts() == [false, true]
+}
+
+test "a taller lifter's pull doesn't make mine short, if they put the bar down first" {
+  mine: Moves = [(440, 800), (0, 600), (-440, 600), (330, 600)]
+  expect handed_over(225, pull + mine, each(2700, 3200, 4000)).shorts() == [false, false, true]
+}
+
+test "my miss is short whether the lifter changed before I lowered the bar, or late" {
+  (wait_ms, at_ms) = each((0, 4000), (12_000, 16_500), (12_000, 17_300))
+  moves = squat + [(0, wait_ms), (-600, 1000), (350, 550)]
+  expect handed_over(1400, moves, at_ms).shorts() == [false, true]
 }
