@@ -1,5 +1,5 @@
 // The last work set steers the next weight. These go through the whole screen, at 80 by 24.
-import ./rig { Rig, left, line_for, tab }
+import ./rig { Rig, left, line_for, lines_of, tab }
 import ./steady { Moves }
 
 // Each squat takes a second to come up, so its depth in meters is also its speed.
@@ -195,7 +195,7 @@ test "after any sets, the panel says what a plain model does" (
   }
 }
 
-// The rest are about repetitions that are short of the top.
+// These are about repetitions that are short of the top.
 
 fn after_moves(from: Int, moves: Moves) -> Rig {
   Rig.working(steady.just(from, moves + [(0, 1000)]).map(line_for))
@@ -266,4 +266,38 @@ test "however far each attempt gets, only the best that isn't short steers" (
 
   expect rows[1] == "set 1: 100 kg at {(F64(best) / 1000.0).to_fixed(2)} m/s"
   expect rows[0].contains(", up ") == (best >= 560)
+}
+
+// These are about a log that's emptied or replaced.
+
+const fast_squat = "0 1.4; 1 0.78; 2 1.4; 3 1.4"
+const asks_for_warmups = "Warm up at two different loads"
+
+fn new_warmups(from: Int) -> List<Text> {
+  lines_of("warmup 40; {from} 1.4; {from + 1} 0.7; {from + 2} 1.4; {from + 3} 1.4")
+    + lines_of("warmup 60; {from + 4} 0.9; {from + 5} 1.4; {from + 6} 1.4")
+}
+
+test "emptying the log changes no suggestion" {
+  (log, wanted) =
+    each((fast_squat + "; 86400 1.4", asks_for_warmups), (fast_squat, "110 kg, up 10"))
+  var rig = Rig.working(lines_of(log))
+  for _ in 0..3 {
+    expect rig.suggested()[0] == wanted
+    rig.replace_log([])
+  }
+}
+
+test "a new log with an earlier clock begins a new day, and the old sets are still listed" {
+  var rig = Rig.working(lines_of(fast_squat + each("; 86400 1.4", "")))
+  if each(false, true) { rig.replace_log([]) }
+  rig.replace_log(new_warmups(0))
+  expect rig.suggested()[0] == "60 kg at about 0.50 m/s"
+  expect rig.listed().size == 3 and set_list.record(rig.app.workout).size == 3
+}
+
+test "if its clock carries on, so does the day" {
+  var rig = Rig.working(lines_of(fast_squat))
+  rig.replace_log(new_warmups(each(3, 100)))
+  expect rig.suggested()[0] == "110 kg, up 10"
 }

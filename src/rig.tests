@@ -42,11 +42,19 @@ pub fn Rig.working(lines: [Text]) -> Rig {
   rig
 }
 
+// A semicolon stands for a line break.
+pub fn lines_of(log: Str) -> List<Text> { log.split(';').map(line => copy line) }
+
 pub fn line_for(reading: Reading) -> Text {
   "{F64(reading.time) / 1000.0} {F64(reading.height) / 1000.0}"
 }
 
 pub fn Rig.log(edit self, line: Str) { @app.receive(News { lines: [copy line.bytes] }, 0s) }
+
+// Puts a new log in the old one's place. With no lines, that empties it.
+pub fn Rig.replace_log(edit self, lines: [Text]) {
+  @app.receive(News { lines: lines.map(line => copy line.bytes), is_rewritten: true }, 0s)
+}
 
 pub fn Rig.reach(edit self, meters: F64, ms: Int) {
   @ms += ms
