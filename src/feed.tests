@@ -160,3 +160,44 @@ test "the sets depend on what's in the log, and not on when it was written" (
   cuts = List.filled_by(athlete.readings.size / batch, i => batch * (i + 1))
   expect in_batches(athlete.readings, cuts).sets == in_batches(athlete.readings, []).sets
 }
+
+type Hour = Int where 0 <= it <= 14
+
+// The clock may be set to any hour in the same log, or in a new one.
+type Event = lift | empty | set_clock(Hour) | replace(Hour)
+
+// The bar stands for 2 s.
+fn standing(from: Int) -> Text { "{from} 1\n{from + 1} 1\n{from + 2} 1" }
+
+test "whatever happens to the log and its clock, a set stops being today's once, and for good" (
+  events: List<Event>,
+) {
+  var feed = Feed.new(), workout = Workout.new(300, 20s, nobody)
+  feed.receive(news_of(standing(0)), 0s, edit workout)
+
+  // The model has the second at which each of today's sets ended.
+  var today = List<Int>(), now = 2, is_empty = false, count = 0
+  for event in events {
+    is_rewritten = event is :empty | :replace(_)
+    var log = ""
+    match event {
+      :empty => {}
+      :lift => {
+        log = "work 100\n{now} 1\n{now + 1} 0.4\n" + standing(now + 2)
+        today.push(now + 2)
+        (now, count) = (now + 4, count + 1)
+      }
+      :set_clock(hour) | :replace(hour) => {
+        if (is_rewritten or is_empty) and 3600 * hour < now { today.clear() }
+        log = standing(3600 * hour)
+        now = 3600 * hour + 2
+      }
+    }
+
+    is_empty = log.is_empty()
+    today.retain(ended => now - ended < 6 * 3600)
+    feed.receive(News { ..news_of(log), is_rewritten }, 0s, edit workout)
+    expect workout.todays_sets().map(set => set.last_rep().end.time / 1000) == today
+    expect workout.sets.size == count
+  }
+}
