@@ -16,6 +16,7 @@
 9. Every repetition is in just one lifter's sets, however we take turns or correct them.
 10. After a work set that was a step or more too slow, I'm never told to lift as much again.
 11. After a work set, I'm only told to go heavier if a repetition of it that wasn't short was a step or more too fast.
+12. Once a set is no longer today's, it never steers my weight again, within the limit that README.md gives for a clock that restarts within one log.
 
 In rules 10 and 11, the work set is my latest one today that has a load, and a step is 0.06 m/s between the speed of its best repetition that isn't short, unrounded, and my target as it stands.
 

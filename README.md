@@ -47,8 +47,9 @@ Near either end, a standstill with a short rise beside it looks just like an unr
 ## Other limits
 - Three faults of a sensor get through. Two wrong readings in a row, under 10 m/s, can make a repetition or a false STOP. So can a dropout to zero with the bar on the floor, at 50 readings a second or fewer. One time that jumps forward splits the set.
 - No rise is refused for being too fast, or for how it began. A dropped bar that bounces by the whole range counts as a repetition, and so does lifting the bar from the floor to a rack. Either may become the set's best, and so call STOP. A bounce is short, but a lift to the rack can raise the next weight. A longer `--range` keeps bounces out.
-- Don't edit the log while it's followed. If its length changes, it's read again and every set is listed twice, with the old load still in the line. If not, the edit usually goes unnoticed. Correct a set with the keys.
+- Don't edit the log while it's followed. If its length changes, it's read again as a new day, and every set is listed twice. If not, the edit usually goes unnoticed. Correct a set with the keys.
 - "Today" is the last 6 hours. That keeps yesterday evening out of this morning, and also the morning out of the evening.
+- A clock that restarts within one log doesn't begin a new day. Sets that were still today's stay so. So do those that only the very last reading made old, since its time may have been wrong.
 
 ## Keys
 | Key | What it does |
@@ -63,9 +64,11 @@ Near either end, a standstill with a short rise beside it looks just like an unr
 | `q` | Quit |
 
 ## The next weight
-Until whoever is up has a work set today with a load, the suggestion is the heaviest even loading that should still move at the target speed (`--target`, 0.5 m/s), is within the lifter's cap, and is at most one jump (`--jump`, 20 kg) above their heaviest set today. It needs a cap, and warm-ups at two loads. Today's sets are those of the last 6 hours on the log's clock, so if your logger restarts its clock, give it a new log each day.
+Until whoever is up has a work set today with a load, the suggestion is the heaviest even loading that should still move at the target speed (`--target`, 0.5 m/s), is within the lifter's cap, and is at most one jump (`--jump`, 20 kg) above their heaviest set today. It needs a cap, and warm-ups at two loads.
 
-After that, it comes from their latest such set, finished or not. It still needs a cap, but no warm-ups, and later warm-ups don't change it. It counts the whole steps of 0.06 m/s between that set's best repetition that isn't short and their target as it stands:
+Today's sets are those of the last 6 hours on the log's clock, so if your logger restarts its clock, give it a new log each day. When the log is emptied or replaced, and its first reading is earlier than the old log's last, a new day begins. Earlier sets are still listed and printed, but never again reach the suggestion or the plot. If the clock carries on, so does the day.
+
+After a work set today with a load, the suggestion comes from their latest one, finished or not. It still needs a cap, but no warm-ups, and later warm-ups don't change it. It counts the whole steps of 0.06 m/s between that set's best repetition that isn't short and their target as it stands:
 
 - With no step, it's the same load again. The speed isn't rounded, so 0.559 m/s is no step from 0.50, though it's shown as 0.56.
 - Each step changes the load by 5%, up if the set was faster and down if it was slower. The change is rounded to the nearest 2.5 kg, with a tie going to the larger. It's at least 2.5 kg, but upward it's at most `--jump`.
@@ -102,6 +105,7 @@ The suggestion
 - If their latest work set was a step or more too slow, any suggestion is lighter than that set. It's only heavier if a repetition of that set that isn't short was a step or more too fast, and then by one jump at most. If all of them are short, there's no suggestion.
 - After a work set, the steps are counted exactly from its fastest repetition that isn't short, and the change is 5% a step, rounded as above. Once there's a cap, the suggestion is the heaviest even loading that the change, the jump and the cap allow.
 - Before any work set, once there's a cap and a line, the suggestion is at least as heavy as any even loading that the line, the jump and the cap allow. That it's light enough to move at the target is only tested.
+- A new day leaves no earlier set among today's, and a set that has been put in an earlier day never returns. When that happens is only tested.
 - What these rules are given is only tested: that the target and the jump are the ones that the coach set, which sets are today's work sets with a load, each repetition's top end, what `L` and `W` change, the line through the warm-ups, and that no loading of the plates is overlooked.
 
 Sharing the rack

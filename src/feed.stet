@@ -1,6 +1,7 @@
 // Passes the log's lines to the workout, and keeps track of how the log is doing.
 import ./follower { News }
 import ./log_line { Problem }
+import ./motion { Reading, Time }
 import ./roster
 import ./workout { Workout }
 
@@ -21,6 +22,8 @@ pub type Feed {
   pub readonly last_bad_line: BadLine? = none,
   line_number: Size = 0,
   heard_at: Duration = 0s,
+  // Where the clock of the log before this one stopped, until this one has a reading.
+  old_log_end: Time? = none,
 }
 
 pub fn Feed.new() -> Feed { Feed {} }
@@ -30,7 +33,7 @@ pub fn Feed.receive(edit self, news: News, now: Duration, edit workout: Workout)
   claim not (old workout).reopens(workout)
 
   if news.is_rewritten {
-    self = Feed.new()
+    self = Feed { old_log_end: workout.now }
     workout.end_recording()
   }
 
@@ -64,5 +67,10 @@ fn Feed.read_line(edit self, bytes: [u8], edit workout: Workout) {
     return
   }
 
-  workout.apply(line)
+  if line is :reading(reading) { @pass_on(reading, edit workout) } else { workout.apply(line) }
+}
+
+fn Feed.pass_on(edit self, reading: Reading, edit workout: Workout) {
+  if @old_log_end.take() is some(end) and reading.time < end { workout.begin_day() }
+  workout.apply(:reading(reading))
 }

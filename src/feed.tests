@@ -201,3 +201,10 @@ test "whatever happens to the log and its clock, a set stops being today's once,
     expect workout.sets.size == count
   }
 }
+
+test "one time that jumps a day ahead doesn't end the day" {
+  var feed = Feed.new(), workout = Workout.new(300, 20s, nobody)
+  log = "0 1\n1 0.4\n" + standing(2) + "\n86400 1\n" + standing(6)
+  feed.receive(news_of(log), 0s, edit workout)
+  expect workout.todays_sets().size == 1
+}

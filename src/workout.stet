@@ -2,7 +2,7 @@
 import ./detector { Detector, Finding, Range }
 import ./glitches
 import ./log_line { Kind, Line }
-import ./motion { Height, Reading, Rep, Rise }
+import ./motion { Height, Reading, Rep, Rise, Time }
 import ./name { Name }
 import ./roster { Roster, Settings, Who }
 import ./slowdown { Percent }
@@ -20,8 +20,14 @@ pub fn Plan.load_text(self) -> Text {
   if @load is some(load) { "{weight.format(load)} kg" } else { "? kg" }
 }
 
-pub data LiftSet { lifter: Who, plan: Plan, stop_percent: Percent, reps: List<Rep> }
-  where reps.size > 0
+pub data LiftSet {
+  lifter: Who,
+  plan: Plan,
+  stop_percent: Percent,
+  reps: List<Rep>,
+  // It's from an earlier day, whatever the clock says now.
+  is_past: Bool = false,
+} where reps.size > 0
 
 // What was timed of each repetition.
 pub fn LiftSet.timed(self) -> List<Rise> { @reps.map(rep => rep.rise) }
@@ -66,6 +72,10 @@ pub type Workout {
   // Whether the next repetition would join the last set.
   pub readonly is_set_open: Bool = false,
   pub readonly glitch_count: Size = 0,
+  // The time of the latest good reading, which is the same for everyone, and outlasts its log.
+  pub readonly now: Time = 0,
+  // Two readings in a row have reached this, so it isn't one wrong time.
+  surely_now: Time = 0,
   recording: Recording? = none,
   // The detectors of the recordings that have ended.
   ended: ProofOnly<List<Detector>> = proof_only([]),
@@ -94,6 +104,13 @@ pub type Workout {
   claim every method {
     @sets.size >= (old @sets).size
       and every i in 0..(old @sets).size - 1 { @sets[i].reps == (old @sets)[i].reps }
+  }
+
+  // A set that's from an earlier day stays so.
+  claim every method {
+    every i, set in old @sets {
+      if set.is_past { @sets[i].is_past }
+    }
   }
 
   // A set that has ended never opens again.
@@ -162,17 +179,14 @@ pub spec fn Workout.must_stop(self) -> Bool {
 
 pub fn Workout.bar_height(self) -> Height? { @recording?.detector.latest().height }
 
-// The latest reading, which tells the time for everyone.
-pub fn Workout.latest(self) -> Reading? {
-  @recording?.detector.latest() else @sets.last()?.last_rep().end
-}
-
 pub fn Workout.own_sets(self) -> List<LiftSet> { @sets.filter(set => set.lifter == @up) }
 
-// The sets of whoever is up that ended less than 6 hours before the latest reading.
+// The sets of whoever is up that ended less than 6 hours ago. The suggestion and the plot use
+// these.
 pub fn Workout.todays_sets(self) -> List<LiftSet> {
-  now = @latest() else return []
-  @own_sets().filter(set => is_today(set, now))
+  claim every set in result { not set.is_past }
+
+  @own_sets().filter(set => is_today(set, @now))
 }
 
 // Of those, the latest work set that has a load, as a position among everyone's sets.
@@ -185,13 +199,27 @@ pub fn Workout.latest_work_set(self) -> Size? {
     result is none
   }
 
-  now = try @latest()
-  @sets.find_last_where(set => set.lifter == @up and is_today(set, now) and set.is_work_with_load())
+  @sets.find_last_where(
+    set => set.lifter == @up and is_today(set, @now) and set.is_work_with_load()
+  )
 }
 
-fn is_today(set: LiftSet, now: Reading) -> Bool {
-  Duration.from_ms(now.time - set.last_rep().end.time) < longest_day
+fn is_today(set: LiftSet, now: Time) -> Bool {
+  not set.is_past and Duration.from_ms(now - set.last_rep().end.time) < longest_day
 }
+
+pub fn Workout.begin_day(edit self) {
+  claim every set in @sets { set.is_past }
+
+  for edit set in @sets { set.is_past = true }
+}
+
+// Call it before the clock goes back, or sets that have grown old would be today's again.
+fn Workout.retire_old_sets(edit self) {
+  for edit set in @sets { set.is_past = not is_today(set, @surely_now) }
+}
+
+fn Workout.set_time(edit self, time: Time) { (@surely_now, @now) = (min(@now, time), time) }
 
 pub fn Workout.rep_count(self) -> Int { @sets.sum(set => set.reps.size) }
 
@@ -219,6 +247,7 @@ fn Workout.add_if_believable(edit self, reading: Reading) {
   edit recording = @recording else panic("the first reading began a recording")
   match recording.filter.judge(reading) {
     :good => {
+      @set_time(reading.time)
       @detect(reading)
       if @is_set_open and @is_rest_over() { @is_set_open = false }
     }
@@ -230,6 +259,8 @@ fn Workout.add_if_believable(edit self, reading: Reading) {
 
 fn Workout.begin_recording(edit self, first: Reading) {
   @end_recording()
+  @retire_old_sets()
+  @set_time(first.time)
   @recording = Recording {
     spikes: spikes.Filter.new(first),
     filter: glitches.Filter.new(first),
