@@ -67,3 +67,32 @@ test "a dropout over the best lift doesn't hide the call" {
   var rig = Rig.working(log)
   rig.shows("", ["STOP: rep 2 was 23% slower"])
 }
+
+// These are in tenths of a meter, and hundredths of a second.
+type Depth = Int where 4 <= it <= 8
+
+data Dropout { from: Int, count: Int, fault: Fault } where 50 <= from <= 790 and 26 <= count <= 99
+
+// How much of a lift is seen, if it leaves the bottom at `start`.
+fn Dropout.leaves_mm(self, depth_mm: Int, start: Int) -> Int {
+  before_mm = depth_mm * (@from - 1 - start).clamp(0, 100) / 100
+  after_mm = depth_mm * (@from + @count - start).clamp(0, 100) / 100
+  if before_mm < 20 and depth_mm - after_mm < 20 { return 0 }
+  if before_mm < 20 { return depth_mm - after_mm }
+  if depth_mm - after_mm < 20 { before_mm } else { depth_mm }
+}
+
+test "wherever a dropout comes, the lifts that are seen have their true speeds and call" (
+  depths: [Depth; 3],
+  dropout: Dropout,
+) {
+  lifted = depths.map(depth => 100 * depth)
+  var seen = List<Int>()
+  for at, mm in lifted {
+    if dropout.leaves_mm(mm, 300 * at + 100) >= 300 { seen.push(mm) }
+  }
+
+  through = dropout.from + dropout.count - 1
+  expect shown(with_dropout(squats(lifted), 10 * dropout.from, 10 * through, dropout.fault))
+    == shown(squats(seen).map(line_for))
+}
