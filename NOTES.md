@@ -17,6 +17,7 @@
 10. After a work set that was a step or more too slow, I'm never told to lift as much again.
 11. After a work set, I'm only told to go heavier if a repetition of it that wasn't short was a step or more too fast.
 12. Once a set is no longer today's, it never steers my weight again, within the limit that README.md gives for a clock that restarts within one log.
+13. Within README.md's limits, wrong readings that the program noticed never make or hide a STOP.
 
 In rules 10 and 11, the work set is my latest one today that has a load, and a step is 0.06 m/s between the speed of its best repetition that isn't short, unrounded, and my target as it stands.
 
@@ -71,5 +72,7 @@ The log
 - A line counts once its line break is written, and only its first 1,024 bytes are read.
 - A line that can't be read is skipped and counted on the screen, apart from a header, which is a first line with names and no numbers. Heights have to be within 10 m of zero.
 - A reading that jumps faster than 10 m/s or goes back in time is skipped as a glitch, and so are those after it until they jump back or come nearer to the last good one. After a second of those, the set ends and a new recording begins.
+- A dropout's length is the time between the good readings on each side of it, less the shortest time between two of the log's lines. So a bad line that took no reading's place hides nothing. Nor does a bad `work`, `warmup` or `lifter` line.
+- A dropout only changes which part of a lift is timed. The rest between sets, and whether the lift is short, go by where the bar was seen next.
 - A lone reading that jumps away and straight back is a glitch too. Each jump has to be over 2.2 cm at 100 readings a second, 4.1 cm at 30, or 22 cm at 10.
 - If the log is emptied or replaced with other contents, it's read from its start, and the sets so far are kept.

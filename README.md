@@ -44,8 +44,17 @@ Near either end, a standstill with a short rise beside it looks just like an unr
 - A lift that sinks 10 cm, or half of what it had risen, is over. What follows isn't timed with it. So a squat that rises 35 cm, sinks 11 cm and grinds up shows the speed of its first part, and gets no STOP.
 - An adjustment that lifts the bar 4.5 cm off the bottom and holds it there is taken for sticking. So is one that raises it that much after a lift that ended 4.5 cm short of the top.
 
+## A sensor that fails
+Wrong readings and bad lines are left out, and counted on the screen. **If they hide either end of a lift for over a quarter of a second, only the part that was seen is timed,** and that part has to cover the range. An end is hidden if less than 2 cm of the lift is seen beyond the dropout. Each of these limits can make or hide a STOP, and change the next weight:
+
+- A shorter dropout is timed with the lift, and so is one in its middle. Bad lines that last from the middle of one lift to the middle of the next make one slow lift of the two.
+- Lines that are simply missing look like a slow logger, so their time counts too.
+- The part that was seen may be faster or slower than the whole. If it's short of the range, the lift is lost. If the bar is on its way down before it's seen again, the lift may be short.
+- Wrong readings that last for a second end the set.
+- Two wrong readings in a row, under 10 m/s, aren't noticed, and can make a repetition. Nor is a dropout to zero with the bar on the floor, at 50 readings a second or fewer.
+- One time that jumps forward can lose or mistime a lift, and splits the set if it jumps by a second.
+
 ## Other limits
-- Three faults of a sensor get through. Two wrong readings in a row, under 10 m/s, can make a repetition or a false STOP. So can a dropout to zero with the bar on the floor, at 50 readings a second or fewer. One time that jumps forward splits the set.
 - No rise is refused for being too fast, or for how it began. A dropped bar that bounces by the whole range counts as a repetition, and so does lifting the bar from the floor to a rack. Either may become the set's best, and so call STOP. A bounce is short, but a lift to the rack can raise the next weight. A longer `--range` keeps bounces out.
 - Don't edit the log while it's followed. If its length changes, it's read again as a new day, and every set is listed twice. If not, the edit usually goes unnoticed. Correct a set with the keys.
 - "Today" is the last 6 hours. That keeps yesterday evening out of this morning, and also the morning out of the evening.
@@ -87,11 +96,11 @@ The panel gives the change that's left, as in `90 kg, down 10`, over the set tha
 These rules are about the repetitions as they were measured, and the loads as they were entered. Reading the log, the options and the keys is only tested, and so are leaving out wrong readings and drawing the screen. Once they're read, the range, percentage, rest, `--cap`, bar and plates are proved to be the ones that these rules start with. No rule here says that the program can't crash.
 
 Repetitions and sets
-- Every repetition runs between two readings that are at least the required range apart. Its speed is that distance over the time between them.
+- Every repetition runs between two readings that are at least the required range apart. Its speed is that distance over the time between them. With no dropout in it, those are the two ends of the lift that was found.
 - The sets hold each repetition that's found just once, in order, and nothing else. One that began within the rest joins the set that's under way. If a lift goes on after it's shown, its longer measurement replaces the first.
 - A pause can't make two repetitions, in one set or across two: the bar has to come down by the required range between them. That starts afresh if the log is rewritten, or the sensor's clock or zero is reset.
 - A walk-out or grip adjustment adds nothing to a lift's time if the readings go 0.8 s without rising between the two. There are two exceptions, which look like sticking: the bar rose 10 cm both before and after the standstill, or it stood at least 4.5 cm from both ends of the last lowering and then rose 4.5 cm more. Shorter and noisy standstills are only tested.
-- A lift that crawls, sticks or pauses is timed as a whole, within the limits above and in NOTES.md. It counts if it covers the range, and the bar came down by the range since the last repetition. Once it's 15 cm up and held there, a further rise that's short of the range can't restart its timing. Finding the parts of the lift, and how far the bar came down before it, is only tested.
+- A lift that crawls, sticks or pauses is timed as a whole, within the limits above and in NOTES.md. It counts if the part that was seen covers the range, and the bar came down by the range since the last repetition. Once it's 15 cm up and held there, a further rise that's short of the range can't restart its timing. Finding the parts of the lift, what a dropout hid, and how far the bar came down before it, is only tested.
 - After a change of lifter, nothing more is timed with a repetition that has stopped back at the top. That every change of lifter has this effect is only tested.
 
 The stop call
@@ -115,7 +124,7 @@ Sharing the rack
 - A typed setting changes only the lifter that the question names. That it names whoever was up is only tested.
 
 ## What's only tested
-- That every full repetition is found and timed from end to end, and that walk-outs, grip adjustments, bounces short of the range, lone spikes and dropouts are ignored. "Other limits" lists the sensor's faults that get through. The limits under "A bar that sticks" on heights and times are tried from both sides. This was tested on a simulated lifter, and not on a real sensor. There, at 100 readings a second, a measured loss of speed is typically within two points of the true one.
+- That every full repetition is found and timed from end to end, and that walk-outs, grip adjustments, bounces short of the range, lone spikes and dropouts are ignored. "A sensor that fails" lists the sensor's faults that get through. The limits under "A bar that sticks" on heights and times are tried from both sides. This was tested on a simulated lifter, and not on a real sensor. There, at 100 readings a second, a measured loss of speed is typically within two points of the true one.
 - That a set ends during the rest, or when the log or the coach says so, and that the rest waits for a lift that began in time.
 - That a logger which writes in batches gives the same sets in the end, if it's never silent for the whole rest. Have it write each line at once, or the call comes late.
 - Names, the turn order, `?`, that `w`, `a` and the log's loads go to nobody but whoever is up, and the record that's printed. Random turns and corrections are compared with a plain model, and each suggestion with what that lifter would get alone.

@@ -44,7 +44,7 @@ pub fn advise(sets: [LiftSet], rack: Rack, goal: Goal) -> Advice {
   spec latest = sets.find_last_where(set => set.is_work_with_load())
   claim if latest is some(at) and sets[at].plan.load is some(load) and result is :load(next) {
     if sets[at].reps.all(
-      rep => rep.is_short() or steering.is_too_slow_by(rep.rise, goal.target, 1)
+      rep => rep.is_short() or steering.is_too_slow_by(rep.timed, goal.target, 1)
     ) {
       next.loading.total < load
     }
@@ -53,7 +53,7 @@ pub fn advise(sets: [LiftSet], rack: Rack, goal: Goal) -> Advice {
   claim if latest is some(at) and sets[at].plan.load is some(load) and result is :load(next) {
     if next.loading.total > load {
       sets[at].reps.any(
-        rep => not rep.is_short() and steering.is_too_fast_by(rep.rise, goal.target, 1)
+        rep => not rep.is_short() and steering.is_too_fast_by(rep.timed, goal.target, 1)
       ) and next.loading.total <= load + goal.jump
     }
   }

@@ -1,11 +1,10 @@
 import ./log_line { Kind }
-import ./motion { Reading, Rep, Rise }
+import ./steady
 import ./workout { Plan }
 
 // Speeds are in millimeters per second.
 fn lifted(load: Weight?, speeds: [Int], kind: Kind = :warmup) -> LiftSet {
-  start = Reading { time: 0, height: 0 }
-  reps = speeds.map(height => Rep { rise: Rise { start, end: Reading { time: 1000, height } } })
+  reps = speeds.map(steady.rep)
   LiftSet { lifter: 0, plan: Plan { kind, load }, stop_percent: 20, reps }
 }
 

@@ -5,7 +5,8 @@
 //    under 10 cm isn't joined across a pause unless the bar was stuck (lowering.stet), which takes
 //    care of unracking, steps and grip adjustments.
 // 3. An ascent is a repetition if it covers the required range, and the bar has come down by that
-//    range since the repetition before.
+//    range since the repetition before. If a dropout hid an end, the rest has to cover the range.
+import ./dropouts { Dropout }
 import ./lowering
 import ./motion { Height, Reading, Rep, Rise }
 import ./strokes
@@ -30,6 +31,8 @@ type Link = resumes | fidgets | starts_again
 
 type Ascent {
   rise: Rise,
+  // The part of it that was seen, once that has covered the range.
+  timed: Rise?,
   top: Height?,
   // What `Detector.peak` was when this ascent began.
   peak_before: Reading?,
@@ -43,6 +46,8 @@ pub type Detector {
   finder: strokes.Finder,
   lowerings: lowering.Watcher,
   ascent: Ascent? = none,
+  // Those that are recent enough to be in a lift that's still to be measured.
+  dropouts: List<Dropout> = [],
   // The highest reading since the end of the last repetition.
   highest: Reading,
   // What `highest` was before the stroke that's under way. It's none until there has been a
@@ -54,31 +59,37 @@ pub type Detector {
 }
   // A movement short of the required range never counts.
   claim every rep in @reps {
-    @seen.has(rep.rise.start)
-      and @seen.has(rep.rise.end)
-      and rep.rise.end.height - rep.rise.start.height >= @range
+    @seen.has(rep.timed.start)
+      and @seen.has(rep.timed.end)
+      and rep.timed.end.height - rep.timed.start.height >= @range
   }
 
   // A pause never makes two: between one repetition and the next, the bar came down by the range.
   claim every i in 1..@reps.size {
-    was_lowered(@seen, @reps[i - 1].rise, @reps[i].rise.start, @range)
+    was_lowered(@seen, @reps[i - 1].whole, @reps[i].whole.start, @range)
   }
 
-  // An ascent that covers the range is counted, unless the bar hasn't come down since the last.
-  claim if @ascent is some(ascent) and ascent.rise.end.height - ascent.rise.start.height >= @range {
+  // An ascent that was seen to cover the range is counted, unless the bar hasn't come down since
+  // the last.
+  claim if @ascent is some(ascent) and ascent.timed is not none {
     @reps.last() == ascent.rep()
       or (ascent.peak_before is some(peak) and peak.height - ascent.rise.start.height < @range)
   }
 
   // The rest are what the proofs need.
   claim @finder.is_within(@seen) and @finder.heeds_standstills() and @seen.has(@highest)
-  claim if @reps.last() is some(rep) { rep.rise.end.time <= @highest.time }
+  claim every gap in @dropouts { @seen.has(gap.from) and @seen.has(gap.to) }
+  claim if @ascent?.timed is some(part) {
+    @seen.has(part.start) and @seen.has(part.end) and part.end.height - part.start.height >= @range
+  }
+
+  claim if @reps.last() is some(rep) { rep.whole.end.time <= @highest.time }
   claim is_peak_since(@peak, @reps, @finder.earliest_start(), @seen)
   claim if @ascent is some(ascent) {
     @seen.has(ascent.rise.start)
       and ascent.rise.end.time <= @finder.earliest_start().time
       and if ascent.is_counted {
-        @reps.last() == ascent.rep()
+        ascent.timed is not none and @reps.last() == ascent.rep()
       } else {
         is_peak_since(ascent.peak_before, @reps, ascent.rise.start, @seen)
       }
@@ -92,7 +103,7 @@ pub spec fn was_lowered(seen: [Reading], rep: Rise, bottom: Reading, range: Int)
 
 spec fn is_peak_since(peak: Reading?, reps: [Rep], until: Reading, seen: [Reading]) -> Bool {
   top = peak else return reps.size == 0
-  reps.size > 0 and seen.has(top) and reps[reps.size - 1].rise.end.time <= top.time <= until.time
+  reps.size > 0 and seen.has(top) and reps[reps.size - 1].whole.end.time <= top.time <= until.time
 }
 
 // Whether `finding` tells a caller exactly how the repetitions changed.
@@ -108,8 +119,8 @@ spec fn reports(finding: Finding?, before: [Rep], after: [Rep]) -> Bool {
 // for longer.
 spec fn is_remeasured(before: [Rep], rep: Rep, after: [Rep]) -> Bool {
   last = before.last() else return false
-  rep.rise.start == last.rise.start
-    and rep.rise.end.time > last.rise.end.time
+  rep.whole.start == last.whole.start
+    and rep.whole.end.time > last.whole.end.time
     and rep.top == last.top
     and after == before[..before.size - 1] + [rep]
 }
@@ -167,7 +178,7 @@ spec fn is_left_behind(paused: Ascent, stroke: Rise, detector: Detector) -> Bool
 
 // Whatever is reported is the ascent that those rules are about.
 spec fn is_ascent(finding: Finding?, detector: Detector) -> Bool {
-  if finding is some(:counted(rep) | :extended(rep)) { detector.ascent?.rise == rep.rise }
+  if finding is some(:counted(rep) | :extended(rep)) { detector.ascent?.rise == rep.whole }
 }
 
 pub fn Detector.new(range: Range, first: Reading) -> Detector {
@@ -197,7 +208,7 @@ pub fn Detector.lift_start(self) -> Reading {
   if is_unfinished { paused.start } else { next }
 }
 
-pub fn Detector.add(edit self, reading: Reading) -> Finding? {
+pub fn Detector.add(edit self, reading: Reading, ends_dropout: Bool = false) -> Finding? {
   require reading.time > @latest().time
   claim @range == old @range and @latest() == reading and @seen == old @seen + [reading]
   claim reports(result, old @reps, @reps)
@@ -205,6 +216,12 @@ pub fn Detector.add(edit self, reading: Reading) -> Finding? {
 
   @seen = proof_only(@seen + [reading])
   @highest = higher(@highest, reading)
+  if ends_dropout {
+    oldest = @finder.earliest_start().time - longest_ascent_ms
+    @dropouts.retain(gap => gap.from.time >= oldest)
+    @dropouts.push(Dropout { from: @finder.latest, to: reading })
+  }
+
   var finder = copy @finder
   stroke = finder.add(reading)
   finding = @advance(finder, stroke)
@@ -265,6 +282,14 @@ fn Detector.advance(edit self, finder: strokes.Finder, found: Rise?) -> Finding?
     @ascent is some(kept) and kept.rise.start == paused.rise.start
   }
 
+  // With no dropout in it, all of an ascent is timed once it covers the range.
+  claim if @ascent is some(ascent)
+      and (old @ascent)?.rise != ascent.rise
+      and ascent.rise.end.height - ascent.rise.start.height >= @range
+      and not @dropouts.any(gap => gap.is_during(ascent.rise)) {
+    ascent.timed == ascent.rise
+  }
+
   // The next lifter can't make a finished repetition slower.
   claim if found is some(stroke)
       and old @ascent is some(paused)
@@ -275,13 +300,15 @@ fn Detector.advance(edit self, finder: strokes.Finder, found: Rise?) -> Finding?
   var finding: Finding? = none
   if found is some(stroke) and @ascent_with(stroke) is some(joined) {
     var ascent = joined
-    if ascent.is_counted {
-      finding = :extended(ascent.rep())
-      @reps = proof_only(@reps[..@reps.size - 1] + [ascent.rep()])
-    } else if ascent.is_repetition(@range) {
-      finding = :counted(ascent.rep())
-      @reps = proof_only(@reps + [ascent.rep()])
-      ascent.is_counted = true
+    if ascent.rep() is some(rep) {
+      if ascent.is_counted {
+        finding = :extended(rep)
+        @reps = proof_only(@reps[..@reps.size - 1] + [rep])
+      } else if ascent.is_repetition(@range) {
+        finding = :counted(rep)
+        @reps = proof_only(@reps + [rep])
+        ascent.is_counted = true
+      }
     }
 
     if ascent.is_counted {
@@ -299,7 +326,8 @@ fn Detector.advance(edit self, finder: strokes.Finder, found: Rise?) -> Finding?
 
 // Returns the ascent that a stroke belongs to, or none if it's to be ignored.
 fn Detector.ascent_with(self, stroke: Rise) -> Ascent? {
-  fresh = Ascent { rise: stroke, top: @lowerings.top_for(stroke.start), peak_before: @peak }
+  top = @lowerings.top_for(stroke.start)
+  fresh = Ascent { rise: stroke, timed: @part_to_time(stroke), top, peak_before: @peak }
   paused = @ascent else return fresh
 
   // After a finished repetition, a rise that doesn't run straight on from it is the next lifter's.
@@ -307,10 +335,18 @@ fn Detector.ascent_with(self, stroke: Rise) -> Ascent? {
   if is_finished and stroke.start != paused.rise.end { return fresh }
 
   match @link(paused.rise, stroke) {
-    :resumes => Ascent { ..paused, rise: Rise { start: paused.rise.start, end: stroke.end } }
+    :resumes => {
+      rise = Rise { start: paused.rise.start, end: stroke.end }
+      Ascent { ..paused, rise, timed: @part_to_time(rise) else paused.timed }
+    }
     :fidgets => none
     :starts_again => fresh
   }
+}
+
+fn Detector.part_to_time(self, rise: Rise) -> Rise? {
+  part = try dropouts.seen_part(rise, @dropouts)
+  if part.distance() >= @range { part } else { none }
 }
 
 fn Detector.link(self, paused: Rise, stroke: Rise) -> Link {
@@ -347,10 +383,10 @@ fn is_too_long(paused: Rise, now: Reading) -> Bool {
 
 fn unrack_limit_mm(range: Range) -> Int { min(highest_unrack_mm, range / 2) }
 
-fn Ascent.rep(self) -> Rep { Rep { rise: @rise, top: @top } }
+fn Ascent.rep(self) -> Rep? { Rep { whole: @rise, timed: try @timed, top: @top } }
 
 fn Ascent.is_repetition(self, range: Range) -> Bool {
-  if @rise.distance() < range { return false }
+  if @timed is none { return false }
   peak = @peak_before else return true
   peak.height - @rise.start.height >= range
 }

@@ -10,8 +10,8 @@ fn repetitions(readings: [Reading], range: Range = 300) -> List<Rise> {
 
 fn record(edit reps: List<Rise>, finding: Finding?) {
   match finding else return {
-    :counted(rep) => reps.push(rep.rise)
-    :extended(rep) => reps[reps.size - 1] = rep.rise
+    :counted(rep) => reps.push(rep.timed)
+    :extended(rep) => reps[reps.size - 1] = rep.timed
   }
 }
 
@@ -180,7 +180,7 @@ test "a repetition is found a quarter of a second after it ends" {
   var detector = Detector.new(300, athlete.readings[0]), delays = List<Int>()
   for reading in athlete.readings[1..] {
     if detector.add(reading) is some(:counted(rep)) {
-      delays.push(reading.time - rep.rise.end.time)
+      delays.push(reading.time - rep.timed.end.time)
     }
   }
 

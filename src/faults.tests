@@ -96,3 +96,41 @@ test "wherever a dropout comes, the lifts that are seen have their true speeds a
   expect shown(with_dropout(squats(lifted), 10 * dropout.from, 10 * through, dropout.fault))
     == shown(squats(seen).map(line_for))
 }
+
+test "a dropout of a quarter of a second is timed, and a longer one isn't" {
+  (through, wanted) = each((5150, "0.60, 0.52"), (5160, "0.60, 0.60"))
+  expect shown(with_dropout(squats([600, 600]), 4910, through, each(Fault.all))) == wanted
+}
+
+test "lines that are missing are timed, as for a slow logger" {
+  log = squats([600, 600]).filter(reading => not (4910 <= reading.time <= 5300))
+  expect shown(log.map(line_for)) == "0.60, 0.46 STOP"
+}
+
+test "a bad line that took no reading's place hides nothing" {
+  expect shown(lines_of("0 1.4; 1 0.8; {each("oops", "2 nan", "work 90kg")}; 2 1.4")) == "0.60"
+}
+
+test "noise beside a dropout doesn't pass for the end of the lift" (seed: u64) {
+  (from, through) = each((4910, 5300), (3860, 4300))
+  readings = steady.just(1400, squat(600) + squat(600), noise_mm: 3, seed: seed)
+  [set] = after(with_dropout(readings, from, through)).sets else panic("one set")
+  expect set.reps.size == 2 and set.timed().all(rep => 0.5 < rep.speed() < 0.63)
+}
+
+test "bad lines are noticed after a reading that had to wait for the next" {
+  var readings = squats([600, 600])
+  readings[490].height += 20
+  expect shown(with_dropout(readings, 4910, 5300, :garbage)) == "0.60, 0.62"
+}
+
+test "sticking that was seen is timed, though a dropout hides the rest of the lift" {
+  moves = squat(600) + [(-600, 1000), (360, 600), (0, 1000), (240, 400), (0, 1000)]
+  expect shown(with_dropout(steady.just(1400, moves), 5510, 6300)) == "0.60, 0.24 STOP"
+}
+
+test "a lift whose top was hidden isn't short, and a grip adjustment doesn't extend it" {
+  log = with_dropout(steady.just(1400, squat(600) + [(80, 300), (0, 1000)]), 1710, 2300)
+  var rig = Rig.working(log)
+  expect shown(log) == "0.60" and rig.suggested()[0] == "105 kg, up 5"
+}

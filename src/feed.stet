@@ -62,8 +62,13 @@ fn Feed.read_line(edit self, bytes: [u8], edit workout: Workout) {
       @last_bad_line = BadLine { number: @line_number, problem }
     }
 
-    // Somebody else is probably lifting, so the last lifter mustn't be given the sets.
-    if problem is :bad_name { workout.bring_up(roster.unnamed) }
+    match problem {
+      :not_a_reading | :bad_time | :bad_height => workout.lose_reading(log_line.time_of(bytes))
+      // Somebody else is probably lifting, so the last lifter mustn't be given the sets.
+      :bad_name => workout.bring_up(roster.unnamed)
+      :bad_load => {}
+    }
+
     return
   }
 

@@ -57,6 +57,12 @@ pub fn may_be_header(bytes: [u8]) -> Bool {
   content_of(bytes).utf8_lossy().split_in(separators).all(field => field.to_float() is none)
 }
 
+// The time that a bad line begins with, as "4.91 nan" does.
+pub fn time_of(bytes: [u8]) -> Time? {
+  text = content_of(bytes).utf8_lossy()
+  parse_time(try (try fields_of(text).first()).to_float())
+}
+
 fn content_of(line: [u8]) -> [u8] {
   (line.strip_prefix(byte_order_mark) else line).cut('#').0.trim()
 }

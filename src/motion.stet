@@ -32,16 +32,21 @@ pub fn Rise.is_faster_than(self, other: Rise) -> Bool {
   @distance() * other.duration() > other.distance() * @duration()
 }
 
-// A repetition, and the top end that it should have come back up to, if it has one.
-pub data Rep { rise: Rise, top: Height? = none }
+pub data Rep {
+  whole: Rise,
+  // All of it, unless a dropout hid an end. Its speed is that of this part.
+  timed: Rise,
+  // The top end that it should have come back up to, if it has one.
+  top: Height? = none,
+}
 
 const shortfall_mm = 100
 
 // A missed lift is short, and so is the bounce of a bar that was dropped.
 pub fn Rep.is_short(self) -> Bool {
-  claim result == (@top is some(top) and @rise.end.height <= top - 100)
+  claim result == (@top is some(top) and @whole.end.height <= top - 100)
 
-  @top is some(top) and top - @rise.end.height >= shortfall_mm
+  @top is some(top) and top - @whole.end.height >= shortfall_mm
 }
 
 // Writes a speed to the nearest hundredth, as in "0.75".

@@ -1,5 +1,5 @@
 import ./log_line { Kind }
-import ./motion { Reading, Rep, Rise }
+import ./steady
 import ./weight { Weight }
 import ./workout { Plan }
 
@@ -8,9 +8,8 @@ const columns = 33
 
 // Its best speed is 0.60 m/s, and its last repetition is called.
 fn called_set(kind: Kind, load: Weight, count: Int) -> LiftSet {
-  start = Reading { time: 0, height: 0 }
   heights = List.filled(count - 1, 600) + [480]
-  reps = heights.map(height => Rep { rise: Rise { start, end: Reading { time: 1000, height } } })
+  reps = heights.map(steady.rep)
   LiftSet { lifter: 0, plan: Plan { kind, load }, stop_percent: 20, reps }
 }
 

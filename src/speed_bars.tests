@@ -1,10 +1,9 @@
-import ./motion { Reading, Rep }
+import ./steady
 import ./workout { Plan }
 
 // Speeds are in millimeters per second.
 fn drawn(speeds: [Int], size: (Int, Int)) -> List<Text> {
-  start = Reading { time: 0, height: 0 }
-  reps = speeds.map(height => Rep { rise: Rise { start, end: Reading { time: 1000, height } } })
+  reps = speeds.map(steady.rep)
   var frame = Frame.new(size)
   draw(edit frame, LiftSet { lifter: 0, plan: Plan {}, stop_percent: 30, reps })
   frame.text().lines().map(line => line.trim_end())

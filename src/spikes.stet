@@ -14,7 +14,7 @@ pub data Outcome { earlier: Reading? = none, latest: Reading? = none, is_spike: 
 pub type Filter {
   last: Reading,
   // Only the next reading can show whether a sudden one was real, so it waits here.
-  held: Reading? = none,
+  pub readonly held: Reading? = none,
 }
 
 pub fn Filter.new(first: Reading) -> Filter { Filter { last: first } }

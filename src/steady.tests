@@ -1,6 +1,6 @@
 // Logs in which each move is at a steady speed, so that every lift's true time is known.
 import random
-import ./motion { Reading }
+import ./motion { Reading, Rep, Rise }
 
 // Each move is millimeters and milliseconds.
 pub type Moves = List<(Int, Int)>
@@ -28,4 +28,10 @@ pub fn just(from: Int, moves: Moves, noise_mm: Size = 0, seed: u64 = 1) -> List<
   }
 
   log
+}
+
+// It takes a second, so its height is also its speed.
+pub fn rep(mm: Int) -> Rep {
+  whole = Rise { start: Reading { time: 0, height: 0 }, end: Reading { time: 1000, height: mm } }
+  Rep { whole, timed: whole }
 }

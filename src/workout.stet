@@ -1,5 +1,6 @@
 // Today's sets, built up from the lines of the log.
 import ./detector { Detector, Finding, Range }
+import ./dropouts
 import ./glitches
 import ./log_line { Kind, Line }
 import ./motion { Height, Reading, Rep, Rise, Time }
@@ -30,7 +31,7 @@ pub data LiftSet {
 } where reps.size > 0
 
 // What was timed of each repetition.
-pub fn LiftSet.timed(self) -> List<Rise> { @reps.map(rep => rep.rise) }
+pub fn LiftSet.timed(self) -> List<Rise> { @reps.map(rep => rep.timed) }
 
 pub fn LiftSet.stop_call(self) -> Size? { slowdown.stop_call(@timed(), @stop_percent) }
 
@@ -43,22 +44,29 @@ pub fn LiftSet.best(self) -> Rise {
 // The best of the repetitions that aren't short.
 pub fn LiftSet.best_full(self) -> Rise? {
   claim if result is some(best) {
-    (any rep in @reps { not rep.is_short() and rep.rise == best })
-      and every rep in @reps { rep.is_short() or slowdown.is_slower_by(rep.rise, best, 0) }
+    (any rep in @reps { not rep.is_short() and rep.timed == best })
+      and every rep in @reps { rep.is_short() or slowdown.is_slower_by(rep.timed, best, 0) }
   } else {
     every rep in @reps { rep.is_short() }
   }
 
   full = @reps.filter(rep => not rep.is_short())
-  slowdown.running_best(full.map(rep => rep.rise)).last()
+  slowdown.running_best(full.map(rep => rep.timed)).last()
 }
 
-pub fn LiftSet.last_rep(self) -> Rise { @reps[@reps.size - 1].rise }
+pub fn LiftSet.last_rep(self) -> Rise { @reps[@reps.size - 1].timed }
+
+fn LiftSet.ended_at(self) -> Time { @reps[@reps.size - 1].whole.end.time }
 
 pub fn LiftSet.is_work_with_load(self) -> Bool { @plan.kind is :work and @plan.load is not none }
 
 // A run of readings that share a clock and a zero.
-type Recording { spikes: spikes.Filter, filter: glitches.Filter, detector: Detector }
+type Recording {
+  spikes: spikes.Filter,
+  filter: glitches.Filter,
+  dropouts: dropouts.Watcher,
+  detector: Detector,
+}
 
 pub type Workout {
   pub readonly range: Range,
@@ -86,7 +94,7 @@ pub type Workout {
 
   // No set holds a movement that's short of the required range.
   claim every set in @sets {
-    every rep in set.reps { rep.rise.end.height - rep.rise.start.height >= @range }
+    every rep in set.reps { rep.timed.end.height - rep.timed.start.height >= @range }
   }
 
   // Each set belongs to one of the lifters.
@@ -143,7 +151,8 @@ pub proof fn no_pause_makes_two(workout: Workout) {
 
 spec fn may_follow(used: Detector, before: Rep, rep: Rep, range: Int) -> Bool {
   used.reps.first() == rep
-    or (used.reps.has(rep) and detector.was_lowered(used.seen, before.rise, rep.rise.start, range))
+    or (used.reps.has(rep)
+      and detector.was_lowered(used.seen, before.whole, rep.whole.start, range))
 }
 
 proof fn follows_in_a_recording(all: [Detector], at: Int) {
@@ -205,7 +214,7 @@ pub fn Workout.latest_work_set(self) -> Size? {
 }
 
 fn is_today(set: LiftSet, now: Time) -> Bool {
-  not set.is_past and Duration.from_ms(now - set.last_rep().end.time) < longest_day
+  not set.is_past and Duration.from_ms(now - set.ended_at()) < longest_day
 }
 
 pub fn Workout.begin_day(edit self) {
@@ -238,7 +247,11 @@ pub fn Workout.apply(edit self, line: Line) {
 fn Workout.add_reading(edit self, reading: Reading) {
   edit recording = @recording else return @begin_recording(reading)
   outcome = recording.spikes.add(reading)
-  if outcome.is_spike { @glitch_count += 1 }
+  if outcome.is_spike {
+    @glitch_count += 1
+    @lose_reading(none)
+  }
+
   if outcome.earlier is some(earlier) { @add_if_believable(earlier) }
   if outcome.latest is some(latest) { @add_if_believable(latest) }
 }
@@ -251,10 +264,20 @@ fn Workout.add_if_believable(edit self, reading: Reading) {
       @detect(reading)
       if @is_set_open and @is_rest_over() { @is_set_open = false }
     }
-    :glitch => @glitch_count += 1
+    :glitch => {
+      @glitch_count += 1
+
+      // One that's sent again takes no other's place.
+      if reading.time > @now { @lose_reading(reading.time) }
+    }
     :repeated_time => {}
     :new_recording => @begin_recording(reading)
   }
+}
+
+// Says that a reading was wrong or unreadable, with its time if that's known.
+pub fn Workout.lose_reading(edit self, time: Time?) {
+  if edit @recording is some(recording) { recording.dropouts.lose(time, recording.spikes.held) }
 }
 
 fn Workout.begin_recording(edit self, first: Reading) {
@@ -264,6 +287,7 @@ fn Workout.begin_recording(edit self, first: Reading) {
   @recording = Recording {
     spikes: spikes.Filter.new(first),
     filter: glitches.Filter.new(first),
+    dropouts: dropouts.Watcher.new(first.time),
     detector: Detector.new(@range, first),
   }
 }
@@ -288,13 +312,13 @@ fn Workout.detect(edit self, reading: Reading?) {
 
   edit recording = @recording else return
   finding = if reading is some(next) {
-    recording.detector.add(next)
+    recording.detector.add(next, recording.dropouts.add(next.time))
   } else {
     recording.detector.judge_so_far()
   }
 
   match finding else return {
-    :counted(rep) => if @is_set_open and not has_rested(@sets, rep.rise.start, @rest) {
+    :counted(rep) => if @is_set_open and not has_rested(@sets, rep.whole.start, @rest) {
       @sets[@sets.size - 1].reps.push(rep)
     } else {
       Settings { next, stop_percent, .. } = @roster.members[@up].settings
@@ -316,7 +340,7 @@ spec fn is_in_right_set(before: Workout, after: Workout) -> Bool {
   if not after.is_set_open or set.lifter != before.up { return false }
   if before.is_set_open
       and before.sets.last() is some(open)
-      and Duration.from_ms(rep.rise.start.time - open.reps[open.reps.size - 1].rise.end.time)
+      and Duration.from_ms(rep.whole.start.time - open.reps[open.reps.size - 1].whole.end.time)
         < before.rest {
     after.sets.size == before.sets.size and set.plan == open.plan and set.reps == open.reps + [rep]
   } else {
@@ -330,7 +354,7 @@ fn Workout.is_rest_over(self) -> Bool {
 }
 
 fn has_rested(sets: [LiftSet], now: Reading, rest: Duration) -> Bool {
-  sets.last() is some(set) and Duration.from_ms(now.time - set.last_rep().end.time) >= rest
+  sets.last() is some(set) and Duration.from_ms(now.time - set.ended_at()) >= rest
 }
 
 // A lift that has only just finished hasn't been found yet, and belongs in the set.
