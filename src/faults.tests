@@ -134,3 +134,26 @@ test "a lift whose top was hidden isn't short, and a grip adjustment doesn't ext
   var rig = Rig.working(log)
   expect shown(log) == "0.60" and rig.suggested()[0] == "105 kg, up 5"
 }
+
+// Takes `step_ms` off the time of every reading after the first `count`.
+fn with_step(readings: [Reading], count: Int, step_ms: Int) -> List<Text> {
+  later = readings[count..].map(reading => Reading { ..reading, time: reading.time - step_ms })
+  (readings[..count] + later).map(line_for)
+}
+
+test "a clock that's set back during a lift doesn't call the set or add weight" {
+  log = with_step(squats([500, 500, 500]), 151, each(300, 200, 500))
+  var rig = Rig.working(log)
+  expect shown(log) == "0.50, 0.50, 0.50" and rig.suggested()[0] == "100 kg, same again"
+}
+
+test "nor does one wrong time" {
+  var readings = squats([500, 500, 500])
+  readings[151].time = each(1210, 0, 1490, 1500, 1550, 1810)
+  expect shown(readings.map(line_for)) == "0.50, 0.50, 0.50"
+}
+
+test "nor do readings that are sent again" {
+  (readings, count) = (squats([500, 500, 500]), each(30, 1, 2, 3, 99))
+  expect shown((readings[..151] + readings[151 - count..]).map(line_for)) == "0.50, 0.50, 0.50"
+}
