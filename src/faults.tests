@@ -3,6 +3,7 @@
 import ./feed { Feed }
 import ./follower { News }
 import ./gym { nobody }
+import ./lifter { Lifter }
 import ./motion { Reading }
 import ./rig { Rig, line_for, lines_of }
 import ./steady { Moves }
@@ -156,4 +157,71 @@ test "nor does one wrong time" {
 test "nor do readings that are sent again" {
   (readings, count) = (squats([500, 500, 500]), each(30, 1, 2, 3, 99))
   expect shown((readings[..151] + readings[151 - count..]).map(line_for)) == "0.50, 0.50, 0.50"
+}
+
+type IntervalMs = Int where 5 <= it <= 100
+type Noise = Int where 1 <= it <= 3
+type Share = Int where 0 <= it <= 1000
+
+// Three smooth squats after two hours, of which the last is called.
+data Session { interval_ms: IntervalMs, noise_mm: Noise, seed: u64 }
+
+fn Session.readings(self) -> List<Reading> {
+  var athlete = Lifter.new(1400, @interval_ms, @noise_mm, @seed)
+  athlete.wait(500)
+  for up_ms in [900, 1000, 1500] { athlete.squat(600, up_ms) }
+  athlete.readings.map(reading => Reading { ..reading, time: reading.time + 7_200_000 })
+}
+
+fn Session.shown(self) -> Text { shown(@readings().map(line_for)) }
+
+// A position that has a few readings on each side of it.
+fn place(share: Share, readings: [Reading]) -> Int { 3 + (readings.size - 6) * share / 1000 }
+
+type StepMs = Int where 101 <= it <= 1999
+
+test "wherever the clock is set back by under 2 s, the speeds and the call are the same" (
+  session: Session,
+  share: Share,
+  step_ms: StepMs,
+) {
+  readings = session.readings()
+  expect shown(with_step(readings, place(share, readings), step_ms)) == session.shown()
+}
+
+type LongStepMs = Int where 2000 <= it <= 7_200_000
+
+test "and so they are for any longer step while the bar is rising" (
+  session: Session,
+  share: Share,
+  step_ms: LongStepMs,
+) {
+  readings = session.readings()
+  rising = List.filled_by(readings.size - 4, i => i + 4).filter(at => {
+    850 < readings[at - 1].height < readings[at].height < 1390
+      and readings[at - 4].height < readings[at - 1].height - 10
+  })
+
+  at = rising[(rising.size - 1) * share / 1000]
+  expect shown(with_step(readings, at, step_ms)) == session.shown()
+}
+
+test "and if any part of the last second is sent again" (session: Session, shares: [Share; 3]) {
+  readings = session.readings()
+  at = place(shares[0], readings)
+  from = max(at - 1 - 900 / session.interval_ms * shares[1] / 1000, 0)
+  again = readings[from..from + 1 + (at - 1 - from) * shares[2] / 1000]
+  expect shown((readings[..at] + again + readings[at..]).map(line_for)) == session.shown()
+}
+
+test "a reading that's stamped too early is only left out" (
+  session: Session,
+  share: Share,
+  early_ms: StepMs,
+) {
+  var wrong = session.readings(), without = session.readings()
+  at = place(share, wrong)
+  wrong[at].time -= early_ms
+  _ = without.remove(at)
+  expect shown(wrong.map(line_for)) == shown(without.map(line_for))
 }
