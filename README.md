@@ -54,6 +54,12 @@ Wrong readings and bad lines are left out, and counted on the screen. **If they 
 - Two wrong readings in a row, under 10 m/s, aren't noticed, and can make a repetition. Nor is a dropout to zero with the bar on the floor, at 50 readings a second or fewer.
 - One time that jumps forward can lose or mistime a lift, and splits the set if it jumps by a second.
 
+**If the clock is set back, the later times are moved up, so that they follow on at the logger's pace.** It was set back if the time goes back and runs on from there, with readings that aren't repeats. One wrong time, and readings that are sent again, are only left out. These are the limits:
+
+- A step that never shows as time going back makes a lift look fast. So can one that looks like one wrong time, or like a repeat because the bar stood perfectly still. The first takes a logger with an uneven pace.
+- A step of 2 s or more is a restart, unless a lift is 2 cm up and goes straight on rising. So is one of a second or more that looks like a repeat. A restart ends the set, and hides the bar for a second.
+- Readings that are sent again for a second or more are a restart too, and their lifts can count twice.
+
 ## Other limits
 - No rise is refused for being too fast, or for how it began. A dropped bar that bounces by the whole range counts as a repetition, and so does lifting the bar from the floor to a rack. Either may become the set's best, and so call STOP. A bounce is short, but a lift to the rack can raise the next weight. A longer `--range` keeps bounces out.
 - Don't edit the log while it's followed. If its length changes, it's read again as a new day, and every set is listed twice. If not, the edit usually goes unnoticed. Correct a set with the keys.
@@ -124,7 +130,7 @@ Sharing the rack
 - A typed setting changes only the lifter that the question names. That it names whoever was up is only tested.
 
 ## What's only tested
-- That every full repetition is found and timed from end to end, and that walk-outs, grip adjustments, bounces short of the range, lone spikes and dropouts are ignored. "A sensor that fails" lists the sensor's faults that get through. The limits under "A bar that sticks" on heights and times are tried from both sides. This was tested on a simulated lifter, and not on a real sensor. There, at 100 readings a second, a measured loss of speed is typically within two points of the true one.
+- That every full repetition is found and timed from end to end, and that walk-outs, grip adjustments, bounces short of the range, lone spikes, dropouts and a clock that's set back are ignored. "A sensor that fails" lists the sensor's faults that get through. The limits under "A bar that sticks" on heights and times are tried from both sides. This was tested on a simulated lifter, and not on a real sensor. There, at 100 readings a second, a measured loss of speed is typically within two points of the true one.
 - That a set ends during the rest, or when the log or the coach says so, and that the rest waits for a lift that began in time.
 - That a logger which writes in batches gives the same sets in the end, if it's never silent for the whole rest. Have it write each line at once, or the call comes late.
 - Names, the turn order, `?`, that `w`, `a` and the log's loads go to nobody but whoever is up, and the record that's printed. Random turns and corrections are compared with a plain model, and each suggestion with what that lifter would get alone.

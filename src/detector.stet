@@ -208,6 +208,10 @@ pub fn Detector.lift_start(self) -> Reading {
   if is_unfinished { paused.start } else { next }
 }
 
+pub fn Detector.is_lifting(self) -> Bool {
+  @latest().height - @lift_start().height >= strokes.shortest_mm
+}
+
 pub fn Detector.add(edit self, reading: Reading, ends_dropout: Bool = false) -> Finding? {
   require reading.time > @latest().time
   claim @range == old @range and @latest() == reading and @seen == old @seen + [reading]

@@ -225,3 +225,38 @@ test "a reading that's stamped too early is only left out" (
   _ = without.remove(at)
   expect shown(wrong.map(line_for)) == shown(without.map(line_for))
 }
+
+test "a step is found even if the bar stands so still that it begins like a repeat" {
+  readings = steady.readings(225, [(0, 1000), (550, 1000)])
+  expect shown(with_step(readings, each(160, 190, 199, 200), 500)) == "0.55"
+}
+
+test "a step of 2 s between lifts is a restart, and ends the set" {
+  (step_ms, wanted) = each((2000, "0.50, 0.50"), (2010, "0.50 / 0.50"))
+  moves = squat(500) + [(0, 2000)] + squat(500)
+  var readings = steady.just(1400, moves)
+  for edit reading in readings[280..] { reading.height += 1 }
+  expect shown(with_step(readings, 280, step_ms)) == wanted
+}
+
+test "a few wrong times in a row aren't a step" {
+  var readings = squats([500, 500])
+  for edit reading in readings[151..151 + each(2, 10)] { reading.time -= 1000 }
+  expect shown(readings.map(line_for)) == "0.50, 0.50"
+}
+
+test "a dropout that zeroes the time too isn't timed" {
+  var readings = squats([600, 600])
+  for edit reading in readings[491..531] { reading = Reading { time: 0, height: 0 } }
+  expect shown(readings.map(line_for)) == "0.60, 0.60"
+}
+
+test "readings that are sent again hide nothing, however uneven the log is" {
+  expect shown(lines_of("0 1.4; 1 0.9; 1.1 0.95; 1.5 1.15; 1.1 0.95; 1.5 1.15; 2 1.4")) == "0.50"
+}
+
+test "after a step, a new log whose clock carries on is the same day" {
+  var rig = Rig.working(with_step(squats([500]), 151, 300))
+  rig.replace_log(lines_of("2.71 1.4; 2.72 1.4"))
+  expect rig.suggested()[0] == "100 kg, same again"
+}

@@ -1,4 +1,5 @@
 // Passes the log's lines to the workout, and keeps track of how the log is doing.
+import ./clock { LogClock }
 import ./follower { News }
 import ./log_line { Problem }
 import ./motion { Reading, Time }
@@ -22,8 +23,9 @@ pub type Feed {
   pub readonly last_bad_line: BadLine? = none,
   line_number: Size = 0,
   heard_at: Duration = 0s,
-  // Where the clock of the log before this one stopped, until this one has a reading.
+  // Where the clock of the log before this one stopped.
   old_log_end: Time? = none,
+  clock: LogClock? = none,
 }
 
 pub fn Feed.new() -> Feed { Feed {} }
@@ -33,7 +35,7 @@ pub fn Feed.receive(edit self, news: News, now: Duration, edit workout: Workout)
   claim not (old workout).reopens(workout)
 
   if news.is_rewritten {
-    self = Feed { old_log_end: workout.now }
+    self = Feed { old_log_end: @clock?.last.time else @old_log_end }
     workout.end_recording()
   }
 
@@ -63,7 +65,7 @@ fn Feed.read_line(edit self, bytes: [u8], edit workout: Workout) {
     }
 
     match problem {
-      :not_a_reading | :bad_time | :bad_height => workout.lose_reading(log_line.time_of(bytes))
+      :not_a_reading | :bad_time | :bad_height => workout.lose_reading(@time_of(bytes))
       // Somebody else is probably lifting, so the last lifter mustn't be given the sets.
       :bad_name => workout.bring_up(roster.unnamed)
       :bad_load => {}
@@ -76,6 +78,18 @@ fn Feed.read_line(edit self, bytes: [u8], edit workout: Workout) {
 }
 
 fn Feed.pass_on(edit self, reading: Reading, edit workout: Workout) {
-  if @old_log_end.take() is some(end) and reading.time < end { workout.begin_day() }
-  workout.apply(:reading(reading))
+  edit log_clock = @clock else {
+    if @old_log_end is some(end) and reading.time < end { workout.begin_day() }
+    @clock = LogClock.new(reading)
+    return workout.apply(:reading(reading))
+  }
+
+  outcome = log_clock.add(reading, () => workout.is_lifting())
+  if outcome.is_lost { workout.lose_reading(none) }
+  if outcome.earlier is some(earlier) { workout.apply(:reading(earlier)) }
+  workout.apply(:reading(outcome.latest))
+}
+
+fn Feed.time_of(self, bad_line: [u8]) -> Time? {
+  (try @clock).corrected_time(try log_line.time_of(bad_line))
 }

@@ -8,7 +8,7 @@ const noise_mm = 50
 
 // Readings that disagree with the old ones for this long aren't a glitch. The logger was restarted,
 // or the sensor was zeroed somewhere else.
-const longest_glitch_ms = 1000
+pub const longest_glitch_ms = 1000
 
 pub type Verdict = good | glitch | repeated_time | new_recording
 

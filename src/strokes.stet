@@ -14,7 +14,7 @@ table Pace | ms_per_mm: Int | stall_ms: Int {
 }
 
 // Anything shorter may be noise, or the slow moment at either end of an ordinary lift.
-const shortest_mm = 20
+pub const shortest_mm = 20
 
 // However the bar rose before, and however far apart the readings are, this long without rising is
 // a standstill. A crawl's `stall_ms` can begin late, after a push that tails off.

@@ -188,6 +188,10 @@ pub spec fn Workout.must_stop(self) -> Bool {
 
 pub fn Workout.bar_height(self) -> Height? { @recording?.detector.latest().height }
 
+pub fn Workout.is_lifting(self) -> Bool {
+  @recording is some(recording) and recording.detector.is_lifting()
+}
+
 pub fn Workout.own_sets(self) -> List<LiftSet> { @sets.filter(set => set.lifter == @up) }
 
 // The sets of whoever is up that ended less than 6 hours ago. The suggestion and the plot use
@@ -267,7 +271,7 @@ fn Workout.add_if_believable(edit self, reading: Reading) {
     :glitch => {
       @glitch_count += 1
 
-      // One that's sent again takes no other's place.
+      // One that goes back in time may have been sent again, and so hide nothing.
       if reading.time > @now { @lose_reading(reading.time) }
     }
     :repeated_time => {}
