@@ -260,3 +260,17 @@ test "after a step, a new log whose clock carries on is the same day" {
   rig.replace_log(lines_of("2.71 1.4; 2.72 1.4"))
   expect rig.suggested()[0] == "100 kg, same again"
 }
+
+const press = "0.1 0.9; 0.2 0.9; 2 0.9; 3 0.4; 4 0.9; 5 0.9"
+
+test "a zero as the log's first reading isn't a repetition, in a new log too" {
+  var rig = Rig.working([])
+  if each(false, true) { rig.reach(1.4, 50_000) }
+  rig.replace_log(lines_of("0 0; {press}"))
+  expect rig.listed() == ["1 work      100 kg ×1  0.50"]
+  expect rig.suggested()[0] == "100 kg, same again"
+}
+
+test "a log that begins at the bottom of a lift keeps it" {
+  expect shown(lines_of("0 0.4; 1 0.9; 2 0.9")) == "0.50"
+}
