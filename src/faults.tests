@@ -274,3 +274,29 @@ test "a zero as the log's first reading isn't a repetition, in a new log too" {
 test "a log that begins at the bottom of a lift keeps it" {
   expect shown(lines_of("0 0.4; 1 0.9; 2 0.9")) == "0.50"
 }
+
+// How far it is from the bar.
+data Wrong { mm: Int } where 250 <= mm.abs() <= 5000
+
+test "whichever reading is wrong, from the log's first on, the speeds and the call are the same" (
+  session: Session,
+  wrong: Wrong,
+) {
+  var readings = session.readings()
+  readings[each(0..3)].height += wrong.mm
+  expect shown(readings.map(line_for)) == session.shown()
+}
+
+type UpMs = Int where 400 <= it <= 3000
+
+test "a log that begins at the bottom has all of its first lift, at any rate" (
+  interval_ms: IntervalMs,
+  up_ms: UpMs,
+) {
+  var athlete = Lifter.new(225, interval_ms)
+  athlete.wait(1000)
+  bottom = athlete.readings.size - 1
+  athlete.move_by(550, up_ms)
+  whole = shown(athlete.readings.map(line_for))
+  expect not whole.is_empty() and shown(athlete.readings[bottom..].map(line_for)) == whole
+}
