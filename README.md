@@ -60,6 +60,8 @@ Wrong readings and bad lines are left out, and counted on the screen. **If they 
 - A step of 2 s or more is a restart, unless a lift is 2 cm up and goes straight on rising. So is one of a second or more that looks like a repeat. A restart ends the set, and hides the bar for a second.
 - Readings that are sent again for a second or more are a restart too, and their lifts can count twice.
 
+**A log's first reading is left out if the bar would have had to move at over 2 m/s to reach the next,** with 5 cm allowed for noise. So a log can begin at the bottom of a lift. But a wrong first reading that's nearer passes for the start of one, as a zero 90 cm below the bar does at two readings a second. For a second after a first reading is left out, any such jump starts the log afresh.
+
 ## Other limits
 - No rise is refused for being too fast, or for how it began. A dropped bar that bounces by the whole range counts as a repetition, and so does lifting the bar from the floor to a rack. Either may become the set's best, and so call STOP. A bounce is short, but a lift to the rack can raise the next weight. A longer `--range` keeps bounces out.
 - Don't edit the log while it's followed. If its length changes, it's read again as a new day, and every set is listed twice. If not, the edit usually goes unnoticed. Correct a set with the keys.

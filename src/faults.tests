@@ -300,3 +300,17 @@ test "a log that begins at the bottom has all of its first lift, at any rate" (
   whole = shown(athlete.readings.map(line_for))
   expect not whole.is_empty() and shown(athlete.readings[bottom..].map(line_for)) == whole
 }
+
+test "a first reading is left out if the next is over 2 m/s and 5 cm from it" {
+  (first, wanted) = each(("0.35", "2.20, 0.50 STOP"), ("0.349", "0.50"))
+  expect shown(lines_of("0 {first}; 0.25 0.9; 2 0.9; 3 0.4; 4 0.9; 5 0.9")) == wanted
+}
+
+test "it counts as a glitch, even if it's logged twice, and a lift just after it is kept" {
+  log = ["0 0"] + with_dropout(steady.just(225, [(0, 100), (550, 1000), (0, 500)]), 0, 0)
+  expect shown(log) == "0.55" and after(log).glitch_count == 1
+}
+
+test "a dropout just after a good first reading loses no lift" {
+  expect shown(with_dropout(squats([600, 600]), 10, each(20, 400, 900))) == "0.60, 0.60"
+}

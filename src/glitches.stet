@@ -6,23 +6,43 @@ import ./motion { Reading }
 const fastest_mm_per_ms = 10
 const noise_mm = 50
 
+// No lift leaves the bottom at over 2 m/s.
+const fastest_start_mm_per_ms = 2
+
 // Readings that disagree with the old ones for this long aren't a glitch. The logger was restarted,
 // or the sensor was zeroed somewhere else.
 pub const longest_glitch_ms = 1000
 
-pub type Verdict = good | glitch | repeated_time | new_recording
+pub type Verdict = good | glitch | repeated_time | new_recording | false_start
 
 // The readings of the glitch that's under way.
 data Stray { first: Reading, latest: Reading }
 
-pub type Filter { pub readonly last_good: Reading, stray: Stray? = none }
+pub type Filter {
+  pub readonly last_good: Reading,
+  stray: Stray? = none,
+  // Readings up to this time may be wrong themselves, with nothing earlier to check them against.
+  doubted_until: Int? = none,
+}
 
 pub fn Filter.new(first: Reading) -> Filter { Filter { last_good: first } }
 
+pub fn Filter.at_start_of_log(first: Reading) -> Filter {
+  Filter { last_good: first, doubted_until: first.time }
+}
+
 pub fn Filter.judge(edit self, reading: Reading) -> Verdict {
   if reading.time == @last_good.time { return :repeated_time }
+
+  is_doubted = @doubted_until is some(until) and @last_good.time <= until
+  if is_doubted and not is_in_reach(@last_good, reading, fastest_start_mm_per_ms) {
+    // It may be this one that begins a dropout, and then the readings will jump back.
+    self = Filter { last_good: reading, doubted_until: reading.time + longest_glitch_ms }
+    return :false_start
+  }
+
   if @is_believable(reading) {
-    self = Filter.new(reading)
+    (@last_good, @stray) = (reading, none)
     return :good
   }
 
@@ -48,8 +68,8 @@ fn Filter.is_believable(self, reading: Reading) -> Bool {
   first.time < @last_good.time or moved < gap(first, reading) or has_jumped_back
 }
 
-fn is_in_reach(from: Reading, to: Reading) -> Bool {
-  gap(from, to) <= noise_mm + fastest_mm_per_ms * (to.time - from.time).abs()
+fn is_in_reach(from: Reading, to: Reading, mm_per_ms: Int = fastest_mm_per_ms) -> Bool {
+  gap(from, to) <= noise_mm + mm_per_ms * (to.time - from.time).abs()
 }
 
 fn gap(a: Reading, b: Reading) -> Int { (a.height - b.height).abs() }

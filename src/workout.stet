@@ -276,6 +276,10 @@ fn Workout.add_if_believable(edit self, reading: Reading) {
     }
     :repeated_time => {}
     :new_recording => @begin_recording(reading)
+    :false_start => {
+      @glitch_count += 1
+      @begin_recording(reading)
+    }
   }
 }
 
@@ -285,12 +289,14 @@ pub fn Workout.lose_reading(edit self, time: Time?) {
 }
 
 fn Workout.begin_recording(edit self, first: Reading) {
+  // The filters carry on until the log ends.
+  (spikes_so_far, filter_so_far) = (@recording?.spikes, @recording?.filter)
   @end_recording()
   @retire_old_sets()
   @set_time(first.time)
   @recording = Recording {
-    spikes: spikes.Filter.new(first),
-    filter: glitches.Filter.new(first),
+    spikes: spikes_so_far else spikes.Filter.new(first),
+    filter: filter_so_far else glitches.Filter.at_start_of_log(first),
     dropouts: dropouts.Watcher.new(first.time),
     detector: Detector.new(@range, first),
   }
