@@ -41,6 +41,13 @@ fn main() {
   wait_for(terminal, edit screen, "Ana is up")
   terminal.add("\x1b[DNana\r".bytes)
   wait_for(terminal, edit screen, "1 Ana work 100 kg ×2 0.50 STOP")
+  terminal.add("c200\r".bytes)
+  io.append_lines("bar.log", "work 100\n10 0.4\n10.55 0.75\n11 0.75\n12 0.4\n")
+  wait_for(terminal, edit screen, "No full lift in set 3.")
+  io.rename("bar.log", "yesterday.log")
+  io.append_lines("bar.log", "warmup 40\n0 0\n0.1 1.4\n1 0.7\n2 1.4\n3 1.4\n")
+  io.append_lines("bar.log", "warmup 60\n4 0.9\n5 1.4\n6 1.4\n")
+  wait_for(terminal, edit screen, "60 kg at about 0.50 m/s")
   terminal.add("q".bytes)
 
   // Read to the end, since it can't end while the terminal's buffer is full.
