@@ -74,6 +74,6 @@ The log
 - A reading that jumps faster than 10 m/s, or goes back in time when the clock wasn't set back, is skipped as a glitch, and so are those after it until they jump back or come nearer to the last good one. After a second of those, the set ends and a new recording begins.
 - A clock that's set back shows in the count of glitches. If the time jumps back to where it would have been, the times after that aren't moved. The last 4,096 readings are known as repeats. A new log's clock is compared with the old one's as it was logged.
 - A dropout's length is the time between the good readings on each side of it, less the shortest time between two of the log's lines. So a bad line that took no reading's place hides nothing. Nor does a bad `work`, `warmup` or `lifter` line.
-- A dropout only changes which part of a lift is timed. The rest between sets, and whether the lift is short, go by where the bar was seen next.
+- A dropout only changes which part of a lift is timed. The rest between sets, and whether the lift is short, still go by the whole lift. So one whose top was hidden isn't short, if the bar is next seen at the top.
 - A lone reading that jumps away and straight back is a glitch too. Each jump has to be over 2.2 cm at 100 readings a second, 4.1 cm at 30, or 22 cm at 10.
 - If the log is emptied or replaced with other contents, it's read from its start, and the sets so far are kept.

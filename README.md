@@ -56,7 +56,7 @@ Wrong readings and bad lines are left out, and counted on the screen. **If they 
 
 **If the clock is set back, the later times are moved up, so that they follow on at the logger's pace.** It was set back if the time goes back and runs on from there, with readings that aren't repeats. One wrong time, and readings that are sent again, are only left out. These are the limits:
 
-- A step that never shows as time going back makes a lift look fast. So can one that looks like one wrong time, or like a repeat because the bar stood perfectly still. The first takes a logger with an uneven pace.
+- A step that never shows as time going back makes a lift look fast. So can one that looks like a repeat, because the bar stood perfectly still. If the logger's pace is uneven, the lift's time can be out by that much, and a step of up to two readings can pass for one wrong time.
 - A step of 2 s or more is a restart, unless a lift is 2 cm up and goes straight on rising. So is one of a second or more that looks like a repeat. A restart ends the set, and hides the bar for a second.
 - Readings that are sent again for a second or more are a restart too, and their lifts can count twice.
 

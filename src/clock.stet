@@ -78,7 +78,7 @@ fn LogClock.set_back_by(self, run: Behind, reading: Reading, is_lifting: Bool) -
 
   // If leaving out one reading would put the times in order, only an even pace shows a step.
   may_be_one_wrong = reading.time > @last.time or run.first.time > before.time
-  if may_be_one_wrong and 4 * (new_pace - old_pace).abs() > old_pace { return none }
+  if may_be_one_wrong and not @has_kept_pace(new_pace) { return none }
 
   reach_mm = noise_mm + 2 * (@last.height - before.height).abs()
   lift_goes_on = is_lifting
@@ -86,6 +86,12 @@ fn LogClock.set_back_by(self, run: Behind, reading: Reading, is_lifting: Bool) -
     and reading.height > @last.height
   back_ms = @last.time - run.first.time
   if back_ms < restart_ms or lift_goes_on { back_ms + min(old_pace, new_pace) } else { none }
+}
+
+// It takes two gaps to tell, since readings that are swapped leave equal ones on each side of them.
+fn LogClock.has_kept_pace(self, pace_ms: Int) -> Bool {
+  [a, b, c] = @recent.last_items(3) else return false
+  [b.time - a.time, c.time - b.time].all(gap_ms => 4 * (gap_ms - pace_ms).abs() <= pace_ms)
 }
 
 // If the time jumps back to where it would have been, a few times were wrong and there was no step.

@@ -314,3 +314,14 @@ test "it counts as a glitch, even if it's logged twice, and a lift just after it
 test "a dropout just after a good first reading loses no lift" {
   expect shown(with_dropout(squats([600, 600]), 10, each(20, 400, 900))) == "0.60, 0.60"
 }
+
+test "two readings that are swapped aren't a step, and the earlier is only left out" (
+  session: Session,
+  share: Share,
+) {
+  var swapped = session.readings(), without = session.readings()
+  at = place(share, swapped)
+  swapped.swap(at, at + 1)
+  _ = without.remove(at)
+  expect shown(swapped.map(line_for)) == shown(without.map(line_for))
+}
