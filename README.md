@@ -52,7 +52,7 @@ Wrong readings and bad lines are left out, and counted on the screen. **If they 
 - The part that was seen may be faster or slower than the whole. If it's short of the range, the lift is lost. If the bar is on its way down before it's seen again, the lift may be short.
 - Wrong readings that last for a second end the set.
 - Two wrong readings in a row, under 10 m/s, aren't noticed, and can make a repetition. Nor is a dropout to zero with the bar on the floor, at 50 readings a second or fewer.
-- One time that jumps forward can lose or mistime a lift, and splits the set if it jumps by a second.
+- One time that jumps forward makes the readings after it look wrong. That can lose or mistime a lift, and splits the set if it jumps by a second.
 
 **If the clock is set back, the later times are moved up, so that they follow on at the logger's pace.** It was set back if the time goes back and runs on from there, with readings that aren't repeats. One wrong time, and readings that are sent again, are only left out. These are the limits:
 
@@ -63,7 +63,7 @@ Wrong readings and bad lines are left out, and counted on the screen. **If they 
 **A log's first reading is left out if the bar would have had to move at over 2 m/s to reach the next,** with 5 cm allowed for noise. So a log can begin at the bottom of a lift. But a wrong first reading that's nearer passes for the start of one, as a zero 90 cm below the bar does at two readings a second. For a second after a first reading is left out, any such jump starts the log afresh.
 
 ## Other limits
-- No rise is refused for being too fast, or for how it began. A dropped bar that bounces by the whole range counts as a repetition, and so does lifting the bar from the floor to a rack. Either may become the set's best, and so call STOP. A bounce is short, but a lift to the rack can raise the next weight. A longer `--range` keeps bounces out.
+- No rise is refused for being too fast, or for how it began. A dropped bar that bounces by the whole range counts as a repetition, and so does lifting the bar from the floor to a rack. Either may become the set's best, and so call STOP. A bounce that's short doesn't steer the next weight, but a lift to the rack can raise it. A longer `--range` keeps bounces out.
 - Don't edit the log while it's followed. If its length changes, it's read again as a new day, and every set is listed twice. If not, the edit usually goes unnoticed. Correct a set with the keys.
 - "Today" is the last 6 hours. That keeps yesterday evening out of this morning, and also the morning out of the evening.
 - A clock that restarts within one log doesn't begin a new day. Sets that were still today's stay so. So do those that only the very last reading made old, since its time may have been wrong.
@@ -104,7 +104,7 @@ The panel gives the change that's left, as in `90 kg, down 10`, over the set tha
 These rules are about the repetitions as they were measured, and the loads as they were entered. Reading the log, the options and the keys is only tested, and so are leaving out wrong readings and drawing the screen. Once they're read, the range, percentage, rest, `--cap`, bar and plates are proved to be the ones that these rules start with. No rule here says that the program can't crash.
 
 Repetitions and sets
-- Every repetition runs between two readings that are at least the required range apart. Its speed is that distance over the time between them. With no dropout in it, those are the two ends of the lift that was found.
+- Every repetition runs between two readings that are at least the required range apart. Its speed is that distance over the time between them. They're within the lift that was found, and are its two ends if it has no dropout in it.
 - The sets hold each repetition that's found just once, in order, and nothing else. One that began within the rest joins the set that's under way. If a lift goes on after it's shown, its longer measurement replaces the first.
 - A pause can't make two repetitions, in one set or across two: the bar has to come down by the required range between them. That starts afresh if the log is rewritten, or the sensor's clock or zero is reset.
 - A walk-out or grip adjustment adds nothing to a lift's time if the readings go 0.8 s without rising between the two. There are two exceptions, which look like sticking: the bar rose 10 cm both before and after the standstill, or it stood at least 4.5 cm from both ends of the last lowering and then rose 4.5 cm more. Shorter and noisy standstills are only tested.

@@ -64,6 +64,9 @@ pub type Detector {
       and rep.timed.end.height - rep.timed.start.height >= @range
   }
 
+  // Nothing outside a lift is timed with it.
+  claim every rep in @reps { is_part_of(rep.timed, rep.whole) }
+
   // A pause never makes two: between one repetition and the next, the bar came down by the range.
   claim every i in 1..@reps.size {
     was_lowered(@seen, @reps[i - 1].whole, @reps[i].whole.start, @range)
@@ -79,8 +82,11 @@ pub type Detector {
   // The rest are what the proofs need.
   claim @finder.is_within(@seen) and @finder.heeds_standstills() and @seen.has(@highest)
   claim every gap in @dropouts { @seen.has(gap.from) and @seen.has(gap.to) }
-  claim if @ascent?.timed is some(part) {
-    @seen.has(part.start) and @seen.has(part.end) and part.end.height - part.start.height >= @range
+  claim if @ascent is some(ascent) and ascent.timed is some(part) {
+    is_part_of(part, ascent.rise)
+      and @seen.has(part.start)
+      and @seen.has(part.end)
+      and part.end.height - part.start.height >= @range
   }
 
   claim if @reps.last() is some(rep) { rep.whole.end.time <= @highest.time }
@@ -94,6 +100,10 @@ pub type Detector {
         is_peak_since(ascent.peak_before, @reps, ascent.rise.start, @seen)
       }
   }
+
+spec fn is_part_of(part: Rise, whole: Rise) -> Bool {
+  whole.start.time <= part.start.time and part.end.time <= whole.end.time
+}
 
 pub spec fn was_lowered(seen: [Reading], rep: Rise, bottom: Reading, range: Int) -> Bool {
   any top in seen {

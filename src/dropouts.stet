@@ -8,7 +8,7 @@ const longest_ignored_ms = 250
 const noise_mm = 20
 
 // The good readings on each side of it.
-pub data Dropout { from: Reading, to: Reading }
+pub data Dropout { from: Reading, to: Reading } where from.time < to.time
 
 pub type Watcher {
   last_good: Time,

@@ -194,8 +194,7 @@ pub fn Workout.is_lifting(self) -> Bool {
 
 pub fn Workout.own_sets(self) -> List<LiftSet> { @sets.filter(set => set.lifter == @up) }
 
-// The sets of whoever is up that ended less than 6 hours ago. The suggestion and the plot use
-// these.
+// The sets of whoever is up that ended less than 6 hours ago, and since the day began.
 pub fn Workout.todays_sets(self) -> List<LiftSet> {
   claim every set in result { not set.is_past }
 
