@@ -1,9 +1,5 @@
 # Notes
 
-## Open questions
-1. Should a miss lower the top end for the next attempt? It does, since the top end is where the repetition just before ended. So a second miss to the same height, lowered within 10 s of the first, isn't short, and can add weight.
-2. Should the last lifter's lowering give my first pull a top end? Rule 8 outranks the ticket, so it doesn't. Otherwise a taller lifter's deadlift would make mine short, and take away my suggestion.
-
 ## Rules that must always hold
 1. A movement short of the required range never counts as a repetition.
 2. A pause midway never makes two repetitions.
@@ -12,7 +8,7 @@
 5. I can always load a suggested weight evenly, with the plates that I have.
 6. A weight that's suggested to me never exceeds my own cap.
 7. A full lift that sticks or crawls counts once, and the time that it lost counts toward the stop call, within the limits that README.md gives.
-8. Nobody else's sets or settings ever change my suggestion or my stop call, except that a lift that may still be stuck is followed to its end, as README.md says.
+8. Nobody else's sets or settings ever change my suggestion or my stop call, with two exceptions in README.md's limits. A lift that may still be stuck is followed to its end, and a taller lifter's deadlift can make mine short if the lifter changes before they lower it.
 9. Every repetition is in just one lifter's sets, however we take turns or correct them.
 10. After a work set that was a step or more too slow, I'm never told to lift as much again.
 11. After a work set, I'm only told to go heavier if a repetition of it that wasn't short was a step or more too fast.
@@ -40,6 +36,7 @@ Repetitions
 - If the log goes silent partway up a lift that has covered the range, that much is shown, with any call that it brings, until the rest of the lift arrives.
 - A rise of under 10 cm is ignored if a standstill cuts it off from a lift, unless the bar was stuck.
 - A lowering, which shows that a bar is stuck, is an unbroken drop of 15 cm (or half the range, if that's less). A shorter one may be racking. The last repetition gives its top if that ended within 10 s before it, and the lifter hasn't changed since.
+- A miss gives the next attempt its top end, as any repetition does. The last lifter's lowering gives none.
 - A rise of under 15 cm (and under half the range) with a wait of 2 s after it is an unrack, and isn't part of the lift that follows, unless the bar was stuck.
 - A pause midway counts toward a repetition's time, even a deliberate one.
 - The parts of a paused lift are joined if the bar sagged less than 10 cm (and less than half of what it had risen) and the whole took at most 20 s. Otherwise each part has to cover the range alone.
