@@ -255,6 +255,15 @@ test "readings that are sent again hide nothing, however uneven the log is" {
   expect shown(lines_of("0 1.4; 1 0.9; 1.1 0.95; 1.5 1.15; 1.1 0.95; 1.5 1.15; 2 1.4")) == "0.50"
 }
 
+test "a step and then bad lines over the top leave one lift, at its true speed" {
+  stepped = "0 1.4; 1 0.8; 1.1 0.86; 1.2 0.92; 1.3 0.98; 0.9 1.04; 1 1.1; 1.1 1.16; 1.2 1.22"
+  var rig = Rig.working(lines_of("{stepped}; 1.3 nan; 1.4 nan; 1.5 nan; 1.6 nan; 1.7 1.4; 2.7 1.4"))
+  expect rig.listed() == ["1 work      100 kg ×1  0.60"] and rig.suggested()[0] == "105 kg, up 5"
+
+  // At 80 columns, the bad line leaves no room for the whole word.
+  rig.shows("", ["1 glit…", "4 bad lines"])
+}
+
 test "after a step, a new log whose clock carries on is the same day" {
   var rig = Rig.working(with_step(squats([500]), 151, 300))
   rig.replace_log(lines_of("2.71 1.4; 2.72 1.4"))

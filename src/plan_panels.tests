@@ -73,6 +73,17 @@ test "a later warm-up doesn't change it, and a new target does" {
   expect rig.suggested("t0.7\r")[0] == "77.5 kg, down 12.5"
 }
 
+test "a keeps the next set a warm-up, so that set doesn't steer" {
+  var rig = Rig.working(lines_of("0 1.4; 1 0.9; 2 1.4; 3 1.4; warmup 40; 4 0.5; 5 1.4; 6 1.4"))
+  for keys in ["", " ", "a"] { expect rig.suggested(keys)[0] == "100 kg, same again" }
+  for line in lines_of("7 1.05; 8 1.4; 9 1.4") {
+    rig.log(line)
+    expect rig.suggested()[0] == "100 kg, same again"
+  }
+
+  expect rig.listed()[2] == "3 warm-up   100 kg ×1  0.35"
+}
+
 test "it follows a correction of the set's load or kind" {
   var rig = after_grinding()
   expect rig.suggested("L110\r")[..2] == ["100 kg, down 10", "set 3: 110 kg at 0.35 m/s"]
@@ -238,6 +249,50 @@ test "a dropped deadlift's bounce is listed, but doesn't steer" {
   expect rig.suggested()[..2] == ["95 kg, down 5", "set 1: 100 kg at 0.40 m/s"]
 }
 
+const stuck = "0 1.4; 1 0.8; 1.55 1.15; 2.05 1.15"
+
+test "a lift that's stuck is short until it goes on" {
+  var rig = Rig.working(lines_of(stuck))
+  expect rig.suggested() == ["No full lift in set 1."]
+  for line in lines_of("2.5 1.4; 3.5 1.4") { rig.log(line) }
+  expect rig.listed() == ["1 work      100 kg ×1  0.40"] and rig.suggested()[0] == "95 kg, down 5"
+}
+
+test "with no cap, the panel asks for one first" {
+  var rig = Rig.with_empty_log()
+  for line in lines_of("work 100; {stuck}") { rig.log(line) }
+  expect rig.suggested() == ["Press c to set a cap first."]
+}
+
+test "a slow miss is still judged for STOP, and doesn't steer" {
+  var rig = Rig.working(lines_of("0 1.4; 1 0.8; 2 1.4; 3 1.4; 4 0.8; 5 1.15; 6 0.8"))
+  rig.shows("", ["STOP: rep 2 was 41% slower"])
+  expect rig.suggested()[..2] == ["105 kg, up 5", "set 1: 100 kg at 0.60 m/s"]
+}
+
+test "a short warm-up is still in the line" {
+  var rig = Rig.with_empty_log(cap: 200)
+  log = "warmup 40; 0 1.4; 1 0.7; 2 1.4; 3 1.4; warmup 60; 4 0.7; 5 1.2; 6 1.2"
+  for line in lines_of(log) { rig.log(line) }
+  expect rig.suggested()[0] == "60 kg at about 0.50 m/s"
+}
+
+test "once a miss is made a warm-up, the work set before it steers" {
+  var rig = Rig.with_empty_log(cap: 200)
+  log = "work 90; 0 1.4; 1 0.78; 2 1.4; 3 1.4; work 100; 4 0.8; 4.55 1.15; 5.05 1.15"
+  for line in lines_of(log) { rig.log(line) }
+  expect rig.suggested() == ["No full lift in set 2."]
+  expect rig.suggested("W")[..2] == ["100 kg, up 10", "set 1: 90 kg at 0.62 m/s"]
+  expect rig.listed()[1] == "2 warm-up   100 kg ×1  0.64"
+}
+
+test "a miss gives the next attempt its top end" {
+  var rig = Rig.working(lines_of("{stuck}; 3.05 0.8; 3.6 1.15; 4.1 1.15"))
+  expect rig.app.workout.sets[0].timed().map(rise => motion.format(rise.speed()))
+    == ["0.64", "0.64"]
+  expect rig.suggested()[0] == "110 kg, up 10"
+}
+
 // It leaves the bottom, takes this many tenths of a second to rise, and comes back down.
 data Attempt { mm: Int, tenths: Int } where 300 <= mm <= 700 and 3 <= tenths <= 20
 
@@ -300,4 +355,16 @@ test "if its clock carries on, so does the day" {
   var rig = Rig.working(lines_of(fast_squat))
   rig.replace_log(new_warmups(each(3, 100)))
   expect rig.suggested()[0] == "110 kg, up 10"
+}
+
+test "a new day is everyone's, and keeps who's up and their next loads" {
+  var rig = Rig.with_empty_log("Ana,Ben", cap: 200)
+  log = "work 100; {fast_squat}; lifter Ben; work 60; 4 0.9; 5 1.4; 6 1.4"
+  for line in lines_of(log) { rig.log(line) }
+  expect rig.suggested()[0] == "60 kg, same again"
+  rig.replace_log(lines_of("0 1.4; 1 1.4"))
+  rig.shows("", ["Ben is up", asks_for_warmups])
+  rig.shows(tab, ["Ana is up", asks_for_warmups])
+  for line in lines_of("2 1; 3 1.4; 4 1.4") { rig.log(line) }
+  expect rig.listed()[2] == "3 Ana work 100 kg ×1 0.40" and rig.suggested()[0] == "95 kg, down 5"
 }
