@@ -25,7 +25,7 @@ test "the list and the arrows go through everyone's sets, and the suggestion sta
     "3 Ana warm-up 100 kg ×1 0.80",
     "4 Ben warm-up 60 kg ×1 0.60",
   ]
-  expect rig.press("").starts_with("Ben ") and rig.press(left).starts_with("Ana ")
+  expect rig.text().starts_with("Ben ") and rig.press(left).starts_with("Ana ")
   rig.shows("", ["Set 3 · warm-up · 100 kg", "Suggested: Ben ", "│70 kg at about 0.50 m/s"])
 }
 
@@ -34,9 +34,9 @@ test "no names are shown until somebody is named, and earlier sets are then nobo
   rig.log("warmup 60")
   rig.squat(1000)
   rig.log("lifter Ana Maria")
-  expect not rig.press("").contains("?") and rig.press("").starts_with("Set 1 ")
+  expect not rig.text().contains("?") and rig.text().starts_with("Set 1 ")
   rig.log("lifter Ana")
-  expect rig.press("").starts_with("? ") and rig.listed() == ["1 ? warm-up 60 kg ×1 0.60"]
+  expect rig.text().starts_with("? ") and rig.listed() == ["1 ? warm-up 60 kg ×1 0.60"]
 }
 
 test "a lifter line straight after lockout ends the set, unless they're already up" {
@@ -52,7 +52,7 @@ test "a lifter line straight after lockout ends the set, unless they're already 
   rig.reach(1.4, 1000)
   rig.squat(1250)
   expect rig.listed().join(", ") == sets
-  expect rig.press("").contains("STOP: rep 2") == (line == "lifter ana")
+  expect rig.text().contains("STOP: rep 2") == (line == "lifter ana")
 }
 
 test "a long name is whole over the bars and with the suggestion, and gives way in the list" {
@@ -60,7 +60,7 @@ test "a long name is whole over the bars and with the suggestion, and gives way 
   var rig = Rig.new("{name},Ben")
   rig.log("work 101.25")
   for up_ms in List.filled(9, 1000) + [1250] { rig.squat(up_ms) }
-  expect rig.press("").starts_with("{name} ")
+  expect rig.text().starts_with("{name} ")
   rig.shows("", ["Suggested: {name}", "Set 1 · work · 101.25 kg", "stop at -20%", "STOP: rep 10"])
   expect rig.listed() == ["1 {shortened} work 101.25 ×10 0.60 STOP"]
 }
@@ -111,7 +111,7 @@ test "each lifter has their own cap" {
 test "a new lifter has the command line's settings, and joins the end of the order" {
   var rig = Rig.new(cap: 200)
   rig.warm_up()
-  for line in ["lifter Ana Maria", "warmup 80"] { rig.log(line) }
+  rig.log("lifter Ana Maria; warmup 80")
   rig.squat(500)
   rig.shows("s30\rt0.7\rc90\rw", ["? is up", "l next 80 kg  w work  s stop at 30%  t target 0.70"])
   rig.log("lifter José")
@@ -154,7 +154,7 @@ fn under_the_wrong_name() -> Rig {
   var rig = Rig.new("Ana,Ben")
   _ = rig.press(tab + "s30\rl80\rw")
   for up_ms in [1000, 1250] { rig.squat(up_ms) }
-  expect not rig.press("").contains("STOP")
+  expect not rig.text().contains("STOP")
   rig
 }
 
@@ -358,7 +358,7 @@ test "however we take turns, each has their own sets, calls and suggestion" (
 
   for turn in opening + turns {
     model.play(turn, edit rig)
-    screen = rig.press("")
+    screen = rig.text()
     expect rig.record() == model.record()
     expect rig.app.advice() == model.advice_alone()
     expect screen.contains("\n{model.up} is up") == not model.order.is_empty()

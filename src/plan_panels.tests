@@ -2,22 +2,12 @@
 import ./rig { Rig, left, line_for, lines_of, tab }
 import ./steady { Moves }
 
-// Each squat takes a second to come up, so its depth in meters is also its speed.
-fn Rig.lift(edit self, announcement: Str, speeds: [F64]) {
-  @log(announcement)
-  for speed in speeds {
-    @reach(1.4 - speed, 1000)
-    @reach(1.4, 1000)
-    @reach(1.4, 1000)
-  }
-}
-
 fn Rig.do_warmups(edit self) {
-  @lift("warmup 60", [0.9])
-  @lift("warmup 80", [0.8])
+  @lift_set("warmup 60", [0.9])
+  @lift_set("warmup 80", [0.8])
 }
 
-fn Rig.grind(edit self) { @lift("work 100", [0.33, 0.35, 0.31]) }
+fn Rig.grind(edit self) { @lift_set("work 100", [0.33, 0.35, 0.31]) }
 
 fn after_grinding() -> Rig {
   var rig = Rig.new(cap: 200)
@@ -54,21 +44,21 @@ test "one work set is enough, with no warm-ups" {
   )
 
   var rig = Rig.new(cap: 200)
-  rig.lift("work {load}", [speed])
+  rig.lift_set("work {load}", [speed])
   expect rig.suggested()[0] == wanted
 }
 
 test "the jump limits a change upward, and not one downward" {
   var fast = Rig.new(cap: 200), slow = after_grinding()
-  fast.lift("work 100", [0.8])
+  fast.lift_set("work 100", [0.8])
   (fast.app.jump, slow.app.jump) = (5, 5)
   expect fast.suggested()[0] == "105 kg, up 5" and slow.suggested()[0] == "90 kg, down 10"
 }
 
 test "a later warm-up doesn't change it, and a new target does" {
   var rig = after_grinding()
-  rig.lift("work 90", [0.5])
-  rig.lift("warmup 40", [0.95])
+  rig.lift_set("work 90", [0.5])
+  rig.lift_set("warmup 40", [0.95])
   expect rig.suggested()[..2] == ["90 kg, same again", "set 4: 90 kg at 0.50 m/s"]
   expect rig.suggested("t0.7\r")[0] == "77.5 kg, down 12.5"
 }
@@ -94,7 +84,7 @@ test "a work set only steers its own lifter, and follows a correction of whose i
   var rig = Rig.new("Ana,Ben", cap: 200)
   rig.do_warmups()
   _ = rig.press(tab)
-  rig.lift("work 100", [0.35])
+  rig.lift_set("work 100", [0.35])
   expect rig.suggested(" ")[..2] == ["90 kg, down 10", "set 3: 100 kg at 0.35 m/s"]
   expect rig.suggested(tab)[0] == "100 kg at about 0.70 m/s"
   expect rig.suggested("NAna\r")[0] == "90 kg, down 10"
@@ -103,7 +93,7 @@ test "a work set only steers its own lifter, and follows a correction of whose i
 
 test "a work set from 7 hours ago doesn't steer it" {
   var rig = Rig.new(cap: 200)
-  rig.lift("work 100", [0.35])
+  rig.lift_set("work 100", [0.35])
   rig.reach(1.4, 7 * 3600 * 1000)
   rig.do_warmups()
   expect rig.suggested()[0] == "100 kg at about 0.70 m/s"
@@ -121,7 +111,7 @@ test "nor does one with no load, until it's given one" {
 
 test "the change on the screen is what's left after the cap and the plates" {
   var rig = Rig.new(cap: 200)
-  rig.lift("work 100", [0.62])
+  rig.lift_set("work 100", [0.62])
   expect rig.suggested("c104\r")[0] == "102.5 kg, up 2.5"
   expect rig.suggested("c100\r")[0] == "100 kg, same again"
   expect rig.suggested("c90\r")[0] == "90 kg, down 10"
@@ -138,7 +128,7 @@ test "the plot keeps the warm-ups and their line, and nothing else" {
 
 test "a late set, a long load and every plate all fit" {
   var rig = Rig.new("Alexandria", cap: 1000)
-  for _ in 0..100 { rig.lift("work 281.25", [0.44]) }
+  for _ in 0..100 { rig.lift_set("work 281.25", [0.44]) }
   expect rig.suggested()
     == ["265 kg, down 16.25", "set 100: 281.25 kg at 0.44 m/s", "each side: 25×2 20×2 15 10 5 2.5"]
   expect rig.suggested("t0.44\r") == [
@@ -188,7 +178,7 @@ test "after any sets, the panel says what a plain model does" (
   _ = rig.press("c{kg(cap)}\rt{F64(target) / 100.0}\r")
   for at, set in sets {
     kind = if set.is_work { "work" } else { "warmup" }
-    rig.lift("{kind} {kg(set.load)}", set.paces.map(pace => F64(pace) / 100.0))
+    rig.lift_set("{kind} {kg(set.load)}", set.paces.map(pace => F64(pace) / 100.0))
     if set.is_work { latest = (at + 1, set) }
 
     rows = rig.suggested()
@@ -224,7 +214,7 @@ test "a missed lift is listed, but suggests nothing, and a leaves the next load 
 test "a miss doesn't fall back on an earlier work set or the line" {
   var rig = Rig.new(cap: 200)
   has_warmed_up = each(false, true)
-  if has_warmed_up { rig.do_warmups() } else { rig.lift("work 90", [0.62]) }
+  if has_warmed_up { rig.do_warmups() } else { rig.lift_set("work 90", [0.62]) }
   rig.log("work 100")
   for (meters, ms) in [(0.8, 1000), (1.15, 550), (1.15, 500), (0.8, 1000)] { rig.reach(meters, ms) }
   expect rig.suggested() == ["No full lift in set {if has_warmed_up { 3 } else { 2 }}."]
@@ -254,13 +244,13 @@ const stuck = "0 1.4; 1 0.8; 1.55 1.15; 2.05 1.15"
 test "a lift that's stuck is short until it goes on" {
   var rig = Rig.working(lines_of(stuck))
   expect rig.suggested() == ["No full lift in set 1."]
-  for line in lines_of("2.5 1.4; 3.5 1.4") { rig.log(line) }
+  rig.log("2.5 1.4; 3.5 1.4")
   expect rig.listed() == ["1 work      100 kg ×1  0.40"] and rig.suggested()[0] == "95 kg, down 5"
 }
 
 test "with no cap, the panel asks for one first" {
   var rig = Rig.with_empty_log()
-  for line in lines_of("work 100; {stuck}") { rig.log(line) }
+  rig.log("work 100; {stuck}")
   expect rig.suggested() == ["Press c to set a cap first."]
 }
 
@@ -273,14 +263,14 @@ test "a slow miss is still judged for STOP, and doesn't steer" {
 test "a short warm-up is still in the line" {
   var rig = Rig.with_empty_log(cap: 200)
   log = "warmup 40; 0 1.4; 1 0.7; 2 1.4; 3 1.4; warmup 60; 4 0.7; 5 1.2; 6 1.2"
-  for line in lines_of(log) { rig.log(line) }
+  rig.log(log)
   expect rig.suggested()[0] == "60 kg at about 0.50 m/s"
 }
 
 test "once a miss is made a warm-up, the work set before it steers" {
   var rig = Rig.with_empty_log(cap: 200)
   log = "work 90; 0 1.4; 1 0.78; 2 1.4; 3 1.4; work 100; 4 0.8; 4.55 1.15; 5.05 1.15"
-  for line in lines_of(log) { rig.log(line) }
+  rig.log(log)
   expect rig.suggested() == ["No full lift in set 2."]
   expect rig.suggested("W")[..2] == ["100 kg, up 10", "set 1: 90 kg at 0.62 m/s"]
   expect rig.listed()[1] == "2 warm-up   100 kg ×1  0.64"
@@ -360,11 +350,11 @@ test "if its clock carries on, so does the day" {
 test "a new day is everyone's, and keeps who's up and their next loads" {
   var rig = Rig.with_empty_log("Ana,Ben", cap: 200)
   log = "work 100; {fast_squat}; lifter Ben; work 60; 4 0.9; 5 1.4; 6 1.4"
-  for line in lines_of(log) { rig.log(line) }
+  rig.log(log)
   expect rig.suggested()[0] == "60 kg, same again"
   rig.replace_log(lines_of("0 1.4; 1 1.4"))
   rig.shows("", ["Ben is up", asks_for_warmups])
   rig.shows(tab, ["Ana is up", asks_for_warmups])
-  for line in lines_of("2 1; 3 1.4; 4 1.4") { rig.log(line) }
+  rig.log("2 1; 3 1.4; 4 1.4")
   expect rig.listed()[2] == "3 Ana work 100 kg ×1 0.40" and rig.suggested()[0] == "95 kg, down 5"
 }

@@ -1,5 +1,6 @@
 // The whole app on a screen of 80 by 24, for the tests of several modules.
 import extra/term_ui as ui
+import extra/tui { Frame }
 import ./app { App }
 import ./follower { News }
 import ./gym { usual }
@@ -14,21 +15,26 @@ import ./workout { Workout }
 pub data Rig { app: App, session: ui.Session, ms: Int = 0 }
 
 // The bar has been seen at 1.40 m.
-pub fn Rig.new(lifters: Str? = none, cap: Weight? = none) -> Rig {
-  var rig = Rig.with_empty_log(lifters, cap)
+pub fn Rig.new(lifters: Str? = none, cap: Weight? = none, jump: Weight = 20) -> Rig {
+  var rig = Rig.with_empty_log(lifters, cap, jump)
   rig.reach(1.4, 0)
   rig
 }
 
 // The other settings are the command line's defaults.
-pub fn Rig.with_empty_log(lifters: Str? = none, cap: Weight? = none) -> Rig {
+pub fn Rig.with_empty_log(
+  lifters: Str? = none,
+  cap: Weight? = none,
+  jump: Weight = 20,
+  rest: Duration = 20s,
+) -> Rig {
   starting = Settings { ..usual, cap }
   listed = if lifters is some(list) { Roster.parse(list, starting) } else { Roster.new(starting) }
   stock = plates.parse_stock("25x4,20x4,15x2,10x2,5x2,2.5x2,1.25x2") else panic("it's valid")
   app = App {
-    workout: Workout.new(300, 20s, listed else panic("the list is good")),
+    workout: Workout.new(300, rest, listed else panic("the list is good")),
     rack: Frozen.of(Rack.new(20, stock)),
-    jump: 20,
+    jump,
   }
 
   Rig { app, session: ui.Session.new((80, 24)) }
@@ -49,11 +55,13 @@ pub fn line_for(reading: Reading) -> Text {
   "{F64(reading.time) / 1000.0} {F64(reading.height) / 1000.0}"
 }
 
-pub fn Rig.log(edit self, line: Str) { @app.receive(News { lines: [copy line.bytes] }, 0s) }
+pub fn news_of(lines: [Text]) -> News { News { lines: lines.map(line => copy line.bytes) } }
+
+pub fn Rig.log(edit self, log: Str) { @app.receive(news_of(lines_of(log)), 0s) }
 
 // Puts a new log in the old one's place. With no lines, that empties it.
 pub fn Rig.replace_log(edit self, lines: [Text]) {
-  @app.receive(News { lines: lines.map(line => copy line.bytes), is_rewritten: true }, 0s)
+  @app.receive(News { ..news_of(lines), is_rewritten: true }, 0s)
 }
 
 pub fn Rig.reach(edit self, meters: F64, ms: Int) {
@@ -68,10 +76,31 @@ pub fn Rig.squat(edit self, up_ms: Int) {
   @reach(1.4, 1000)
 }
 
+// Each squat takes a second to come up, so its depth in meters is also its speed.
+pub fn Rig.lift(edit self, speeds: [F64]) {
+  for speed in speeds {
+    @reach(1.4 - speed, 1000)
+    @reach(1.4, 1000)
+    @reach(1.4, 1000)
+  }
+}
+
+// The log announces it with a line such as `work 100`.
+pub fn Rig.lift_set(edit self, announcement: Str, speeds: [F64]) {
+  @log(announcement)
+  @lift(speeds)
+}
+
+pub fn Rig.frame(edit self) -> Frame {
+  @session.render((edit provider) => with ui.View = edit provider { view.show(edit @app) })
+}
+
+pub fn Rig.text(edit self) -> Text { @frame().text() }
+
 // Returns the text on the screen afterward.
 pub fn Rig.press(edit self, keys: Str) -> Text {
   @session.send_keys(keys)
-  @session.render((edit provider) => with ui.View = edit provider { view.show(edit @app) }).text()
+  @text()
 }
 
 // Checks that each of `wanted` is on the screen after these keys.
@@ -82,7 +111,7 @@ pub fn Rig.shows(edit self, keys: Str, wanted: [Str]) {
 
 // The rows in the list of sets.
 pub fn Rig.listed(edit self) -> List<Text> {
-  screen = @press("")
+  screen = @text()
   rows = (screen.cut_text("╭ Sets").1 else "").lines()
   rows
     .filter_map(row => row.split_text("│").get(1).map(cell => copy cell.trim()))
@@ -103,3 +132,4 @@ pub fn Rig.suggested(edit self, keys: Str = "") -> List<Text> { @panel("Suggeste
 pub const tab = "\t"
 pub const left = "\x1b[D"
 pub const right = "\x1b[C"
+pub const escape = "\x1b"
