@@ -1,36 +1,21 @@
 // A sensor or a clock that fails during a set. These go from the log's lines to the speeds and
 // the call.
-import ./feed { Feed }
-import ./follower { News }
-import ./gym { nobody }
 import ./lifter { Lifter }
 import ./motion { Reading }
 import ./rig { Rig, line_for, lines_of }
 import ./steady { Moves }
-import ./workout { Workout }
 
 // It rises in 1 s, so its depth is also its speed.
 fn squat(mm: Int) -> Moves { [(-mm, 1000), (mm, 1000), (0, 1000)] }
 
 fn squats(depths: [Int]) -> List<Reading> { steady.just(1400, depths.flat_map(squat)) }
 
-fn after(lines: [Text]) -> Workout {
-  var feed = Feed.new(), workout = Workout.new(300, 20s, nobody)
-  feed.receive(News { lines: lines.map(line => copy line.bytes) }, 0s, edit workout)
-  workout.end_set()
-  workout
-}
-
-// The speeds as they're shown, with the call after the repetition that brought it, and a slash
-// between sets.
+// The speeds and the calls, once the coach has ended the last set.
 fn shown(lines: [Text]) -> Text {
-  sets = after(lines).sets.map(set => {
-    var words = set.timed().map(rep => motion.format(rep.speed()))
-    if set.stop_call() is some(at) { words[at].add(" STOP") }
-    words.join(", ")
-  })
-
-  sets.join(" / ")
+  var rig = Rig.with_empty_log()
+  rig.log_lines(lines)
+  rig.app.workout.end_set()
+  rig.speeds()
 }
 
 type Fault = zero | nan | garbage
@@ -115,7 +100,9 @@ test "a bad line that took no reading's place hides nothing" {
 test "noise beside a dropout doesn't pass for the end of the lift" (seed: u64) {
   (from, through) = each((4910, 5300), (3860, 4300))
   readings = steady.just(1400, squat(600) + squat(600), noise_mm: 3, seed: seed)
-  [set] = after(with_dropout(readings, from, through)).sets else panic("one set")
+  var rig = Rig.working(with_dropout(readings, from, through))
+  rig.app.workout.end_set()
+  [set] = rig.sets() else panic("one set")
   expect set.reps.size == 2 and set.timed().all(rep => 0.5 < rep.speed() < 0.63)
 }
 
@@ -317,7 +304,7 @@ test "a first reading is left out if the next is over 2 m/s and 5 cm from it" {
 
 test "it counts as a glitch, even if it's logged twice, and a lift just after it is kept" {
   log = ["0 0"] + with_dropout(steady.just(225, [(0, 100), (550, 1000), (0, 500)]), 0, 0)
-  expect shown(log) == "0.55" and after(log).glitch_count == 1
+  expect shown(log) == "0.55" and Rig.working(log).app.workout.glitch_count == 1
 }
 
 test "a dropout just after a good first reading loses no lift" {

@@ -1,25 +1,23 @@
-import ./gym { nobody }
 import ./lifter { Lifter }
 import ./motion { Reading }
-import ./rig { line_for }
+import ./rig { Rig, line_for, lines_of }
 import ./steady { pull }
 import ./weight { Weight }
-
-fn news_of(text: Str) -> News { News { lines: text.lines().map(line => copy line.bytes) } }
+import ./workout { LiftSet }
 
 test "a header is passed over, and other bad lines are counted and skipped" {
-  var feed = Feed.new(), workout = Workout.new(300, 20s, nobody)
-  feed.receive(news_of("time,height\n0,1\n1,0.4\noops\n2,1000\n2,1\n3,1"), 0s, edit workout)
-  expect feed.bad_line_count == 2
-  expect feed.last_bad_line == BadLine { number: 5, problem: :bad_height }
-  expect workout.rep_count() == 1
+  var rig = Rig.with_empty_log()
+  rig.log("time,height; 0,1; 1,0.4; oops; 2,1000; 2,1; 3,1")
+  expect rig.app.feed.bad_line_count == 2
+  expect rig.app.feed.last_bad_line == BadLine { number: 5, problem: :bad_height }
+  expect rig.rep_counts() == [1]
 }
 
 // The next load and the count of bad lines, after these lines.
 fn after_lines(lines: [Text]) -> (Weight?, Size) {
-  var feed = Feed.new(), workout = Workout.new(300, 20s, nobody)
-  feed.receive(News { lines: lines.map(line => copy line.bytes) }, 0s, edit workout)
-  (workout.settings().next.load, feed.bad_line_count)
+  var rig = Rig.with_empty_log()
+  rig.log_lines(lines)
+  (rig.app.workout.settings().next.load, rig.app.feed.bad_line_count)
 }
 
 test "a load after a byte-order mark is read" {
@@ -44,93 +42,88 @@ test "a lifter line with no good name is a bad line, even if it comes first" {
 }
 
 test "and it ends the set, so that nobody is credited wrongly" {
-  var feed = Feed.new(), workout = Workout.new(300, 20s, nobody)
-  feed.receive(
-    news_of("lifter Ana\n0 1\n1 0.4\n2 1\nlifter B?n\n3 0.4\n4 1\n5 1"),
-    0s,
-    edit workout,
-  )
-  expect workout.sets.map(set => set.lifter) == [1, roster.unnamed] and feed.bad_line_count == 1
+  var rig = Rig.with_empty_log()
+  rig.log("lifter Ana; 0 1; 1 0.4; 2 1; lifter B?n; 3 0.4; 4 1; 5 1")
+  expect rig.sets().map(set => set.lifter) == [1, roster.unnamed]
+    and rig.app.feed.bad_line_count == 1
 }
 
 test "unless nobody was named anyway" {
-  var feed = Feed.new(), workout = Workout.new(300, 20s, nobody)
-  feed.receive(news_of("0 1\n1 0.4\n2 1\nlifter B?n\n3 0.4\n4 1\n5 1"), 0s, edit workout)
-  expect workout.sets.map(set => set.reps.size) == [2]
+  var rig = Rig.with_empty_log()
+  rig.log("0 1; 1 0.4; 2 1; lifter B?n; 3 0.4; 4 1; 5 1")
+  expect rig.rep_counts() == [2]
 }
 
 test "silence finishes the last repetition, and then the set" {
-  var feed = Feed.new(), workout = Workout.new(300, 20s, nobody)
-  feed.receive(news_of("0 1\n1 0.4\n2 1"), 5s, edit workout)
-  feed.receive(News {}, 6s, edit workout)
-  expect feed.status is :live and workout.rep_count() == 0
-  feed.receive(News {}, 7s, edit workout)
-  expect feed.status is :quiet and workout.rep_count() == 1 and workout.is_set_open
-  feed.receive(News {}, 25s, edit workout)
-  expect not workout.is_set_open
+  var rig = Rig.with_empty_log()
+  rig.log("0 1; 1 0.4; 2 1", 5s)
+  rig.hear_nothing(6s)
+  expect rig.app.feed.status is :live and rig.sets().is_empty()
+  rig.hear_nothing(7s)
+  expect rig.app.feed.status is :quiet and rig.rep_counts() == [1] and rig.is_set_open()
+  rig.hear_nothing(25s)
+  expect not rig.is_set_open()
 }
 
 test "a stroke ends after 2 s of silence and a set after the rest, and no sooner" {
-  var feed = Feed.new(), workout = Workout.new(300, 20s, nobody)
-  feed.receive(news_of("0 1\n1 0.4\n2 1"), 0s, edit workout)
+  var rig = Rig.with_empty_log()
+  rig.log("0 1; 1 0.4; 2 1")
   silence = each(1999ms, 2s, 19_999ms, 20s)
-  feed.receive(News {}, silence, edit workout)
-  expect workout.rep_count() == if silence >= 2s { 1 } else { 0 }
-  expect workout.is_set_open == (2s <= silence < 20s)
+  rig.hear_nothing(silence)
+  expect rig.rep_counts().sum() == if silence >= 2s { 1 } else { 0 }
+  expect rig.is_set_open() == (2s <= silence < 20s)
 }
 
 type RestMs = Int where 1000 <= it <= 30_000
 
 test "whatever the rest, a lift that silence brings is in an open set for 2 s" (rest_ms: RestMs) {
-  var feed = Feed.new(), workout = Workout.new(300, Duration.from_ms(rest_ms), nobody), shown_ms = 0
-  feed.receive(news_of("0 1\n1 0.4\n2 1"), 0s, edit workout)
+  var rig = Rig.with_empty_log(rest: Duration.from_ms(rest_ms)), shown_ms = 0
+  rig.log("0 1; 1 0.4; 2 1")
   for ms in 0..=30_000 by 50 {
-    feed.receive(News {}, Duration.from_ms(ms), edit workout)
-    if workout.is_set_open { shown_ms += 50 }
+    rig.hear_nothing(Duration.from_ms(ms))
+    if rig.is_set_open() { shown_ms += 50 }
   }
 
-  expect shown_ms >= 2000 and not workout.is_set_open
+  expect shown_ms >= 2000 and not rig.is_set_open()
 }
 
 test "a log that has more to read isn't silent, even if no line has ended" {
-  var feed = Feed.new(), workout = Workout.new(300, 20s, nobody)
-  feed.receive(news_of("0 1\n1 0.4\n2 1"), 0s, edit workout)
-  feed.receive(News { has_more: true }, 30s, edit workout)
-  expect feed.status is :catching_up and workout.rep_count() == 0
+  var rig = Rig.with_empty_log()
+  rig.log("0 1; 1 0.4; 2 1")
+  rig.app.receive(News { has_more: true }, 30s)
+  expect rig.app.feed.status is :catching_up and rig.sets().is_empty()
 }
 
 test "a rewritten log keeps today's sets, and no lift spans the two logs" {
-  var feed = Feed.new(), workout = Workout.new(300, 20s, nobody)
-  feed.receive(news_of("0 1\n1 0.4\n2 1\n3 0.4"), 0s, edit workout)
-  feed.receive(News { ..news_of("4 1\n5 1"), is_rewritten: true }, 1s, edit workout)
-  expect workout.rep_count() == 1 and not workout.is_set_open
+  var rig = Rig.with_empty_log()
+  rig.log("0 1; 1 0.4; 2 1; 3 0.4")
+  rig.replace_log(lines_of("4 1; 5 1"))
+  expect rig.rep_counts() == [1] and not rig.is_set_open()
 }
 
-fn log_of(readings: [Reading]) -> News { news_of(readings.map(line_for).join("\n")) }
-
 // The logger is silent for 3 s at each cut, and then writes what it had kept back.
-fn in_batches(readings: [Reading], cuts: [Int]) -> Workout {
-  var feed = Feed.new(), workout = Workout.new(300, 20s, nobody), done = 0, now = 0s
+fn in_batches(readings: [Reading], cuts: [Int]) -> List<LiftSet> {
+  var rig = Rig.with_empty_log(), done = 0, now = 0s
   for cut in cuts + [readings.size] {
-    feed.receive(log_of(readings[done..cut]), now, edit workout)
+    rig.log_lines(readings[done..cut].map(line_for), now)
     (done, now) = (cut, now + 3s)
-    feed.receive(News {}, now, edit workout)
+    rig.hear_nothing(now)
   }
 
-  workout
+  rig.sets()
 }
 
 test "a batch that ends near lockout doesn't make a lift look fast, and call the next" {
   readings = steady.readings(225, [(535, 700), (15, 250), (0, 600), (-550, 600), (0, 1000)] + pull)
-  expect in_batches(readings, []).sets[0].stop_call() is none
-  expect in_batches(readings, [171]).sets[0].stop_call() is none
+  expect in_batches(readings, [])[0].stop_call() is none
+  expect in_batches(readings, [171])[0].stop_call() is none
 }
 
 test "a batch that ends in a short rise after a lift doesn't join it to the lift" {
   var athlete = Lifter.new(225, interval_ms: 20)
   for (mm, ms) in [(0, 600), (504, 300), (0, 140), (46, 540), (0, 600)] { athlete.move_by(mm, ms) }
   readings = athlete.readings
-  expect in_batches(readings, [each(1..readings.size)]).sets == in_batches(readings, []).sets
+  expect in_batches(readings, [each(1..readings.size)]) == in_batches(readings, [])
 }
 
 type Noise = Int where 0 <= it <= 3
@@ -158,7 +151,7 @@ test "the sets depend on what's in the log, and not on when it was written" (
   }
 
   cuts = List.filled_by(athlete.readings.size / batch, i => batch * (i + 1))
-  expect in_batches(athlete.readings, cuts).sets == in_batches(athlete.readings, []).sets
+  expect in_batches(athlete.readings, cuts) == in_batches(athlete.readings, [])
 }
 
 type Hour = Int where 0 <= it <= 14
@@ -167,13 +160,13 @@ type Hour = Int where 0 <= it <= 14
 type Event = lift | empty | set_clock(Hour) | replace(Hour)
 
 // The bar stands for 2 s.
-fn standing(from: Int) -> Text { "{from} 1\n{from + 1} 1\n{from + 2} 1" }
+fn standing(from: Int) -> Text { "{from} 1; {from + 1} 1; {from + 2} 1" }
 
 test "whatever happens to the log and its clock, a set stops being today's once, and for good" (
   events: List<Event>,
 ) {
-  var feed = Feed.new(), workout = Workout.new(300, 20s, nobody)
-  feed.receive(news_of(standing(0)), 0s, edit workout)
+  var rig = Rig.with_empty_log()
+  rig.log(standing(0))
 
   // The model has the second at which each of today's sets ended.
   var today = List<Int>(), now = 2, is_empty = false, count = 0
@@ -183,7 +176,7 @@ test "whatever happens to the log and its clock, a set stops being today's once,
     match event {
       :empty => {}
       :lift => {
-        log = "work 100\n{now} 1\n{now + 1} 0.4\n" + standing(now + 2)
+        log = "work 100; {now} 1; {now + 1} 0.4; " + standing(now + 2)
         today.push(now + 2)
         (now, count) = (now + 4, count + 1)
       }
@@ -196,15 +189,20 @@ test "whatever happens to the log and its clock, a set stops being today's once,
 
     is_empty = log.is_empty()
     today.retain(ended => now - ended < 6 * 3600)
-    feed.receive(News { ..news_of(log), is_rewritten }, 0s, edit workout)
-    expect workout.todays_sets().map(set => set.last_rep().end.time / 1000) == today
-    expect workout.sets.size == count
+    if is_rewritten {
+      rig.replace_log(if is_empty { [] } else { lines_of(log) })
+    } else {
+      rig.log(log)
+    }
+
+    expect rig.app.workout.todays_sets().map(set => set.last_rep().end.time / 1000) == today
+    expect rig.sets().size == count
   }
 }
 
 test "one time that jumps a day ahead doesn't end the day" {
-  var feed = Feed.new(), workout = Workout.new(300, 20s, nobody)
-  log = "0 1\n1 0.4\n" + standing(2) + "\n86400 1\n" + standing(6)
-  feed.receive(news_of(log), 0s, edit workout)
-  expect workout.todays_sets().size == 1
+  var rig = Rig.with_empty_log()
+  log = "0 1; 1 0.4; " + standing(2) + "; 86400 1; " + standing(6)
+  rig.log(log)
+  expect rig.app.workout.todays_sets().size == 1
 }

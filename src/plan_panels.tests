@@ -278,8 +278,7 @@ test "once a miss is made a warm-up, the work set before it steers" {
 
 test "a miss gives the next attempt its top end" {
   var rig = Rig.working(lines_of("{stuck}; 3.05 0.8; 3.6 1.15; 4.1 1.15"))
-  expect rig.app.workout.sets[0].timed().map(rise => motion.format(rise.speed()))
-    == ["0.64", "0.64"]
+  expect rig.sets()[0].timed().map(rise => motion.format(rise.speed())) == ["0.64", "0.64"]
   expect rig.suggested()[0] == "110 kg, up 10"
 }
 
@@ -303,7 +302,7 @@ test "however far each attempt gets, only the best that isn't short steers" (
 
   var rig = after_moves(1400, moves)
   rows = rig.suggested()
-  expect rig.app.workout.rep_count() == count
+  expect rig.rep_counts().sum() == count
   best = full.map(attempt => 10 * attempt.mm / attempt.tenths).max() else {
     expect rows == ["No full lift in set 1."]
     return

@@ -9,7 +9,10 @@ import ./plates { Rack }
 import ./roster { Roster, Settings }
 import ./view
 import ./weight { Weight }
-import ./workout { Workout }
+import ./workout { LiftSet, Workout }
+
+const usual_rack =
+  Rack.new(20, plates.parse_stock("25x4,20x4,15x2,10x2,5x2,2.5x2,1.25x2") else panic("it's valid"))
 
 // A running app, with a log that the test adds to.
 pub data Rig { app: App, session: ui.Session, ms: Int = 0 }
@@ -30,10 +33,9 @@ pub fn Rig.with_empty_log(
 ) -> Rig {
   starting = Settings { ..usual, cap }
   listed = if lifters is some(list) { Roster.parse(list, starting) } else { Roster.new(starting) }
-  stock = plates.parse_stock("25x4,20x4,15x2,10x2,5x2,2.5x2,1.25x2") else panic("it's valid")
   app = App {
     workout: Workout.new(300, rest, listed else panic("the list is good")),
-    rack: Frozen.of(Rack.new(20, stock)),
+    rack: Frozen.of(usual_rack),
     jump,
   }
 
@@ -44,7 +46,14 @@ pub fn Rig.with_empty_log(
 pub fn Rig.working(lines: [Text]) -> Rig {
   var rig = Rig.with_empty_log(cap: 200)
   rig.log("work 100")
-  for line in lines { rig.log(line) }
+  rig.log_lines(lines)
+  rig
+}
+
+// The log has just these readings.
+pub fn Rig.after(readings: [Reading], rest: Duration = 20s) -> Rig {
+  var rig = Rig.with_empty_log(rest: rest)
+  rig.read(readings)
   rig
 }
 
@@ -55,9 +64,38 @@ pub fn line_for(reading: Reading) -> Text {
   "{F64(reading.time) / 1000.0} {F64(reading.height) / 1000.0}"
 }
 
-pub fn news_of(lines: [Text]) -> News { News { lines: lines.map(line => copy line.bytes) } }
+fn news_of(lines: [Text]) -> News { News { lines: lines.map(line => copy line.bytes) } }
 
-pub fn Rig.log(edit self, log: Str) { @app.receive(news_of(lines_of(log)), 0s) }
+// `now` is how long the program has been running.
+pub fn Rig.log(edit self, log: Str, now: Duration = 0s) { @log_lines(lines_of(log), now) }
+
+pub fn Rig.log_lines(edit self, lines: [Text], now: Duration = 0s) {
+  @app.receive(news_of(lines), now)
+}
+
+pub fn Rig.read(edit self, readings: [Reading]) { @log_lines(readings.map(line_for)) }
+
+// The log has had nothing new by this time.
+pub fn Rig.hear_nothing(edit self, now: Duration) { @app.receive(News {}, now) }
+
+// How many repetitions each set has.
+pub fn Rig.rep_counts(self) -> List<Int> { @app.workout.sets.map(set => set.reps.size) }
+
+// The speeds as they're shown, with the call after the repetition that brought it, and a slash
+// between sets.
+pub fn Rig.speeds(self) -> Text {
+  sets = @app.workout.sets.map(set => {
+    var words = set.timed().map(rise => motion.format(rise.speed()))
+    if set.stop_call() is some(at) { words[at].add(" STOP") }
+    words.join(", ")
+  })
+
+  sets.join(" / ")
+}
+
+pub fn Rig.sets(self) -> [LiftSet] { @app.workout.sets }
+
+pub fn Rig.is_set_open(self) -> Bool { @app.workout.is_set_open }
 
 // Puts a new log in the old one's place. With no lines, that empties it.
 pub fn Rig.replace_log(edit self, lines: [Text]) {

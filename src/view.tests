@@ -1,5 +1,4 @@
 // These go through the whole screen.
-import ./follower { News }
 import ./plates { Rack }
 import ./rig { Rig, escape, left, lines_of, right }
 
@@ -67,7 +66,7 @@ test "the last repetition is called even if the log can no longer be read" {
 test "a call that silence brings is shown even if the rest is short" {
   var rig = Rig.with_empty_log(rest: 2s)
   rig.log("0 1; 1 0.5; 2 1; 3 0.6; 4 1")
-  rig.app.receive(News {}, 2s)
+  rig.hear_nothing(2s)
   expect rig.text().contains("STOP: rep 2")
 }
 
@@ -146,7 +145,7 @@ test "Space at lockout leaves the last repetition in its set, at its load" {
   rig.log("7 0.7; 8 1.4")
   text = rig.press("l80\r ")
   rig.log("9 1.4")
-  expect text.contains("60 kg ×2  0.90 STOP") and rig.app.workout.sets.size == 2
+  expect text.contains("60 kg ×2  0.90 STOP") and rig.sets().size == 2
 }
 
 test "a new percentage, target or cap takes effect at once" {
@@ -164,7 +163,7 @@ test "a bad answer changes nothing, and Esc gives up" {
   expect rig.press(each("l0\r", "Lq\r", "s100\r", "s12.5\r", "c\r", "t-1\r")).contains("Type a ")
   _ = rig.press(escape)
   expect rig.app.prompt is none and not rig.session.has_quit()
-  expect rig.app.workout.sets == before.workout.sets
+  expect rig.sets() == before.workout.sets
   expect rig.app.workout.roster == before.workout.roster and rig.app.goal() == before.goal()
 }
 
@@ -192,7 +191,7 @@ test "a call shows while the coach is typing about an earlier set" {
   rig.lift([0.5])
   expect rig.text().contains("STOP: rep 2")
   _ = rig.press("0\r")
-  expect rig.app.workout.sets.map(set => set.plan.load) == [30, 60]
+  expect rig.sets().map(set => set.plan.load) == [30, 60]
 }
 
 test "a call that a new percentage brings isn't hidden behind an earlier set" {
@@ -328,7 +327,7 @@ test "STOP is on the screen just when a plain model says so" (events: List<SetEv
     }
 
     text = rig.text()
-    expect rig.app.workout.sets.map(set => set.reps.size) == model.sets.map(set => set.size)
+    expect rig.rep_counts() == model.sets.map(set => set.size)
     expect model.sets.is_empty() or text.starts_with("Set {model.sets.size - model.sets_back} ·")
     expect rig.on_red().last() == model.caption()
   }

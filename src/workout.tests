@@ -1,15 +1,7 @@
-import ./gym { named, nobody, usual }
+import ./gym { nobody, usual }
 import ./lifter { Lifter }
-import ./motion
+import ./rig { Rig }
 import ./steady { Moves, press, pull }
-
-fn new_workout() -> Workout { Workout.new(300, 20s, nobody) }
-
-fn Workout.read_all(edit self, readings: [Reading]) {
-  for reading in readings { @apply(:reading(reading)) }
-}
-
-fn Workout.rep_counts(self) -> List<Int> { @sets.map(set => set.reps.size) }
 
 // Each set is the milliseconds that its squats take to come up.
 fn squats(sets: [List<Int>], rest_ms: Int = 30_000) -> List<Reading> {
@@ -29,29 +21,22 @@ fn by_the_second(log: [(Int, Int)]) -> List<Reading> {
   log.map(((second, height)) => Reading { time: 1000 * second, height })
 }
 
-fn after(readings: [Reading]) -> Workout {
-  var workout = new_workout()
-  workout.read_all(readings)
-  workout
-}
-
 test "a rest separates two sets, and a few breaths don't" {
   sets: List<List<Int>> = [[800, 800, 800], [900, 900]]
-  expect after(squats(sets)).rep_counts() == [3, 2]
-  expect after(squats(sets, rest_ms: 8000)).rep_counts() == [5]
+  expect Rig.after(squats(sets)).rep_counts() == [3, 2]
+  expect Rig.after(squats(sets, rest_ms: 8000)).rep_counts() == [5]
 }
 
 test "a slow lift that begins within the rest is in the set, and calls it" {
-  workout = after(steady.readings(1400, press + [(0, 15_000), (-360, 1000), (360, 3500)]))
-  expect workout.rep_counts() == [2] and workout.sets[0].stop_call() == 1
+  rig = Rig.after(steady.readings(1400, press + [(0, 15_000), (-360, 1000), (360, 3500)]))
+  expect rig.rep_counts() == [2] and rig.sets()[0].stop_call() == 1
 }
 
 test "a short rest doesn't end the set while the bar is stuck" {
   below_mm = each(100, 310)
   way_up: Moves = [(below_mm, 600), (0, 5500), (360 - below_mm, 500)]
-  var workout = Workout.new(300, 5s, nobody)
-  workout.read_all(steady.readings(1400, press + [(-360, 1000)] + way_up))
-  expect workout.rep_counts() == [2] and workout.sets[0].stop_call() == 1 and workout.is_set_open
+  rig = Rig.after(steady.readings(1400, press + [(-360, 1000)] + way_up), rest: 5s)
+  expect rig.rep_counts() == [2] and rig.sets()[0].stop_call() == 1 and rig.is_set_open()
 }
 
 type RestSeconds = Int where 3 <= it <= 30
@@ -69,36 +54,35 @@ test "how long a lift takes never decides its set, or ends the set under it" (
 ) {
   wait_ms = 1000 * rest_seconds + late_ms - 1800
   way_up: Moves = [(stuck_at, 2 * stuck_at), (0, stuck_ms), (360 - stuck_at, 720 - 2 * stuck_at)]
-  var workout = Workout.new(300, Duration.from_seconds(rest_seconds), nobody)
+  var rig = Rig.with_empty_log(rest: Duration.from_seconds(rest_seconds))
   is_in_time = late_ms.round_up(10) < 0
   for reading in steady.readings(1400, press + [(0, wait_ms), (-360, 1000)] + way_up) {
-    workout.apply(:reading(reading))
-    if is_in_time { expect workout.is_set_open or workout.sets.is_empty() }
+    rig.read([reading])
+    if is_in_time { expect rig.is_set_open() or rig.sets().is_empty() }
   }
 
-  expect workout.rep_counts() == if is_in_time { [2] } else { [1, 1] }
+  expect rig.rep_counts() == if is_in_time { [2] } else { [1, 1] }
 }
 
 test "a set ends during the rest, and a walk-out doesn't begin one" {
-  expect after(squats([[800]])).is_set_open
-  workout = after(squats([[800], []]))
-  expect workout.rep_counts() == [1] and not workout.is_set_open
+  expect Rig.after(squats([[800]])).is_set_open()
+  rig = Rig.after(squats([[800], []]))
+  expect rig.rep_counts() == [1] and not rig.is_set_open()
 }
 
 test "a set ends on time unless the bar is left partway up, and then within 20 s" {
   (raised_mm, open_ms) = each((0, 5000), (40, 5000), (80, 12_600), (200, 22_200))
   for (after_ms, is_open) in [(open_ms - 100, true), (open_ms + 100, false)] {
-    var workout = Workout.new(300, 5s, nobody)
     readings = steady.readings(225, pull + [(raised_mm, 400), (0, 30_000)])
-    workout.read_all(readings.filter(reading => reading.time <= 2000 + after_ms))
-    expect workout.is_set_open == is_open
+    rig = Rig.after(readings.filter(reading => reading.time <= 2000 + after_ms), rest: 5s)
+    expect rig.is_set_open() == is_open
   }
 }
 
 test "each set is called against its own best" {
-  workout = after(squats([[600, 640, 800], [1000, 1060]]))
-  expect workout.sets.map(set => set.stop_call()) == [2, none]
-  expect workout.sets[1].best() == workout.sets[1].timed()[0]
+  rig = Rig.after(squats([[600, 640, 800], [1000, 1060]]))
+  expect rig.sets().map(set => set.stop_call()) == [2, none]
+  expect rig.sets()[1].best() == rig.sets()[1].timed()[0]
 }
 
 test "a repetition that's paused past the range is still one" {
@@ -109,55 +93,48 @@ test "a repetition that's paused past the range is still one" {
     athlete.wait(2000)
   }
 
-  workout = after(athlete.readings)
-  expect workout.rep_counts() == [1] and workout.sets[0].timed()[0].distance() > 690
+  rig = Rig.after(athlete.readings)
+  expect rig.rep_counts() == [1] and rig.sets()[0].timed()[0].distance() > 690
 }
 
 test "however and whenever a set is ended, the lifts that are over are in it" {
   readings = steady.readings(225, pull + pull)
   (lifts, lockout) = each((1, 200), (2, 520))
   cut = lockout + each(1..=40)
-  var workout = after(readings[..cut])
+  var rig = Rig.after(readings[..cut])
   match each("the coach", "the log", "a new lifter", "a new recording") {
-    "the coach" => workout.end_set()
-    "the log" => workout.apply(:next_set(:work, 100))
-    "a new lifter" => workout.call_up("Ben")
-    else => workout.end_recording()
+    "the coach" => rig.app.workout.end_set()
+    "the log" => rig.log("work 100")
+    "a new lifter" => rig.log("lifter Ben")
+    else => rig.replace_log([])
   }
 
-  expect workout.rep_counts() == [lifts] and not workout.is_set_open
-  workout.read_all(readings[cut..lockout + 150])
-  expect workout.rep_counts() == [lifts]
+  expect rig.rep_counts() == [lifts] and not rig.is_set_open()
+  rig.read(readings[cut..lockout + 150])
+  expect rig.rep_counts() == [lifts]
 }
 
 test "a lift that sticks is measured again even if its set ends meanwhile" {
   // The rest waits 10 s for a stuck bar.
   (ending, stuck_ms) = each(("a short rest", 11_000), ("the coach", 5000), ("the log", 5000))
   readings = steady.readings(225, pull + pull + [(400, 700), (0, stuck_ms), (150, 300)])
-  var workout = Workout.new(300, if ending == "a short rest" { 4s } else { 20s }, nobody)
+  var rig = Rig.with_empty_log(rest: if ending == "a short rest" { 4s } else { 20s })
   for reading in readings {
-    workout.apply(:reading(reading))
+    rig.read([reading])
     is_stuck = reading.time == 9000
-    if is_stuck and ending == "the coach" { workout.end_set() }
-    if is_stuck and ending == "the log" { workout.apply(:next_set(:work, 100)) }
+    if is_stuck and ending == "the coach" { rig.app.workout.end_set() }
+    if is_stuck and ending == "the log" { rig.log("work 100") }
   }
 
-  expect not workout.is_set_open and workout.rep_counts() == [3]
-  expect workout.sets[0].last_rep().duration() == stuck_ms + 1000
-    and workout.sets[0].stop_call() == 2
+  expect not rig.is_set_open() and rig.rep_counts() == [3]
+  expect rig.sets()[0].last_rep().duration() == stuck_ms + 1000 and rig.sets()[0].stop_call() == 2
 }
 
-// The speeds as they're shown, with the call after the repetition that brought it.
-fn shown(from: Int, moves: Moves) -> Text {
-  [set] = after(steady.readings(from, moves)).sets else panic("one set")
-  var words = set.timed().map(rep => motion.format(rep.speed()))
-  if set.stop_call() is some(at) { words[at].add(" STOP") }
-  words.join(", ")
-}
+fn speeds(from: Int, moves: Moves) -> Text { Rig.after(steady.readings(from, moves)).speeds() }
 
-fn third_press(moves: Moves) -> Text { shown(1200, press + press + [(-360, 1000)] + moves) }
+fn third_press(moves: Moves) -> Text { speeds(1200, press + press + [(-360, 1000)] + moves) }
 
-fn third_pull(moves: Moves) -> Text { shown(225, pull + pull + moves) }
+fn third_pull(moves: Moves) -> Text { speeds(225, pull + pull + moves) }
 
 test "a press that crawls just off the chest is called" {
   expect third_press([(50, 200), (40, 1000), (270, 600)]) == "0.45, 0.45, 0.20 STOP"
@@ -177,11 +154,11 @@ test "a press that sticks just short of lockout is called" {
 
 test "a pull that sags and pauses twice is timed from the floor" {
   way_up: Moves = [(200, 400), (-30, 800), (120, 200), (0, 1000), (260, 400)]
-  expect shown(225, way_up) == "0.20"
+  expect speeds(225, way_up) == "0.20"
 }
 
 test "and still counts if it only covers the range from there" {
-  expect shown(225, [(200, 400), (-30, 800), (120, 200), (0, 1000), (130, 400)]) == "0.15"
+  expect speeds(225, [(200, 400), (-30, 800), (120, 200), (0, 1000), (130, 400)]) == "0.15"
 }
 
 test "a press that sticks and then fails isn't counted" {
@@ -210,73 +187,76 @@ test "after a brisk rise, a quarter of a second is a standstill" {
 }
 
 test "an overhead press is timed without its unrack" {
-  expect shown(1400, [(70, 400), (0, 1500), (500, 1000)]) == "0.50"
+  expect speeds(1400, [(70, 400), (0, 1500), (500, 1000)]) == "0.50"
 }
 
 test "a load in the log ends the set, and stays for the sets after it" {
-  var workout = after(squats([[800]]))
-  workout.apply(:next_set(:work, 100))
-  expect not workout.is_set_open
+  var rig = Rig.after(squats([[800]]))
+  rig.log("work 100")
+  expect not rig.is_set_open()
 
-  workout.end_recording()
-  workout.read_all(squats([[900], [900]]))
+  rig.replace_log([])
+  rig.read(squats([[900], [900]]))
   heavy = Plan { kind: :work, load: 100 }
-  expect workout.sets.map(set => set.plan) == [Plan {}, heavy, heavy]
+  expect rig.sets().map(set => set.plan) == [Plan {}, heavy, heavy]
 }
 
 test "a new percentage applies to the open set, and not to those that are over" {
   // In each set, the second repetition is a sixth slower than the first.
   log: List<(Int, Int)> = [(0, 1000), (1, 400), (2, 1000), (3, 500), (4, 1000), (5, 1000)]
-  var workout = after(by_the_second(log + log.map(((second, height)) => (second + 60, height))))
-  workout.change_settings(workout.up, Settings { ..usual, stop_percent: 10 })
-  expect workout.sets.map(set => set.stop_call()) == [none, 1]
+  var rig = Rig.after(by_the_second(log + log.map(((second, height)) => (second + 60, height))))
+  rig.app.workout.change_settings(rig.app.workout.up, Settings { ..usual, stop_percent: 10 })
+  expect rig.sets().map(set => set.stop_call()) == [none, 1]
 }
 
 test "a set is today's for 6 hours, and through a restart of the logger's clock" {
   log: List<(Int, Int)> = [(100, 1000), (101, 400), (102, 1000), (103, 1000)]
   (second, count) = each((102 + 6 * 3600 - 1, 1), (102 + 6 * 3600, 0), (5, 1))
-  var workout = after(by_the_second(log))
+  var workout = Rig.after(by_the_second(log)).app.workout
   workout.end_recording()
   expect workout.todays_sets().size == 1
-  workout.read_all(by_the_second([(second, 1000)]))
+  workout.apply(:reading(Reading { time: 1000 * second, height: 1000 }))
   expect workout.todays_sets().size == count and workout.sets.size == 1
 }
 
-fn Workout.call_up(edit self, text: Str) { @apply(:lifter(named(text))) }
-
 test "a set belongs to whoever is up, and only their own are today's" {
-  var workout = new_workout()
+  var rig = Rig.with_empty_log()
   for text in ["Ana", "Ben", "ANA"] {
-    workout.call_up(text)
-    workout.read_all(squats([[800]]))
+    rig.log("lifter {text}")
+    rig.read(squats([[800]]))
   }
 
-  expect workout.sets.map(set => set.lifter) == [1, 2, 1]
-  expect workout.todays_sets() == [workout.sets[0], workout.sets[2]]
+  expect rig.sets().map(set => set.lifter) == [1, 2, 1]
+  expect rig.app.workout.todays_sets() == [rig.sets()[0], rig.sets()[2]]
 }
 
 test "a new lifter starts afresh, and a percentage only judges its own lifter's set" {
-  var workout = new_workout()
-  workout.call_up("Ana")
-  workout.apply(:next_set(:work, 100))
-  workout.call_up("Ben")
-  workout.read_all(squats([[800, 950]]))
-  workout.change_settings(1, Settings { ..workout.settings_of(1), stop_percent: 10 })
-  expect workout.settings() == usual and workout.settings_of(1).next.load == 100
-  expect workout.is_set_open and workout.sets[0].stop_call() is none
+  var rig = Rig.with_empty_log(cap: usual.cap)
+  rig.log("lifter Ana")
+  rig.log("work 100")
+  rig.log("lifter Ben")
+  rig.read(squats([[800, 950]]))
+  rig.app.workout.change_settings(1, Settings {
+    ..rig.app.workout.settings_of(1),
+    stop_percent: 10,
+  })
+
+  expect rig.app.workout.settings() == usual and rig.app.workout.settings_of(1).next.load == 100
+  expect rig.is_set_open() and rig.sets()[0].stop_call() is none
 }
 
 test "a time that's logged twice changes nothing" {
   readings = squats([[800, 1100]])
-  expect after(readings.flat_map(reading => [reading, reading])).sets == after(readings).sets
+  expect Rig.after(readings.flat_map(reading => [reading, reading])).sets()
+    == Rig.after(readings).sets()
 }
 
 test "a wild reading anywhere changes no count and calls no set" {
   var readings = squats([[800, 800]])
   readings[each(1..readings.size / 7) * 7].height = each(0, 5000)
-  workout = after(readings)
-  expect workout.rep_counts() == [2] and workout.sets[0].stop_call() is none
-  expect workout.glitch_count == 1
+  rig = Rig.after(readings)
+  expect rig.rep_counts() == [2] and rig.sets()[0].stop_call() is none
+  expect rig.app.workout.glitch_count == 1
 }
 
 test "one wrong reading doesn't make a repetition of a bar that's still" {
@@ -284,19 +264,19 @@ test "one wrong reading doesn't make a repetition of a bar that's still" {
   athlete.wait(2000)
   var readings = copy athlete.readings
   readings[30].height += 350
-  expect after(readings).sets.is_empty()
+  expect Rig.after(readings).sets().is_empty()
 }
 
 test "nor of a movement that's 10 cm short" {
   var readings = steady.readings(1400, [(-200, 500), (200, 500)])
   readings[201].height += 120
-  expect after(readings).sets.is_empty()
+  expect Rig.after(readings).sets().is_empty()
 }
 
 test "nor does it slow a pull down, and call the set" {
   var readings = steady.readings(225, pull + pull)
   readings[340].height -= 120
-  expect after(readings).sets[0].stop_call() is none
+  expect Rig.after(readings).sets()[0].stop_call() is none
 }
 
 type IntervalMs = Int where 5 <= it <= 34
@@ -317,85 +297,86 @@ test "the sets are the same with one wrong reading as with that reading left out
   at = 1 + (wrong.size - 3) * spike.share / 1000
   wrong[at].height += if spike.is_up { spike.mm } else { -spike.mm }
   _ = without.remove(at)
-  expect after(wrong).sets == after(without).sets and after(wrong).rep_counts() == [2]
+  expect Rig.after(wrong).sets() == Rig.after(without).sets()
+    and Rig.after(wrong).rep_counts() == [2]
 }
 
 test "a short dropout while the bar is lowered doesn't end the set" {
   var readings = steady.readings(225, pull + pull + [(550, 1500)])
   for at in 590..630 { readings[at].height = 0 }
-  workout = after(readings)
-  expect workout.rep_counts() == [3] and workout.sets[0].stop_call() == 2
+  rig = Rig.after(readings)
+  expect rig.rep_counts() == [3] and rig.sets()[0].stop_call() == 2
 }
 
 test "the workout carries on when the logger starts its clock again" {
-  expect after(squats([[800, 800]]) + squats([[900]])).rep_counts() == [2, 1]
+  expect Rig.after(squats([[800, 800]]) + squats([[900]])).rep_counts() == [2, 1]
 }
 
 test "a repetition just before a long gap in the log stays in its set" {
   log: List<(Int, Int)> = [(0, 1000), (1, 400), (2, 1000), (3, 400), (4, 1000), (90, 1000)]
-  workout = after(by_the_second(log))
-  expect workout.rep_counts() == [2] and not workout.is_set_open
+  rig = Rig.after(by_the_second(log))
+  expect rig.rep_counts() == [2] and not rig.is_set_open()
 }
 
 test "no lines make it panic" (lines: List<Line>) {
-  var workout = new_workout()
+  var workout = Workout.new(300, 20s, nobody)
   for line in lines { workout.apply(line) }
 }
 
 const squat: Moves = [(-600, 1000), (600, 1000), (0, 1000)]
 
 // The log names Ben this long after it starts, and its first move is 1 s in.
-fn handed_over(from: Int, moves: Moves, at_ms: Int) -> Workout {
-  var workout = new_workout()
-  workout.call_up("Ana")
+fn handed_over(from: Int, moves: Moves, at_ms: Int) -> Rig {
+  var rig = Rig.with_empty_log()
+  rig.log("lifter Ana")
   for reading in steady.readings(from, moves) {
-    workout.apply(:reading(reading))
-    if reading.time == at_ms { workout.call_up("Ben") }
+    rig.read([reading])
+    if reading.time == at_ms { rig.log("lifter Ben") }
   }
 
-  workout
+  rig
 }
 
 // How many milliseconds each repetition took, in each set.
-fn Workout.durations(self) -> List<List<Int>> {
-  @sets.map(set => set.timed().map(rep => rep.duration()))
+fn Rig.durations(self) -> List<List<Int>> {
+  @sets().map(set => set.timed().map(rep => rep.duration()))
 }
 
 test "a taller lifter's unrack isn't timed with the last lifter's repetition" {
   changeover: Moves = [(-50, 300), (0, 4000), (180, 600), (0, 2000)]
-  workout = handed_over(1400, squat + squat + changeover + squat, each(5900, 6000, 6100, 9000))
-  expect workout.durations() == [[1000, 1000], [1000]] and workout.sets[0].stop_call() is none
+  rig = handed_over(1400, squat + squat + changeover + squat, each(5900, 6000, 6100, 9000))
+  expect rig.durations() == [[1000, 1000], [1000]] and rig.sets()[0].stop_call() is none
 }
 
 test "a shorter lifter's lockout doesn't hide my sticking, and call my next repetition" {
   sticking: Moves = [(-600, 1000), (520, 600), (0, 1000), (80, 200), (0, 1000)]
-  workout = handed_over(1400, squat + [(90, 400), (0, 2000)] + sticking + squat, each(2900, 4000))
-  expect workout.durations() == [[1000], [1800, 1000]] and workout.sets[1].stop_call() is none
+  rig = handed_over(1400, squat + [(90, 400), (0, 2000)] + sticking + squat, each(2900, 4000))
+  expect rig.durations() == [[1000], [1800, 1000]] and rig.sets()[1].stop_call() is none
 }
 
 test "nor does a taller one's make my racking look like sticking" {
-  workout = handed_over(1400, squat + [(-90, 400), (0, 2000)] + squat + [(60, 300)], 4000)
-  expect workout.durations() == [[1000], [1000]]
+  rig = handed_over(1400, squat + [(-90, 400), (0, 2000)] + squat + [(60, 300)], 4000)
+  expect rig.durations() == [[1000], [1000]]
 }
 
 test "a lift that's stuck when the lifter changes is still one, and is timed in full" {
   (before, at_ms) = each<(Moves, Int)>(([], 3000), (pull, 6000))
-  workout = handed_over(225, before + [(400, 700), (0, 3000), (150, 300)], at_ms)
-  expect workout.sets.size == 1 and workout.sets[0].last_rep().duration() == 4000
+  rig = handed_over(225, before + [(400, 700), (0, 3000), (150, 300)], at_ms)
+  expect rig.sets().size == 1 and rig.sets()[0].last_rep().duration() == 4000
 }
 
 // Whether each repetition is short, across all of the sets.
-fn Workout.shorts(self) -> List<Bool> { @sets.flat_map(set => set.reps.map(rep => rep.is_short())) }
+fn Rig.shorts(self) -> List<Bool> { @sets().flat_map(set => set.reps.map(rep => rep.is_short())) }
 
 test "a lift has a top end for 10 s after its lowering" {
   (bottom_ms, is_short) = each((10_000, true), (10_010, false))
-  expect after(steady.readings(1400, [(-600, 1000), (0, bottom_ms), (350, 550)])).shorts()
+  expect Rig.after(steady.readings(1400, [(-600, 1000), (0, bottom_ms), (350, 550)])).shorts()
     == [is_short]
 }
 
 test "a bounce is short however soon it's over" {
   log = [(0, 225), (1400, 785), (1900, 785), (2240, 225), (2450, 545), (2660, 225)]
-  expect after(log.map(((time, height)) => Reading { time, height })).shorts() == [false, true]
+  expect Rig.after(log.map(((time, height)) => Reading { time, height })).shorts() == [false, true]
 }
 
 test "a taller lifter's pull doesn't make mine short, if they put the bar down first" {
