@@ -3,10 +3,7 @@
 import ./lifter { Lifter }
 import ./motion { Reading }
 import ./rig { Rig, line_for, lines_of }
-import ./steady { Moves }
-
-// It rises in 1 s, so its depth is also its speed.
-fn squat(mm: Int) -> Moves { [(-mm, 1000), (mm, 1000), (0, 1000)] }
+import ./steady { squat }
 
 fn squats(depths: [Int]) -> List<Reading> { steady.just(1400, depths.flat_map(squat)) }
 

@@ -1,6 +1,4 @@
-fn rise(distance: Height, duration: Time) -> Rise {
-  Rise { start: Reading { time: 0, height: 0 }, end: Reading { time: duration, height: distance } }
-}
+import ./steady { rise }
 
 test "speed is distance over time" {
   expect rise(600, 800).speed() == 0.75

@@ -1,8 +1,4 @@
-import ./motion { Reading }
-
-fn rise(mm: Int, ms: Int) -> Rise {
-  Rise { start: Reading { time: 0, height: 0 }, end: Reading { time: ms, height: mm } }
-}
+import ./steady { rise }
 
 // Speeds are in millimeters per second.
 fn at_speeds(speeds: [Int]) -> List<Rise> { speeds.map(speed => rise(speed, 1000)) }

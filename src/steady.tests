@@ -8,6 +8,9 @@ pub type Moves = List<(Int, Int)>
 pub const press: Moves = [(-360, 1000), (360, 800), (0, 800)]
 pub const pull: Moves = [(550, 1000), (0, 600), (-550, 600), (0, 1000)]
 
+// It rises in 1 s, so its depth is also its speed.
+pub fn squat(mm: Int) -> Moves { [(-mm, 1000), (mm, 1000), (0, 1000)] }
+
 // There are 100 a second, and the bar is still for 1 s at the start and 1.5 s at the end.
 pub fn readings(from: Int, moves: Moves, noise_mm: Size = 0, seed: u64 = 1) -> List<Reading> {
   just(from, [(0, 1000)] + moves + [(0, 1500)], noise_mm, seed)
@@ -30,8 +33,9 @@ pub fn just(from: Int, moves: Moves, noise_mm: Size = 0, seed: u64 = 1) -> List<
   log
 }
 
-// It takes a second, so its height is also its speed.
-pub fn rep(mm: Int) -> Rep {
-  whole = Rise { start: Reading { time: 0, height: 0 }, end: Reading { time: 1000, height: mm } }
-  Rep { whole, timed: whole }
+pub fn rise(mm: Int, ms: Int) -> Rise {
+  Rise { start: Reading { time: 0, height: 0 }, end: Reading { time: ms, height: mm } }
 }
+
+// It takes a second, so its height is also its speed.
+pub fn rep(mm: Int) -> Rep { Rep { whole: rise(mm, 1000), timed: rise(mm, 1000) } }

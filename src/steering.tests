@@ -1,8 +1,4 @@
-import ./motion { Reading }
-
-fn rise(mm: Int, ms: Int) -> Rise {
-  Rise { start: Reading { time: 0, height: 0 }, end: Reading { time: ms, height: mm } }
-}
+import ./steady { rise }
 
 test "only whole steps count, and exactly 0.06 m/s is one" {
   (mm, steps) =

@@ -323,7 +323,7 @@ test "no lines make it panic" (lines: List<Line>) {
   for line in lines { workout.apply(line) }
 }
 
-const squat: Moves = [(-600, 1000), (600, 1000), (0, 1000)]
+const squat = steady.squat(600)
 
 // The log names Ben this long after it starts, and its first move is 1 s in.
 fn handed_over(from: Int, moves: Moves, at_ms: Int) -> Rig {
