@@ -1,9 +1,10 @@
 // A sensor or a clock that fails during a set. These go from the log's lines to the speeds and
 // the call.
+import ./gym { squat_sets }
 import ./lifter { Lifter }
 import ./motion { Reading }
 import ./rig { Rig, line_for, lines_of }
-import ./steady { squat }
+import ./steady { pull, squat }
 
 fn squats(depths: [Int]) -> List<Reading> { steady.just(1400, depths.flat_map(squat)) }
 
@@ -14,6 +15,60 @@ fn shown(lines: [Text]) -> Text {
   rig.app.workout.end_set()
   rig.speeds()
 }
+
+// These are about one wrong reading.
+
+test "a wild reading anywhere changes no count and calls no set" {
+  var readings = squat_sets([[800, 800]])
+  readings[each(1..readings.size / 7) * 7].height = each(0, 5000)
+  rig = Rig.after(readings)
+  expect rig.rep_counts() == [2] and rig.sets()[0].stop_call() is none
+  expect rig.app.workout.glitch_count == 1
+}
+
+test "one wrong reading doesn't make a repetition of a bar that's still" {
+  var athlete = Lifter.new(1400, interval_ms: 33)
+  athlete.wait(2000)
+  var readings = copy athlete.readings
+  readings[30].height += 350
+  expect Rig.after(readings).sets().is_empty()
+}
+
+test "nor of a movement that's 10 cm short" {
+  var readings = steady.readings(1400, [(-200, 500), (200, 500)])
+  readings[201].height += 120
+  expect Rig.after(readings).sets().is_empty()
+}
+
+test "nor does it slow a pull down, and call the set" {
+  var readings = steady.readings(225, pull + pull)
+  readings[340].height -= 120
+  expect Rig.after(readings).sets()[0].stop_call() is none
+}
+
+type QuickIntervalMs = Int where 5 <= it <= 34
+type Share = Int where 0 <= it <= 1000
+
+data Spike { share: Share, is_up: Bool, mm: Int } where 100 <= mm <= 500
+
+test "the sets are the same with one wrong reading as with that reading left out" (
+  interval_ms: QuickIntervalMs,
+  spike: Spike,
+  seed: u64,
+) {
+  var athlete = Lifter.new(1400, interval_ms, noise_mm: 2, seed: seed)
+  athlete.walk_out()
+  for (depth_mm, up_ms) in [(600, 800), (250, 400), (600, 1100)] { athlete.squat(depth_mm, up_ms) }
+
+  var wrong = copy athlete.readings, without = copy athlete.readings
+  at = 1 + (wrong.size - 3) * spike.share / 1000
+  wrong[at].height += if spike.is_up { spike.mm } else { -spike.mm }
+  _ = without.remove(at)
+  expect Rig.after(wrong).sets() == Rig.after(without).sets()
+    and Rig.after(wrong).rep_counts() == [2]
+}
+
+// These are about dropouts.
 
 type Fault = zero | nan | garbage
 
@@ -120,6 +175,25 @@ test "a lift whose top was hidden isn't short, and a grip adjustment doesn't ext
   expect shown(log) == "0.60" and rig.suggested()[0] == "105 kg, up 5"
 }
 
+test "a short dropout while the bar is lowered doesn't end the set" {
+  var readings = steady.readings(225, pull + pull + [(550, 1500)])
+  for at in 590..630 { readings[at].height = 0 }
+  rig = Rig.after(readings)
+  expect rig.rep_counts() == [3] and rig.sets()[0].stop_call() == 2
+}
+
+// These are about the logger's clock.
+
+test "a time that's logged twice changes nothing" {
+  readings = squat_sets([[800, 1100]])
+  expect Rig.after(readings.flat_map(reading => [reading, reading])).sets()
+    == Rig.after(readings).sets()
+}
+
+test "the workout carries on when the logger starts its clock again" {
+  expect Rig.after(squat_sets([[800, 800]]) + squat_sets([[900]])).rep_counts() == [2, 1]
+}
+
 // Takes `step_ms` off the time of every reading after the first `count`.
 fn with_step(readings: [Reading], count: Int, step_ms: Int) -> List<Text> {
   later = readings[count..].map(reading => Reading { ..reading, time: reading.time - step_ms })
@@ -145,7 +219,6 @@ test "nor do readings that are sent again" {
 
 type IntervalMs = Int where 5 <= it <= 100
 type Noise = Int where 1 <= it <= 3
-type Share = Int where 0 <= it <= 1000
 
 // Three smooth squats after two hours, of which the last is called.
 data Session { interval_ms: IntervalMs, noise_mm: Noise, seed: u64 }
@@ -210,6 +283,17 @@ test "a reading that's stamped too early is only left out" (
   expect shown(wrong.map(line_for)) == shown(without.map(line_for))
 }
 
+test "two readings that are swapped aren't a step, and the earlier is only left out" (
+  session: Session,
+  share: Share,
+) {
+  var swapped = session.readings(), without = session.readings()
+  at = place(share, swapped)
+  swapped.swap(at, at + 1)
+  _ = without.remove(at)
+  expect shown(swapped.map(line_for)) == shown(without.map(line_for))
+}
+
 test "a step is found even if the bar stands so still that it begins like a repeat" {
   readings = steady.readings(225, [(0, 1000), (550, 1000)])
   expect shown(with_step(readings, each(160, 190, 199, 200), 500)) == "0.55"
@@ -253,6 +337,8 @@ test "after a step, a new log whose clock carries on is the same day" {
   rig.replace_log(lines_of("2.71 1.4; 2.72 1.4"))
   expect rig.suggested()[0] == "100 kg, same again"
 }
+
+// These are about a log's first reading.
 
 const press = "0.1 0.9; 0.2 0.9; 2 0.9; 3 0.4; 4 0.9; 5 0.9"
 
@@ -306,15 +392,4 @@ test "it counts as a glitch, even if it's logged twice, and a lift just after it
 
 test "a dropout just after a good first reading loses no lift" {
   expect shown(with_dropout(squats([600, 600]), 10, each(20, 400, 900))) == "0.60, 0.60"
-}
-
-test "two readings that are swapped aren't a step, and the earlier is only left out" (
-  session: Session,
-  share: Share,
-) {
-  var swapped = session.readings(), without = session.readings()
-  at = place(share, swapped)
-  swapped.swap(at, at + 1)
-  _ = without.remove(at)
-  expect shown(swapped.map(line_for)) == shown(without.map(line_for))
 }

@@ -1,20 +1,7 @@
-import ./gym { nobody, usual }
+import ./gym { nobody, squat_sets, usual }
 import ./lifter { Lifter }
 import ./rig { Rig }
 import ./steady { Moves, press, pull }
-
-// Each set is the milliseconds that its squats take to come up.
-fn squats(sets: [List<Int>], rest_ms: Int = 30_000) -> List<Reading> {
-  var athlete = Lifter.new(1400, interval_ms: 20)
-  for i, up_times in sets {
-    if i > 0 { athlete.wait(rest_ms) }
-    athlete.walk_out()
-    for up_ms in up_times { athlete.squat(600, up_ms) }
-    athlete.walk_in()
-  }
-
-  athlete.readings
-}
 
 // Each pair is seconds and millimeters.
 fn by_the_second(log: [(Int, Int)]) -> List<Reading> {
@@ -23,8 +10,8 @@ fn by_the_second(log: [(Int, Int)]) -> List<Reading> {
 
 test "a rest separates two sets, and a few breaths don't" {
   sets: List<List<Int>> = [[800, 800, 800], [900, 900]]
-  expect Rig.after(squats(sets)).rep_counts() == [3, 2]
-  expect Rig.after(squats(sets, rest_ms: 8000)).rep_counts() == [5]
+  expect Rig.after(squat_sets(sets)).rep_counts() == [3, 2]
+  expect Rig.after(squat_sets(sets, rest_ms: 8000)).rep_counts() == [5]
 }
 
 test "a slow lift that begins within the rest is in the set, and calls it" {
@@ -65,8 +52,8 @@ test "how long a lift takes never decides its set, or ends the set under it" (
 }
 
 test "a set ends during the rest, and a walk-out doesn't begin one" {
-  expect Rig.after(squats([[800]])).is_set_open()
-  rig = Rig.after(squats([[800], []]))
+  expect Rig.after(squat_sets([[800]])).is_set_open()
+  rig = Rig.after(squat_sets([[800], []]))
   expect rig.rep_counts() == [1] and not rig.is_set_open()
 }
 
@@ -80,7 +67,7 @@ test "a set ends on time unless the bar is left partway up, and then within 20 s
 }
 
 test "each set is called against its own best" {
-  rig = Rig.after(squats([[600, 640, 800], [1000, 1060]]))
+  rig = Rig.after(squat_sets([[600, 640, 800], [1000, 1060]]))
   expect rig.sets().map(set => set.stop_call()) == [2, none]
   expect rig.sets()[1].best() == rig.sets()[1].timed()[0]
 }
@@ -191,12 +178,12 @@ test "an overhead press is timed without its unrack" {
 }
 
 test "a load in the log ends the set, and stays for the sets after it" {
-  var rig = Rig.after(squats([[800]]))
+  var rig = Rig.after(squat_sets([[800]]))
   rig.log("work 100")
   expect not rig.is_set_open()
 
   rig.replace_log([])
-  rig.read(squats([[900], [900]]))
+  rig.read(squat_sets([[900], [900]]))
   heavy = Plan { kind: :work, load: 100 }
   expect rig.sets().map(set => set.plan) == [Plan {}, heavy, heavy]
 }
@@ -223,7 +210,7 @@ test "a set belongs to whoever is up, and only their own are today's" {
   var rig = Rig.with_empty_log()
   for text in ["Ana", "Ben", "ANA"] {
     rig.log("lifter {text}")
-    rig.read(squats([[800]]))
+    rig.read(squat_sets([[800]]))
   }
 
   expect rig.sets().map(set => set.lifter) == [1, 2, 1]
@@ -235,7 +222,7 @@ test "a new lifter starts afresh, and a percentage only judges its own lifter's 
   rig.log("lifter Ana")
   rig.log("work 100")
   rig.log("lifter Ben")
-  rig.read(squats([[800, 950]]))
+  rig.read(squat_sets([[800, 950]]))
   rig.app.workout.change_settings(1, Settings {
     ..rig.app.workout.settings_of(1),
     stop_percent: 10,
@@ -243,73 +230,6 @@ test "a new lifter starts afresh, and a percentage only judges its own lifter's 
 
   expect rig.app.workout.settings() == usual and rig.app.workout.settings_of(1).next.load == 100
   expect rig.is_set_open() and rig.sets()[0].stop_call() is none
-}
-
-test "a time that's logged twice changes nothing" {
-  readings = squats([[800, 1100]])
-  expect Rig.after(readings.flat_map(reading => [reading, reading])).sets()
-    == Rig.after(readings).sets()
-}
-
-test "a wild reading anywhere changes no count and calls no set" {
-  var readings = squats([[800, 800]])
-  readings[each(1..readings.size / 7) * 7].height = each(0, 5000)
-  rig = Rig.after(readings)
-  expect rig.rep_counts() == [2] and rig.sets()[0].stop_call() is none
-  expect rig.app.workout.glitch_count == 1
-}
-
-test "one wrong reading doesn't make a repetition of a bar that's still" {
-  var athlete = Lifter.new(1400, interval_ms: 33)
-  athlete.wait(2000)
-  var readings = copy athlete.readings
-  readings[30].height += 350
-  expect Rig.after(readings).sets().is_empty()
-}
-
-test "nor of a movement that's 10 cm short" {
-  var readings = steady.readings(1400, [(-200, 500), (200, 500)])
-  readings[201].height += 120
-  expect Rig.after(readings).sets().is_empty()
-}
-
-test "nor does it slow a pull down, and call the set" {
-  var readings = steady.readings(225, pull + pull)
-  readings[340].height -= 120
-  expect Rig.after(readings).sets()[0].stop_call() is none
-}
-
-type IntervalMs = Int where 5 <= it <= 34
-type Share = Int where 0 <= it <= 1000
-
-data Spike { share: Share, is_up: Bool, mm: Int } where 100 <= mm <= 500
-
-test "the sets are the same with one wrong reading as with that reading left out" (
-  interval_ms: IntervalMs,
-  spike: Spike,
-  seed: u64,
-) {
-  var athlete = Lifter.new(1400, interval_ms, noise_mm: 2, seed: seed)
-  athlete.walk_out()
-  for (depth_mm, up_ms) in [(600, 800), (250, 400), (600, 1100)] { athlete.squat(depth_mm, up_ms) }
-
-  var wrong = copy athlete.readings, without = copy athlete.readings
-  at = 1 + (wrong.size - 3) * spike.share / 1000
-  wrong[at].height += if spike.is_up { spike.mm } else { -spike.mm }
-  _ = without.remove(at)
-  expect Rig.after(wrong).sets() == Rig.after(without).sets()
-    and Rig.after(wrong).rep_counts() == [2]
-}
-
-test "a short dropout while the bar is lowered doesn't end the set" {
-  var readings = steady.readings(225, pull + pull + [(550, 1500)])
-  for at in 590..630 { readings[at].height = 0 }
-  rig = Rig.after(readings)
-  expect rig.rep_counts() == [3] and rig.sets()[0].stop_call() == 2
-}
-
-test "the workout carries on when the logger starts its clock again" {
-  expect Rig.after(squats([[800, 800]]) + squats([[900]])).rep_counts() == [2, 1]
 }
 
 test "a repetition just before a long gap in the log stays in its set" {
