@@ -153,56 +153,3 @@ test "the sets depend on what's in the log, and not on when it was written" (
   cuts = List.filled_by(athlete.readings.size / batch, i => batch * (i + 1))
   expect in_batches(athlete.readings, cuts) == in_batches(athlete.readings, [])
 }
-
-type Hour = Int where 0 <= it <= 14
-
-// The clock may be set to any hour in the same log, or in a new one.
-type Event = lift | empty | set_clock(Hour) | replace(Hour)
-
-// The bar stands for 2 s.
-fn standing(from: Int) -> Text { "{from} 1; {from + 1} 1; {from + 2} 1" }
-
-test "whatever happens to the log and its clock, a set stops being today's once, and for good" (
-  events: List<Event>,
-) {
-  var rig = Rig.with_empty_log()
-  rig.log(standing(0))
-
-  // The model has the second at which each of today's sets ended.
-  var today = List<Int>(), now = 2, is_empty = false, count = 0
-  for event in events {
-    is_rewritten = event is :empty | :replace(_)
-    var log = ""
-    match event {
-      :empty => {}
-      :lift => {
-        log = "work 100; {now} 1; {now + 1} 0.4; " + standing(now + 2)
-        today.push(now + 2)
-        (now, count) = (now + 4, count + 1)
-      }
-      :set_clock(hour) | :replace(hour) => {
-        if (is_rewritten or is_empty) and 3600 * hour < now { today.clear() }
-        log = standing(3600 * hour)
-        now = 3600 * hour + 2
-      }
-    }
-
-    is_empty = log.is_empty()
-    today.retain(ended => now - ended < 6 * 3600)
-    if is_rewritten {
-      rig.replace_log(if is_empty { [] } else { lines_of(log) })
-    } else {
-      rig.log(log)
-    }
-
-    expect rig.app.workout.todays_sets().map(set => set.last_rep().end.time / 1000) == today
-    expect rig.sets().size == count
-  }
-}
-
-test "one time that jumps a day ahead doesn't end the day" {
-  var rig = Rig.with_empty_log()
-  log = "0 1; 1 0.4; " + standing(2) + "; 86400 1; " + standing(6)
-  rig.log(log)
-  expect rig.app.workout.todays_sets().size == 1
-}

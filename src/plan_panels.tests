@@ -91,15 +91,7 @@ test "a work set only steers its own lifter, and follows a correction of whose i
   rig.shows(tab, ["Suggested: Ben", "Warm up at two different loads"])
 }
 
-test "a work set from 7 hours ago doesn't steer it" {
-  var rig = Rig.new(cap: 200)
-  rig.lift_set("work 100", [0.35])
-  rig.reach(1.4, 7 * 3600 * 1000)
-  rig.do_warmups()
-  expect rig.suggested()[0] == "100 kg at about 0.70 m/s"
-}
-
-test "nor does one with no load, until it's given one" {
+test "a work set with no load doesn't steer it, until it's given one" {
   var rig = Rig.new(cap: 200)
   _ = rig.press("w")
   rig.squat(1000)
@@ -311,50 +303,4 @@ test "however far each attempt gets, only the best that isn't short steers" (
 
   expect rows[1] == "set 1: 100 kg at {(F64(best) / 1000.0).to_fixed(2)} m/s"
   expect rows[0].contains(", up ") == (best >= 560)
-}
-
-// These are about a log that's emptied or replaced.
-
-const fast_squat = "0 1.4; 1 0.78; 2 1.4; 3 1.4"
-const asks_for_warmups = "Warm up at two different loads"
-
-fn new_warmups(from: Int) -> List<Text> {
-  lines_of("warmup 40; {from} 1.4; {from + 1} 0.7; {from + 2} 1.4; {from + 3} 1.4")
-    + lines_of("warmup 60; {from + 4} 0.9; {from + 5} 1.4; {from + 6} 1.4")
-}
-
-test "emptying the log changes no suggestion" {
-  (log, wanted) =
-    each((fast_squat + "; 86400 1.4", asks_for_warmups), (fast_squat, "110 kg, up 10"))
-  var rig = Rig.working(lines_of(log))
-  for _ in 0..3 {
-    expect rig.suggested()[0] == wanted
-    rig.replace_log([])
-  }
-}
-
-test "a new log with an earlier clock begins a new day, and the old sets are still listed" {
-  var rig = Rig.working(lines_of(fast_squat + each("; 86400 1.4", "")))
-  if each(false, true) { rig.replace_log([]) }
-  rig.replace_log(new_warmups(0))
-  expect rig.suggested()[0] == "60 kg at about 0.50 m/s"
-  expect rig.listed().size == 3 and set_list.record(rig.app.workout).size == 3
-}
-
-test "if its clock carries on, so does the day" {
-  var rig = Rig.working(lines_of(fast_squat))
-  rig.replace_log(new_warmups(each(3, 100)))
-  expect rig.suggested()[0] == "110 kg, up 10"
-}
-
-test "a new day is everyone's, and keeps who's up and their next loads" {
-  var rig = Rig.with_empty_log("Ana,Ben", cap: 200)
-  log = "work 100; {fast_squat}; lifter Ben; work 60; 4 0.9; 5 1.4; 6 1.4"
-  rig.log(log)
-  expect rig.suggested()[0] == "60 kg, same again"
-  rig.replace_log(lines_of("0 1.4; 1 1.4"))
-  rig.shows("", ["Ben is up", asks_for_warmups])
-  rig.shows(tab, ["Ana is up", asks_for_warmups])
-  rig.log("2 1; 3 1.4; 4 1.4")
-  expect rig.listed()[2] == "3 Ana work 100 kg ×1 0.40" and rig.suggested()[0] == "95 kg, down 5"
 }

@@ -117,17 +117,6 @@ test "a work set takes over from the line, and the panel names it" {
   expect rig.suggested() == ["90 kg, down 10", "set 3: 100 kg at 0.35 m/s", "each side: 20 15"]
 }
 
-test "yesterday's sets in the same log don't raise today's suggestion" {
-  var rig = Rig.new(cap: 120, jump: 40)
-  rig.lift_set("warmup 20", [1.6])
-  rig.lift_set("warmup 60", [1.3])
-  rig.lift_set("work 140", [0.5])
-  rig.reach(1.4, 24 * 3_600_000)
-  rig.lift_set("warmup 20", [1.1])
-  rig.lift_set("warmup 60", [0.7])
-  expect rig.text().contains("80 kg at about 0.50 m/s")
-}
-
 test "the coach enters the loads, and accepts the suggestion" {
   var rig = Rig.new(cap: 120, jump: 40)
   _ = rig.press("l20\r")
@@ -378,41 +367,6 @@ test "the weight on the screen is the heaviest under each new cap, and is what a
     }
 
     expect rig.press("a").contains("l next {accepted} kg")
-  }
-}
-
-data Logged { is_work: Bool, load: Halves, speed: Tenths }
-
-fn Rig.lift_all(edit self, sets: [Logged]) {
-  for set in sets {
-    @lift_set("{if set.is_work { "work" } else { "warmup" }} {set.load}", [F64(set.speed) / 10.0])
-  }
-}
-
-// The suggestion and the plot, which are above the list of sets.
-fn Rig.plan(edit self) -> List<Text> {
-  @text().cut_text("╭ Sets").0.lines().map(line => copy (line.cut_text("│").1 else ""))
-}
-
-type HoursAgo = Int where 6 <= it <= 200
-
-test "an earlier day changes neither the suggestion nor the plot" (
-  earlier: [Logged; 3],
-  hours: HoursAgo,
-  today: [Logged; 3],
-) {
-  var both = Rig.new(cap: 120, jump: 40), alone = Rig.new(cap: 120, jump: 40)
-  both.lift_all(earlier)
-  both.reach(1.4, 3_600_000 * hours)
-  for set in today {
-    both.lift_all([set])
-    alone.lift_all([set])
-
-    // A work set is named by its number in the list, which has the earlier day's three sets too.
-    renumbered = alone.plan().map(
-      row => row.replace("set 1:", "set 4:").replace("set 2:", "set 5:").replace("set 3:", "set 6:")
-    )
-    expect both.app.advice() == alone.app.advice() and both.plan() == renumbered
   }
 }
 

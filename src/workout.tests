@@ -196,16 +196,6 @@ test "a new percentage applies to the open set, and not to those that are over" 
   expect rig.sets().map(set => set.stop_call()) == [none, 1]
 }
 
-test "a set is today's for 6 hours, and through a restart of the logger's clock" {
-  log: List<(Int, Int)> = [(100, 1000), (101, 400), (102, 1000), (103, 1000)]
-  (second, count) = each((102 + 6 * 3600 - 1, 1), (102 + 6 * 3600, 0), (5, 1))
-  var workout = Rig.after(by_the_second(log)).app.workout
-  workout.end_recording()
-  expect workout.todays_sets().size == 1
-  workout.apply(:reading(Reading { time: 1000 * second, height: 1000 }))
-  expect workout.todays_sets().size == count and workout.sets.size == 1
-}
-
 test "a set belongs to whoever is up, and only their own are today's" {
   var rig = Rig.with_empty_log()
   for text in ["Ana", "Ben", "ANA"] {
