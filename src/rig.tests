@@ -81,6 +81,11 @@ pub fn Rig.hear_nothing(edit self, now: Duration) { @app.receive(News {}, now) }
 // How many repetitions each set has.
 pub fn Rig.rep_counts(self) -> List<Int> { @app.workout.sets.map(set => set.reps.size) }
 
+// Whether each repetition is short, across all of the sets.
+pub fn Rig.shorts(self) -> List<Bool> {
+  @sets().flat_map(set => set.reps.map(rep => rep.is_short()))
+}
+
 // The speeds as they're shown, with the call after the repetition that brought it, and a slash
 // between sets.
 pub fn Rig.speeds(self) -> Text {

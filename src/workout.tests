@@ -196,32 +196,6 @@ test "a new percentage applies to the open set, and not to those that are over" 
   expect rig.sets().map(set => set.stop_call()) == [none, 1]
 }
 
-test "a set belongs to whoever is up, and only their own are today's" {
-  var rig = Rig.with_empty_log()
-  for text in ["Ana", "Ben", "ANA"] {
-    rig.log("lifter {text}")
-    rig.read(squat_sets([[800]]))
-  }
-
-  expect rig.sets().map(set => set.lifter) == [1, 2, 1]
-  expect rig.app.workout.todays_sets() == [rig.sets()[0], rig.sets()[2]]
-}
-
-test "a new lifter starts afresh, and a percentage only judges its own lifter's set" {
-  var rig = Rig.with_empty_log(cap: usual.cap)
-  rig.log("lifter Ana")
-  rig.log("work 100")
-  rig.log("lifter Ben")
-  rig.read(squat_sets([[800, 950]]))
-  rig.app.workout.change_settings(1, Settings {
-    ..rig.app.workout.settings_of(1),
-    stop_percent: 10,
-  })
-
-  expect rig.app.workout.settings() == usual and rig.app.workout.settings_of(1).next.load == 100
-  expect rig.is_set_open() and rig.sets()[0].stop_call() is none
-}
-
 test "a repetition just before a long gap in the log stays in its set" {
   log: List<(Int, Int)> = [(0, 1000), (1, 400), (2, 1000), (3, 400), (4, 1000), (90, 1000)]
   rig = Rig.after(by_the_second(log))
@@ -231,71 +205,4 @@ test "a repetition just before a long gap in the log stays in its set" {
 test "no lines make it panic" (lines: List<Line>) {
   var workout = Workout.new(300, 20s, nobody)
   for line in lines { workout.apply(line) }
-}
-
-const squat = steady.squat(600)
-
-// The log names Ben this long after it starts, and its first move is 1 s in.
-fn handed_over(from: Int, moves: Moves, at_ms: Int) -> Rig {
-  var rig = Rig.with_empty_log()
-  rig.log("lifter Ana")
-  for reading in steady.readings(from, moves) {
-    rig.read([reading])
-    if reading.time == at_ms { rig.log("lifter Ben") }
-  }
-
-  rig
-}
-
-// How many milliseconds each repetition took, in each set.
-fn Rig.durations(self) -> List<List<Int>> {
-  @sets().map(set => set.timed().map(rep => rep.duration()))
-}
-
-test "a taller lifter's unrack isn't timed with the last lifter's repetition" {
-  changeover: Moves = [(-50, 300), (0, 4000), (180, 600), (0, 2000)]
-  rig = handed_over(1400, squat + squat + changeover + squat, each(5900, 6000, 6100, 9000))
-  expect rig.durations() == [[1000, 1000], [1000]] and rig.sets()[0].stop_call() is none
-}
-
-test "a shorter lifter's lockout doesn't hide my sticking, and call my next repetition" {
-  sticking: Moves = [(-600, 1000), (520, 600), (0, 1000), (80, 200), (0, 1000)]
-  rig = handed_over(1400, squat + [(90, 400), (0, 2000)] + sticking + squat, each(2900, 4000))
-  expect rig.durations() == [[1000], [1800, 1000]] and rig.sets()[1].stop_call() is none
-}
-
-test "nor does a taller one's make my racking look like sticking" {
-  rig = handed_over(1400, squat + [(-90, 400), (0, 2000)] + squat + [(60, 300)], 4000)
-  expect rig.durations() == [[1000], [1000]]
-}
-
-test "a lift that's stuck when the lifter changes is still one, and is timed in full" {
-  (before, at_ms) = each<(Moves, Int)>(([], 3000), (pull, 6000))
-  rig = handed_over(225, before + [(400, 700), (0, 3000), (150, 300)], at_ms)
-  expect rig.sets().size == 1 and rig.sets()[0].last_rep().duration() == 4000
-}
-
-// Whether each repetition is short, across all of the sets.
-fn Rig.shorts(self) -> List<Bool> { @sets().flat_map(set => set.reps.map(rep => rep.is_short())) }
-
-test "a lift has a top end for 10 s after its lowering" {
-  (bottom_ms, is_short) = each((10_000, true), (10_010, false))
-  expect Rig.after(steady.readings(1400, [(-600, 1000), (0, bottom_ms), (350, 550)])).shorts()
-    == [is_short]
-}
-
-test "a bounce is short however soon it's over" {
-  log = [(0, 225), (1400, 785), (1900, 785), (2240, 225), (2450, 545), (2660, 225)]
-  expect Rig.after(log.map(((time, height)) => Reading { time, height })).shorts() == [false, true]
-}
-
-test "a taller lifter's pull doesn't make mine short, if they put the bar down first" {
-  mine: Moves = [(440, 800), (0, 600), (-440, 600), (330, 600)]
-  expect handed_over(225, pull + mine, each(2700, 3200, 4000)).shorts() == [false, false, true]
-}
-
-test "my miss is short whether the lifter changed before I lowered the bar, or late" {
-  (wait_ms, at_ms) = each((0, 4000), (12_000, 16_500), (12_000, 17_300))
-  moves = squat + [(0, wait_ms), (-600, 1000), (350, 550)]
-  expect handed_over(1400, moves, at_ms).shorts() == [false, true]
 }

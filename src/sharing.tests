@@ -1,7 +1,10 @@
 // Several lifters share the rack. These go through the whole screen, at 80 by 24.
 import ./advice { Advice }
+import ./gym { squat_sets, usual }
 import ./rig { Rig, left, right, tab }
+import ./roster { Settings }
 import ./set_list
+import ./weight
 
 fn Rig.warm_up(edit self) {
   for (lifter, load, up_ms) in [
@@ -195,6 +198,32 @@ test "N takes names as n does, for whichever set is shown" {
   rig.shows(left + "N?\r", ["Lifter of set 3:", "Type 1 to 10 letters or digits."])
   rig.shows("\x7fJosé\r", ["3 José warm-up 100 kg", "Set 3 ", "Ben is up"])
   rig.shows(tab, ["José is up"])
+}
+
+test "a set belongs to whoever is up, and only their own are today's" {
+  var rig = Rig.with_empty_log()
+  for text in ["Ana", "Ben", "ANA"] {
+    rig.log("lifter {text}")
+    rig.read(squat_sets([[800]]))
+  }
+
+  expect rig.sets().map(set => set.lifter) == [1, 2, 1]
+  expect rig.app.workout.todays_sets() == [rig.sets()[0], rig.sets()[2]]
+}
+
+test "a new lifter starts afresh, and a percentage only judges its own lifter's set" {
+  var rig = Rig.with_empty_log(cap: usual.cap)
+  rig.log("lifter Ana")
+  rig.log("work 100")
+  rig.log("lifter Ben")
+  rig.read(squat_sets([[800, 950]]))
+  rig.app.workout.change_settings(1, Settings {
+    ..rig.app.workout.settings_of(1),
+    stop_percent: 10,
+  })
+
+  expect rig.app.workout.settings() == usual and rig.app.workout.settings_of(1).next.load == 100
+  expect rig.is_set_open() and rig.sets()[0].stop_call() is none
 }
 
 table Person | typed: Str {
