@@ -1,10 +1,10 @@
 // Chooses the next weight.
+import ./lift_set { LiftSet }
 import ./motion { Speed }
 import ./plates { Loading, Rack }
 import ./profile
 import ./steering
 import ./weight { Kg, Weight }
-import ./workout { LiftSet }
 
 pub type Target = Speed where 0 < it <= 10
 

@@ -1,6 +1,6 @@
+import ./lift_set { Plan }
 import ./log_line { Kind }
 import ./steady
-import ./workout { Plan }
 
 // Speeds are in millimeters per second.
 fn lifted(load: Weight?, speeds: [Int], kind: Kind = :warmup) -> LiftSet {

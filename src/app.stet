@@ -2,6 +2,7 @@
 import ./advice { Advice, Goal, Target }
 import ./feed { Feed }
 import ./follower { News }
+import ./lift_set { Plan }
 import ./log_line { Kind }
 import ./motion { Speed }
 import ./name
@@ -9,7 +10,7 @@ import ./plates { Loading, Rack }
 import ./roster { Settings, Who }
 import ./slowdown { Percent }
 import ./weight { Weight }
-import ./workout { Plan, Workout }
+import ./workout { Workout }
 
 // What a lifter has of their own, and the coach types in.
 pub type Setting = next_load | stop_percent | cap | target

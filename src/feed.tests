@@ -1,9 +1,9 @@
+import ./lift_set { LiftSet }
 import ./lifter { Lifter }
 import ./motion { Reading }
 import ./rig { Rig, line_for, lines_of }
 import ./steady { pull }
 import ./weight { Weight }
-import ./workout { LiftSet }
 
 test "a header is passed over, and other bad lines are counted and skipped" {
   var rig = Rig.with_empty_log()

@@ -1,7 +1,7 @@
 // Today's relationship between load and speed: a straight line through the warm-ups.
+import ./lift_set { LiftSet }
 import ./motion { Speed }
 import ./weight { Kg, Weight }
-import ./workout { LiftSet }
 
 pub data Point { load: Weight, speed: Speed }
 

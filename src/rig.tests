@@ -4,12 +4,13 @@ import extra/tui { Frame }
 import ./app { App }
 import ./follower { News }
 import ./gym { usual }
+import ./lift_set { LiftSet }
 import ./motion { Reading }
 import ./plates { Rack }
 import ./roster { Roster, Settings }
 import ./view
 import ./weight { Weight }
-import ./workout { LiftSet, Workout }
+import ./workout { Workout }
 
 const usual_rack =
   Rack.new(20, plates.parse_stock("25x4,20x4,15x2,10x2,5x2,2.5x2,1.25x2") else panic("it's valid"))

@@ -1,9 +1,9 @@
 // The lifters who share the rack, in turn order, and what each has of their own.
 import ./advice { Target }
+import ./lift_set { Plan }
 import ./name { Name }
 import ./slowdown { Percent }
 import ./weight { Weight }
-import ./workout { Plan }
 
 // A place in the roster. Nobody ever leaves or moves, so it always means the same lifter.
 pub type Who = Size

@@ -1,8 +1,9 @@
 // The sets as rows of text, for the list on the screen and for the record that's printed.
 import unicode
+import ./lift_set { LiftSet }
 import ./motion
 import ./roster
-import ./workout { LiftSet, Workout }
+import ./workout { Workout }
 
 // Each lifter's sets under their name, in turn order, with `?` last.
 pub fn record(workout: Workout) -> List<Text> {

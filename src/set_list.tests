@@ -1,7 +1,7 @@
+import ./lift_set { Plan }
 import ./log_line { Kind }
 import ./steady
 import ./weight { Weight }
-import ./workout { Plan }
 
 // The list has this many columns inside its border.
 const columns = 33

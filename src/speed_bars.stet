@@ -1,8 +1,8 @@
 // A bar for each repetition of a set, as tall as its share of the set's best speed.
 import extra/tui { Color, Frame, Style }
+import ./lift_set { LiftSet }
 import ./motion { Rise }
 import ./slowdown { Percent }
-import ./workout { LiftSet }
 
 const eighths = [" ", "▁", "▂", "▃", "▄", "▅", "▆", "▇", "█"]
 

@@ -1,5 +1,5 @@
+import ./lift_set { Plan }
 import ./steady
-import ./workout { Plan }
 
 // Speeds are in millimeters per second.
 fn drawn(speeds: [Int], size: (Int, Int)) -> List<Text> {

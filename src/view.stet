@@ -4,11 +4,11 @@ import extra/tui { Style }
 import ./app { App }
 import ./controls
 import ./large_text
+import ./lift_set { LiftSet }
 import ./motion
 import ./plan_panels
 import ./slowdown
 import ./speed_bars
-import ./workout { LiftSet }
 
 const side_columns = 35
 

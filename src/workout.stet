@@ -2,63 +2,17 @@
 import ./detector { Detector, Finding, Range }
 import ./dropouts
 import ./glitches
-import ./log_line { Kind, Line }
-import ./motion { Height, Reading, Rep, Rise, Time }
+import ./lift_set { LiftSet, Plan }
+import ./log_line { Line }
+import ./motion { Height, Reading, Rep, Time }
 import ./name { Name }
 import ./roster { Roster, Settings, Who }
-import ./slowdown { Percent }
+import ./slowdown
 import ./spikes
-import ./weight { Weight }
 
 // A log may hold earlier days. Midnight wouldn't do to part them, since its clock needn't give the
 // time of day, and a session can run past it.
 const longest_day = 6h
-
-// What's on the bar. The load is none until the coach or the log gives one.
-pub data Plan { kind: Kind = :warmup, load: Weight? = none }
-
-pub fn Plan.load_text(self) -> Text {
-  if @load is some(load) { "{weight.format(load)} kg" } else { "? kg" }
-}
-
-pub data LiftSet {
-  lifter: Who,
-  plan: Plan,
-  stop_percent: Percent,
-  reps: List<Rep>,
-  // It's from an earlier day, whatever the clock says now.
-  is_past: Bool = false,
-} where reps.size > 0
-
-// What was timed of each repetition.
-pub fn LiftSet.timed(self) -> List<Rise> { @reps.map(rep => rep.timed) }
-
-pub fn LiftSet.stop_call(self) -> Size? { slowdown.stop_call(@timed(), @stop_percent) }
-
-pub fn LiftSet.best(self) -> Rise {
-  claim @timed().has(result) and every rep in @timed() { slowdown.is_slower_by(rep, result, 0) }
-
-  slowdown.running_best(@timed())[@reps.size - 1]
-}
-
-// The best of the repetitions that aren't short.
-pub fn LiftSet.best_full(self) -> Rise? {
-  claim if result is some(best) {
-    (any rep in @reps { not rep.is_short() and rep.timed == best })
-      and every rep in @reps { rep.is_short() or slowdown.is_slower_by(rep.timed, best, 0) }
-  } else {
-    every rep in @reps { rep.is_short() }
-  }
-
-  full = @reps.filter(rep => not rep.is_short())
-  slowdown.running_best(full.map(rep => rep.timed)).last()
-}
-
-pub fn LiftSet.last_rep(self) -> Rise { @reps[@reps.size - 1].timed }
-
-fn LiftSet.ended_at(self) -> Time { @reps[@reps.size - 1].whole.end.time }
-
-pub fn LiftSet.is_work_with_load(self) -> Bool { @plan.kind is :work and @plan.load is not none }
 
 // A run of readings that share a clock and a zero.
 type Recording {
