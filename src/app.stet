@@ -171,7 +171,7 @@ fn App.answer(edit self, question: Question, text: Str) -> Bool {
       // Their percentage may call it.
       if @workout.is_under_way(at) { @browsed = none }
     }
-    :who_is_up => @workout.apply(:lifter(name.parse(text) else return false))
+    :who_is_up => @workout.bring_up_named(name.parse(text) else return false)
   }
 
   true

@@ -39,7 +39,10 @@ pub type LogClock {
 
 pub fn LogClock.new(first: Reading) -> LogClock { LogClock { last: first, recent: [first] } }
 
-pub fn LogClock.add(edit self, reading: Reading, is_lifting: fn() -> Bool) -> Outcome {
+// Whether the time has gone back, and it isn't yet known why.
+pub fn LogClock.is_behind(self) -> Bool { @behind is not none }
+
+pub fn LogClock.add(edit self, reading: Reading, is_lifting: Bool) -> Outcome {
   @review_step(reading)
   run = @behind.take() else {
     if reading.time < @last.time {
@@ -53,7 +56,7 @@ pub fn LogClock.add(edit self, reading: Reading, is_lifting: fn() -> Bool) -> Ou
 
   is_behind = reading.time <= @last.time
   is_repeat = @has_seen(if is_behind { reading } else { run.latest })
-  if not is_repeat and @set_back_by(run, reading, is_lifting()) is some(step_ms) {
+  if not is_repeat and @set_back_by(run, reading, is_lifting) is some(step_ms) {
     @step = Step { from: @last.time, shift_before: @shift_ms }
     @shift_ms += step_ms
     @accept(run.latest)

@@ -8,7 +8,7 @@ test "a set is today's for 6 hours, and through a restart of the logger's clock"
   var workout = Rig.working(lines_of("100 1; 101 0.4; 102 1; 103 1")).app.workout
   workout.end_recording()
   expect workout.todays_sets().size == 1
-  workout.apply(:reading(Reading { time: 1000 * second, height: 1000 }))
+  workout.begin_recording(Reading { time: 1000 * second, height: 1000 })
   expect workout.todays_sets().size == count and workout.sets.size == 1
 }
 

@@ -20,9 +20,10 @@ pub type Watcher {
 
 pub fn Watcher.new(first: Time) -> Watcher { Watcher { last_good: first } }
 
-// `time` is the lost reading's, if it's known. `held` came before it, but hasn't been added yet.
-pub fn Watcher.lose(edit self, time: Time?, held: Reading?) {
-  @lost_after = max(@last_good, held?.time else @last_good)
+// `time` is the lost reading's, if it's known. `overtaken` is that of a reading that came before
+// it, but hasn't been added yet.
+pub fn Watcher.lose(edit self, time: Time?, overtaken: Time?) {
+  @lost_after = max(@last_good, overtaken else @last_good)
   if time is some(lost) and lost > @last_good { @note_gap(lost - @last_good) }
 }
 

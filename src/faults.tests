@@ -23,7 +23,7 @@ test "a wild reading anywhere changes no count and calls no set" {
   readings[each(1..readings.size / 7) * 7].height = each(0, 5000)
   rig = Rig.after(readings)
   expect rig.rep_counts() == [2] and rig.sets()[0].stop_call() is none
-  expect rig.app.workout.glitch_count == 1
+  expect rig.app.feed.glitch_count == 1
 }
 
 test "one wrong reading doesn't make a repetition of a bar that's still" {
@@ -387,7 +387,7 @@ test "a first reading is left out if the next is over 2 m/s and 5 cm from it" {
 
 test "it counts as a glitch, even if it's logged twice, and a lift just after it is kept" {
   log = ["0 0"] + with_dropout(steady.just(225, [(0, 100), (550, 1000), (0, 500)]), 0, 0)
-  expect shown(log) == "0.55" and Rig.working(log).app.workout.glitch_count == 1
+  expect shown(log) == "0.55" and Rig.working(log).app.feed.glitch_count == 1
 }
 
 test "a dropout just after a good first reading loses no lift" {

@@ -1,9 +1,11 @@
-// Passes the log's lines to the workout, and keeps track of how the log is doing.
-import ./clock { LogClock }
+// Passes the log's lines to the workout, with the readings going through sensor.stet, and keeps
+// track of how the log is doing.
 import ./follower { News }
-import ./log_line { Problem }
+import ./lift_set { Plan }
+import ./log_line { Line, Problem }
 import ./motion { Reading, Time }
 import ./roster
+import ./sensor { Sensor }
 import ./workout { Workout }
 
 // Some loggers write nothing while the bar is still, so silence has to bring a repetition too. This
@@ -21,11 +23,14 @@ pub type Feed {
   pub readonly status: Status = :quiet,
   pub readonly bad_line_count: Size = 0,
   pub readonly last_bad_line: BadLine? = none,
+  // Unlike the bad lines, these are counted across logs.
+  pub readonly glitch_count: Size = 0,
   line_number: Size = 0,
   heard_at: Duration = 0s,
   // Where the clock of the log before this one stopped.
   old_log_end: Time? = none,
-  clock: LogClock? = none,
+  // It's none until the log's first reading.
+  sensor: Sensor? = none,
 }
 
 pub fn Feed.new() -> Feed { Feed {} }
@@ -35,7 +40,11 @@ pub fn Feed.receive(edit self, news: News, now: Duration, edit workout: Workout)
   claim not (old workout).reopens(workout)
 
   if news.is_rewritten {
-    self = Feed { old_log_end: @clock?.last.time else @old_log_end }
+    self = Feed {
+      glitch_count: @glitch_count,
+      old_log_end: @sensor?.logged_time() else @old_log_end,
+    }
+
     workout.end_recording()
   }
 
@@ -65,7 +74,9 @@ fn Feed.read_line(edit self, bytes: [u8], edit workout: Workout) {
     }
 
     match problem {
-      :not_a_reading | :bad_time | :bad_height => workout.lose_reading(@time_of(bytes))
+      :not_a_reading | :bad_time | :bad_height => if edit @sensor is some(filters) {
+        filters.add_unreadable(log_line.time_of(bytes))
+      }
       // Somebody else is probably lifting, so the last lifter mustn't be given the sets.
       :bad_name => workout.bring_up(roster.unnamed)
       :bad_load => {}
@@ -74,22 +85,29 @@ fn Feed.read_line(edit self, bytes: [u8], edit workout: Workout) {
     return
   }
 
-  if line is :reading(reading) { @pass_on(reading, edit workout) } else { workout.apply(line) }
+  @apply(line, edit workout)
 }
 
-fn Feed.pass_on(edit self, reading: Reading, edit workout: Workout) {
-  edit log_clock = @clock else {
+fn Feed.apply(edit self, line: Line, edit workout: Workout) {
+  match line {
+    :reading(reading) => @add_reading(reading, edit workout)
+    :next_set(kind, load) => workout.announce(Plan { kind, load })
+    :lifter(name) => workout.bring_up_named(name)
+    :comment => {}
+  }
+}
+
+fn Feed.add_reading(edit self, reading: Reading, edit workout: Workout) {
+  edit filters = @sensor else {
     if @old_log_end is some(end) and reading.time < end { workout.begin_day() }
-    @clock = LogClock.new(reading)
-    return workout.apply(:reading(reading))
+    @sensor = Sensor.new(reading)
+    return workout.begin_recording(reading)
   }
 
-  outcome = log_clock.add(reading, () => workout.is_lifting())
-  if outcome.is_lost { workout.lose_reading(none) }
-  if outcome.earlier is some(earlier) { workout.apply(:reading(earlier)) }
-  workout.apply(:reading(outcome.latest))
-}
-
-fn Feed.time_of(self, bad_line: [u8]) -> Time? {
-  (try @clock).corrected_time(try log_line.time_of(bad_line))
+  is_lifting = filters.is_clock_behind() and workout.is_lifting()
+  filters.add(reading, is_lifting, event => match event {
+    :good(good, ends_dropout) => workout.add_reading(good, ends_dropout)
+    :new_recording(first) => workout.begin_recording(first)
+    :glitch => @glitch_count += 1
+  })
 }

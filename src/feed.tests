@@ -153,3 +153,14 @@ test "the sets depend on what's in the log, and not on when it was written" (
   cuts = List.filled_by(athlete.readings.size / batch, i => batch * (i + 1))
   expect in_batches(athlete.readings, cuts) == in_batches(athlete.readings, [])
 }
+
+test "no lines make it panic" (lines: List<Line>) {
+  var feed = Feed.new(), workout = Rig.with_empty_log().app.workout
+  for line in lines { feed.apply(line, edit workout) }
+}
+
+test "a new log's bad lines are counted afresh, and its glitches aren't" {
+  var rig = Rig.working(lines_of("0 1; 0.01 1; 0.02 0; 0.03 1; oops"))
+  rig.replace_log([])
+  expect rig.app.feed.glitch_count == 1 and rig.app.feed.bad_line_count == 0
+}

@@ -1,7 +1,7 @@
 // Leaves out a lone reading that's far from both of its neighbors. Such a *spike* can be slow
 // enough for a falling bar, so glitches.stet would believe it, but no bar turns around that
 // sharply.
-import ./motion { Reading }
+import ./motion { Reading, Time }
 
 const noise_mm = 20
 
@@ -14,10 +14,13 @@ pub data Outcome { earlier: Reading? = none, latest: Reading? = none, is_spike: 
 pub type Filter {
   last: Reading,
   // Only the next reading can show whether a sudden one was real, so it waits here.
-  pub readonly held: Reading? = none,
+  held: Reading? = none,
 }
 
 pub fn Filter.new(first: Reading) -> Filter { Filter { last: first } }
+
+// The time of the reading that's being held back, if there is one.
+pub fn Filter.waiting_since(self) -> Time? { @held?.time }
 
 pub fn Filter.add(edit self, reading: Reading) -> Outcome {
   var outcome = Outcome {}

@@ -132,8 +132,8 @@ fn log_status(app: App) {
       ui.label("bar at {(F64(height) / 1000.0).to_fixed(2)} m", style: muted)
     }
 
-    if app.workout.glitch_count > 0 {
-      ui.label("{app.workout.glitch_count.with_noun("glitch", "glitches")}", style: muted)
+    if app.feed.glitch_count > 0 {
+      ui.label("{app.feed.glitch_count.with_noun("glitch", "glitches")}", style: muted)
     }
 
     if app.feed.last_bad_line is some(bad) {

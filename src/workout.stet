@@ -1,26 +1,14 @@
-// Today's sets, built up from the lines of the log.
+// The sets and whose they are, built up from the readings that sensor.stet has passed as good.
 import ./detector { Detector, Finding, Range }
-import ./dropouts
-import ./glitches
 import ./lift_set { LiftSet, Plan }
-import ./log_line { Line }
 import ./motion { Height, Reading, Rep, Time }
 import ./name { Name }
 import ./roster { Roster, Settings, Who }
 import ./slowdown
-import ./spikes
 
 // A log may hold earlier days. Midnight wouldn't do to part them, since its clock needn't give the
 // time of day, and a session can run past it.
 const longest_day = 6h
-
-// A run of readings that share a clock and a zero.
-type Recording {
-  spikes: spikes.Filter,
-  filter: glitches.Filter,
-  dropouts: dropouts.Watcher,
-  detector: Detector,
-}
 
 pub type Workout {
   pub readonly range: Range,
@@ -33,18 +21,18 @@ pub type Workout {
   pub readonly sets: List<LiftSet> = [],
   // Whether the next repetition would join the last set.
   pub readonly is_set_open: Bool = false,
-  pub readonly glitch_count: Size = 0,
   // The time of the latest good reading, which is the same for everyone, and outlasts its log.
   pub readonly now: Time = 0,
   // Two readings in a row have reached this, so it isn't one wrong time.
   surely_now: Time = 0,
-  recording: Recording? = none,
+  // That of the recording under way.
+  detector: Detector? = none,
   // The detectors of the recordings that have ended.
   ended: ProofOnly<List<Detector>> = proof_only([]),
 }
   // Each repetition that was found is in the sets just once, in order and as it was last measured.
   // They hold nothing else.
-  claim all_reps(@sets) == found_by(@ended) + found_in(@recording)
+  claim all_reps(@sets) == found_by(@ended) + found_in(@detector)
 
   // No set holds a movement that's short of the required range.
   claim every set in @sets {
@@ -81,21 +69,21 @@ pub type Workout {
   }
 
   claim every used in @ended { used.range == @range }
-  claim if @recording is some(recording) { recording.detector.range == @range }
+  claim if @detector is some(current) { current.range == @range }
 
 spec fn all_reps(sets: [LiftSet]) -> [Rep] { sets.flat_map(set => set.reps) }
 
 spec fn found_by(all: [Detector]) -> [Rep] { all.flat_map(used => used.reps) }
 
-spec fn found_in(recording: Recording?) -> [Rep] {
-  if recording is some(current) { current.detector.reps } else { [] }
+spec fn found_in(current: Detector?) -> [Rep] {
+  if current is some(used) { used.reps } else { [] }
 }
 
 // A pause never makes two of the repetitions that are shown, whether in one set or in two. Before
 // each, the bar came down by the range, unless it's the first of a recording.
 pub proof fn no_pause_makes_two(workout: Workout) {
   spec shown = all_reps(workout.sets)
-  spec all = workout.ended + if workout.recording is some(last) { [last.detector] } else { [] }
+  spec all = workout.ended + if workout.detector is some(last) { [last] } else { [] }
   claim every at in 1..shown.size {
     any used in all { may_follow(used, shown[at - 1], shown[at], workout.range) }
   } by {
@@ -140,11 +128,9 @@ pub spec fn Workout.must_stop(self) -> Bool {
   }
 }
 
-pub fn Workout.bar_height(self) -> Height? { @recording?.detector.latest().height }
+pub fn Workout.bar_height(self) -> Height? { @detector?.latest().height }
 
-pub fn Workout.is_lifting(self) -> Bool {
-  @recording is some(recording) and recording.detector.is_lifting()
-}
+pub fn Workout.is_lifting(self) -> Bool { @detector is some(current) and current.is_lifting() }
 
 pub fn Workout.own_sets(self) -> List<LiftSet> { @sets.filter(set => set.lifter == @up) }
 
@@ -187,97 +173,49 @@ fn Workout.retire_old_sets(edit self) {
 
 fn Workout.set_time(edit self, time: Time) { (@surely_now, @now) = (min(@now, time), time) }
 
-pub fn Workout.rep_count(self) -> Int { @sets.sum(set => set.reps.size) }
-
-pub fn Workout.apply(edit self, line: Line) {
-  match line {
-    :reading(reading) => @add_reading(reading)
-    :next_set(kind, load) => {
-      @end_set()
-      @change_settings(@up, Settings { ..@settings(), next: Plan { kind, load } })
-    }
-    :lifter(name) => @bring_up(@enroll(name))
-    :comment => {}
-  }
+// A load in the log ends the set, and is for the next one of whoever is up.
+pub fn Workout.announce(edit self, next: Plan) {
+  @end_set()
+  @change_settings(@up, Settings { ..@settings(), next })
 }
 
-fn Workout.add_reading(edit self, reading: Reading) {
-  edit recording = @recording else return @begin_recording(reading)
-  outcome = recording.spikes.add(reading)
-  if outcome.is_spike {
-    @glitch_count += 1
-    @lose_reading(none)
-  }
-
-  if outcome.earlier is some(earlier) { @add_if_believable(earlier) }
-  if outcome.latest is some(latest) { @add_if_believable(latest) }
-}
-
-fn Workout.add_if_believable(edit self, reading: Reading) {
-  edit recording = @recording else panic("the first reading began a recording")
-  match recording.filter.judge(reading) {
-    :good => {
-      @set_time(reading.time)
-      @detect(reading)
-      if @is_set_open and @is_rest_over() { @is_set_open = false }
-    }
-    :glitch => {
-      @glitch_count += 1
-
-      // One that goes back in time may have been sent again, and so hide nothing.
-      if reading.time > @now { @lose_reading(reading.time) }
-    }
-    :repeated_time => {}
-    :new_recording => @begin_recording(reading)
-    :false_start => {
-      @glitch_count += 1
-      @begin_recording(reading)
-    }
-  }
-}
-
-// Says that a reading was wrong or unreadable, with its time if that's known.
-pub fn Workout.lose_reading(edit self, time: Time?) {
-  if edit @recording is some(recording) { recording.dropouts.lose(time, recording.spikes.held) }
-}
-
-fn Workout.begin_recording(edit self, first: Reading) {
-  // The filters carry on until the log ends.
-  (spikes_so_far, filter_so_far) = (@recording?.spikes, @recording?.filter)
+// A *recording* is a run of good readings that share a clock and a zero. No lift or set spans two.
+pub fn Workout.begin_recording(edit self, first: Reading) {
   @end_recording()
   @retire_old_sets()
   @set_time(first.time)
-  @recording = Recording {
-    spikes: spikes_so_far else spikes.Filter.new(first),
-    filter: filter_so_far else glitches.Filter.at_start_of_log(first),
-    dropouts: dropouts.Watcher.new(first.time),
-    detector: Detector.new(@range, first),
-  }
+  @detector = Detector.new(@range, first)
 }
 
-// Says that later readings have nothing to do with the ones so far.
+// It has to be later than the recording's last.
+pub fn Workout.add_reading(edit self, reading: Reading, ends_dropout: Bool) {
+  @set_time(reading.time)
+  @detect(reading, ends_dropout)
+  if @is_set_open and @is_rest_over() { @is_set_open = false }
+}
+
 pub fn Workout.end_recording(edit self) {
   @end_set()
-  if @recording is some(recording) { @ended = proof_only(@ended + [recording.detector]) }
-  @recording = none
+  if @detector is some(used) { @ended = proof_only(@ended + [used]) }
+  @detector = none
 }
 
 // Judges the movement that's under way, without waiting for more readings.
 pub fn Workout.judge_so_far(edit self) { @detect(none) }
 
 // Gives the detector a reading, or says that there's none, and puts what it finds into the sets.
-fn Workout.detect(edit self, reading: Reading?) {
-  claim if found_in(@recording).size > found_in(old @recording).size {
+fn Workout.detect(edit self, reading: Reading?, ends_dropout: Bool = false) {
+  claim if found_in(@detector).size > found_in(old @detector).size {
     is_in_right_set(old self, self)
   } else {
     @sets.size == (old @sets).size and @is_set_open == old @is_set_open
   }
 
-  edit recording = @recording else return
+  edit current = @detector else return
   finding = if reading is some(next) {
-    recording.detector.add(next, recording.dropouts.add(next.time))
+    current.add(next, ends_dropout)
   } else {
-    recording.detector.judge_so_far()
+    current.judge_so_far()
   }
 
   match finding else return {
@@ -299,7 +237,7 @@ fn Workout.detect(edit self, reading: Reading?) {
 // A new repetition joins the set that's under way if it began within the rest, however long it
 // took. If not, it begins a set for whoever is up, with their next plan.
 spec fn is_in_right_set(before: Workout, after: Workout) -> Bool {
-  (some(set), some(rep)) = (after.sets.last(), found_in(after.recording).last()) else return false
+  (some(set), some(rep)) = (after.sets.last(), found_in(after.detector).last()) else return false
   if not after.is_set_open or set.lifter != before.up { return false }
   if before.is_set_open
       and before.sets.last() is some(open)
@@ -313,7 +251,7 @@ spec fn is_in_right_set(before: Workout, after: Workout) -> Bool {
 
 // A lift that began in time keeps its set open, however long it takes.
 fn Workout.is_rest_over(self) -> Bool {
-  @recording is some(recording) and has_rested(@sets, recording.detector.lift_start(), @rest)
+  @detector is some(current) and has_rested(@sets, current.lift_start(), @rest)
 }
 
 fn has_rested(sets: [LiftSet], now: Reading, rest: Duration) -> Bool {
@@ -346,6 +284,8 @@ pub fn Workout.change_settings(edit self, who: Who, settings: Settings) {
 
 pub fn Workout.enroll(edit self, name: Name) -> Who { @roster.enroll(name) }
 
+pub fn Workout.bring_up_named(edit self, name: Name) { @bring_up(@enroll(name)) }
+
 // Changing lifter ends the set under way.
 pub fn Workout.bring_up(edit self, who: Who) {
   require who < @roster.members.size
@@ -354,7 +294,7 @@ pub fn Workout.bring_up(edit self, who: Who) {
 
   if who == @up { return }
   @end_set()
-  if edit @recording is some(recording) { recording.detector.hand_over() }
+  if edit @detector is some(current) { current.hand_over() }
   @up = who
 }
 

@@ -1,4 +1,4 @@
-import ./gym { nobody, squat_sets, usual }
+import ./gym { squat_sets, usual }
 import ./lifter { Lifter }
 import ./rig { Rig }
 import ./steady { Moves, press, pull }
@@ -200,9 +200,4 @@ test "a repetition just before a long gap in the log stays in its set" {
   log: List<(Int, Int)> = [(0, 1000), (1, 400), (2, 1000), (3, 400), (4, 1000), (90, 1000)]
   rig = Rig.after(by_the_second(log))
   expect rig.rep_counts() == [2] and not rig.is_set_open()
-}
-
-test "no lines make it panic" (lines: List<Line>) {
-  var workout = Workout.new(300, 20s, nobody)
-  for line in lines { workout.apply(line) }
 }
