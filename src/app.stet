@@ -61,7 +61,7 @@ pub fn App.advice(self) -> Advice { advice.advise(@workout.todays_sets(), @rack,
 // Nobody else's sets or settings change my suggestion. With the same rack at the same time, it only
 // depends on mine.
 pub proof fn others_change_no_advice(a: App, b: App) {
-  require identical(a.rack, b.rack) and a.jump == b.jump and a.workout.now == b.workout.now
+  require identical(a.rack, b.rack) and a.jump == b.jump and a.workout.day.now == b.workout.day.now
 
   spec me = a.workout.up
 

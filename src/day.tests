@@ -5,9 +5,9 @@ import ./set_list
 
 test "a set is today's for 6 hours, and through a restart of the logger's clock" {
   (second, count) = each((102 + 6 * 3600 - 1, 1), (102 + 6 * 3600, 0), (5, 1))
-  var workout = Rig.working(lines_of("100 1; 101 0.4; 102 1; 103 1")).app.workout
-  workout.end_recording()
-  expect workout.todays_sets().size == 1
+  var rig = Rig.working(lines_of("100 1; 101 0.4; 102 1; 103 1")), workout = copy rig.app.workout
+  rig.replace_log([])
+  expect rig.app.workout.todays_sets().size == 1
   workout.begin_recording(Reading { time: 1000 * second, height: 1000 })
   expect workout.todays_sets().size == count and workout.sets.size == 1
 }

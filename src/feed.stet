@@ -3,7 +3,7 @@
 import ./follower { News }
 import ./lift_set { Plan }
 import ./log_line { Line, Problem }
-import ./motion { Reading, Time }
+import ./motion { Reading }
 import ./roster
 import ./sensor { Sensor }
 import ./workout { Workout }
@@ -27,8 +27,6 @@ pub type Feed {
   pub readonly glitch_count: Size = 0,
   line_number: Size = 0,
   heard_at: Duration = 0s,
-  // Where the clock of the log before this one stopped.
-  old_log_end: Time? = none,
   // It's none until the log's first reading.
   sensor: Sensor? = none,
 }
@@ -40,12 +38,8 @@ pub fn Feed.receive(edit self, news: News, now: Duration, edit workout: Workout)
   claim not (old workout).reopens(workout)
 
   if news.is_rewritten {
-    self = Feed {
-      glitch_count: @glitch_count,
-      old_log_end: @sensor?.logged_time() else @old_log_end,
-    }
-
-    workout.end_recording()
+    if @sensor is some(filters) { workout.end_log(filters.logged_time()) }
+    self = Feed { glitch_count: @glitch_count }
   }
 
   for line in news.lines { @read_line(line, edit workout) }
@@ -99,7 +93,6 @@ fn Feed.apply(edit self, line: Line, edit workout: Workout) {
 
 fn Feed.add_reading(edit self, reading: Reading, edit workout: Workout) {
   edit filters = @sensor else {
-    if @old_log_end is some(end) and reading.time < end { workout.begin_day() }
     @sensor = Sensor.new(reading)
     return workout.begin_recording(reading)
   }

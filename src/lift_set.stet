@@ -17,7 +17,7 @@ pub data LiftSet {
   plan: Plan,
   stop_percent: Percent,
   reps: List<Rep>,
-  // It's from an earlier day, whatever the clock says now.
+  // It's from an earlier day, whatever the clock says now. day.stet decides that.
   is_past: Bool = false,
 } where reps.size > 0
 

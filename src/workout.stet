@@ -1,14 +1,11 @@
 // The sets and whose they are, built up from the readings that sensor.stet has passed as good.
+import ./day { Day }
 import ./detector { Detector, Finding, Range }
 import ./lift_set { LiftSet, Plan }
 import ./motion { Height, Reading, Rep, Time }
 import ./name { Name }
 import ./roster { Roster, Settings, Who }
 import ./slowdown
-
-// A log may hold earlier days. Midnight wouldn't do to part them, since its clock needn't give the
-// time of day, and a session can run past it.
-const longest_day = 6h
 
 pub type Workout {
   pub readonly range: Range,
@@ -21,10 +18,7 @@ pub type Workout {
   pub readonly sets: List<LiftSet> = [],
   // Whether the next repetition would join the last set.
   pub readonly is_set_open: Bool = false,
-  // The time of the latest good reading, which is the same for everyone, and outlasts its log.
-  pub readonly now: Time = 0,
-  // Two readings in a row have reached this, so it isn't one wrong time.
-  surely_now: Time = 0,
+  pub readonly day: Day = Day.new(),
   // That of the recording under way.
   detector: Detector? = none,
   // The detectors of the recordings that have ended.
@@ -134,11 +128,11 @@ pub fn Workout.is_lifting(self) -> Bool { @detector is some(current) and current
 
 pub fn Workout.own_sets(self) -> List<LiftSet> { @sets.filter(set => set.lifter == @up) }
 
-// The sets of whoever is up that ended less than 6 hours ago, and since the day began.
+// Those of whoever is up.
 pub fn Workout.todays_sets(self) -> List<LiftSet> {
   claim every set in result { not set.is_past }
 
-  @own_sets().filter(set => is_today(set, @now))
+  @own_sets().filter(set => @day.has(set))
 }
 
 // Of those, the latest work set that has a load, as a position among everyone's sets.
@@ -151,27 +145,8 @@ pub fn Workout.latest_work_set(self) -> Size? {
     result is none
   }
 
-  @sets.find_last_where(
-    set => set.lifter == @up and is_today(set, @now) and set.is_work_with_load()
-  )
+  @sets.find_last_where(set => set.lifter == @up and @day.has(set) and set.is_work_with_load())
 }
-
-fn is_today(set: LiftSet, now: Time) -> Bool {
-  not set.is_past and Duration.from_ms(now - set.ended_at()) < longest_day
-}
-
-pub fn Workout.begin_day(edit self) {
-  claim every set in @sets { set.is_past }
-
-  for edit set in @sets { set.is_past = true }
-}
-
-// Call it before the clock goes back, or sets that have grown old would be today's again.
-fn Workout.retire_old_sets(edit self) {
-  for edit set in @sets { set.is_past = not is_today(set, @surely_now) }
-}
-
-fn Workout.set_time(edit self, time: Time) { (@surely_now, @now) = (min(@now, time), time) }
 
 // A load in the log ends the set, and is for the next one of whoever is up.
 pub fn Workout.announce(edit self, next: Plan) {
@@ -182,19 +157,24 @@ pub fn Workout.announce(edit self, next: Plan) {
 // A *recording* is a run of good readings that share a clock and a zero. No lift or set spans two.
 pub fn Workout.begin_recording(edit self, first: Reading) {
   @end_recording()
-  @retire_old_sets()
-  @set_time(first.time)
+  @day.begin_recording(first.time, edit @sets)
   @detector = Detector.new(@range, first)
 }
 
 // It has to be later than the recording's last.
 pub fn Workout.add_reading(edit self, reading: Reading, ends_dropout: Bool) {
-  @set_time(reading.time)
+  @day.set_time(reading.time)
   @detect(reading, ends_dropout)
   if @is_set_open and @is_rest_over() { @is_set_open = false }
 }
 
-pub fn Workout.end_recording(edit self) {
+// The log was emptied or replaced, when its own clock had got to `logged_time`.
+pub fn Workout.end_log(edit self, logged_time: Time) {
+  @end_recording()
+  @day.end_log(logged_time)
+}
+
+fn Workout.end_recording(edit self) {
   @end_set()
   if @detector is some(used) { @ended = proof_only(@ended + [used]) }
   @detector = none
