@@ -20,8 +20,9 @@ pub data Goal {
 // What keeps the suggestion from being heavier.
 pub type Limit = target | cap | jump | plates
 
-// What a suggestion was worked out from.
-pub type Basis = line(predicted: Speed, Limit) | work_set(load: Weight, best: Speed)
+// What a suggestion was worked out from. Here and below, `at` is the place of the set that steers,
+// among those that `advise` was given.
+pub type Basis = line(predicted: Speed, Limit) | work_set(at: Size, load: Weight, best: Speed)
 
 pub data Suggestion { loading: Loading, basis: Basis }
 
@@ -30,7 +31,7 @@ pub type Advice =
   | needs_cap
   | needs_warmups
   | no_slowing
-  | no_full_lift
+  | no_full_lift(at: Size)
   | bar_is_too_heavy(Limit)
 
 // It comes from the latest work set that has a load, or from the line until there's one.
@@ -59,8 +60,10 @@ pub fn advise(sets: [LiftSet], rack: Rack, goal: Goal) -> Advice {
   }
 
   // If all of its repetitions were short, nothing is suggested, whatever came before it.
-  claim (result is :no_full_lift)
+  claim (result is :no_full_lift(_))
     == (goal.cap is not none and latest is some(at) and sets[at].reps.all(rep => rep.is_short()))
+
+  claim if result is :no_full_lift(at) { latest == at }
 
   // With a cap and a full lift, it's the heaviest of the rack's loadings that the set's steps, the
   // jump and the cap allow. There's none only if they allow none.
@@ -71,7 +74,7 @@ pub fn advise(sets: [LiftSet], rack: Rack, goal: Goal) -> Advice {
     change = steering.change_for(load, steering.steps_from(best, goal.target))
     allowed = min(load.units + min(change.units, goal.jump.units), most.units)
     if result is :load(next) {
-      next.basis == :work_set(load, best.speed())
+      next.basis == :work_set(at, load, best.speed())
         and next.loading.total.units <= allowed
         and every other in rack.loadings {
           other.total.units > allowed or other.total <= next.loading.total
@@ -107,21 +110,22 @@ pub fn advise(sets: [LiftSet], rack: Rack, goal: Goal) -> Advice {
 
   cap = goal.cap else return :needs_cap
   if sets.find_last_where(set => set.is_work_with_load()) is some(at) {
-    from_work_set(sets[at], rack, goal, cap)
+    from_work_set(sets, at, rack, goal, cap)
   } else {
     from_warmups(sets, rack, goal, cap)
   }
 }
 
 // The weight is rounded down to the plates, so they can never undo a drop or add to a rise.
-fn from_work_set(set: LiftSet, rack: Rack, goal: Goal, cap: Weight) -> Advice {
+fn from_work_set(sets: [LiftSet], at: Size, rack: Rack, goal: Goal, cap: Weight) -> Advice {
+  set = sets[at]
   load = set.plan.load else panic("only a set with a load steers")
-  best = set.best_full() else return :no_full_lift
+  best = set.best_full() else return :no_full_lift(at)
   at_target: Kg = load + steering.change_for(load, steering.steps_from(best, goal.target))
   allowed: Kg = min(min(at_target, load + goal.jump), cap)
   loading =
     rack.heaviest_up_to(allowed) else return :bar_is_too_heavy(limit_for(allowed, cap, at_target))
-  :load(Suggestion { loading, basis: :work_set(load, best.speed()) })
+  :load(Suggestion { loading, basis: :work_set(at, load, best.speed()) })
 }
 
 fn from_warmups(sets: [LiftSet], rack: Rack, goal: Goal, cap: Weight) -> Advice {

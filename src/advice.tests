@@ -96,7 +96,7 @@ test "the best repetition of the latest work set with a load steers it" {
   expect advise(earlier + [lifted(100, [330, 350, 310], :work)] + later, gym(), usual)
     == :load(Suggestion {
       loading: Loading { total: 90, side: [20, 10, 5] },
-      basis: :work_set(100, 0.35),
+      basis: :work_set(3, 100, 0.35),
     })
 }
 

@@ -58,6 +58,15 @@ pub fn App.goal(self) -> Goal {
 
 pub fn App.advice(self) -> Advice { advice.advise(@workout.todays_sets(), @rack, @goal()) }
 
+// The advice names a set by its place among today's own, so that it depends on nobody else's. The
+// screen's numbers count everyone's.
+pub fn App.number_of(self, todays_set: Size) -> Int {
+  proved require todays_set < @workout.todays_sets().size
+  claim @workout.sets[result - 1] == @workout.todays_sets()[todays_set]
+
+  @workout.todays_places()[todays_set] + 1
+}
+
 // Nobody else's sets or settings change my suggestion. With the same rack at the same time, it only
 // depends on mine.
 pub proof fn others_change_no_advice(a: App, b: App) {
@@ -70,6 +79,8 @@ pub proof fn others_change_no_advice(a: App, b: App) {
     == b.workout.sets.filter(set => set.lifter == me)
 
   claim if a.advice() returns mine { b.advice() == mine }
+
+  prove a.workout.todays_sets() == b.workout.todays_sets()
 }
 
 // Whether it can be loaded evenly from the rack, and is within the cap of whoever is up.

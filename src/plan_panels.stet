@@ -33,7 +33,7 @@ pub fn show(app: App) {
     :needs_warmups => ui.text("Warm up at two different loads first.", style: muted)
     :no_slowing =>
       ui.text("The heavier warm-ups weren't slower. Try another, at full effort.", style: muted)
-    :no_full_lift => ui.text("No full lift in set {work_set_number(app)}.")
+    :no_full_lift(at) => ui.text("No full lift in set {app.number_of(at)}.")
     :bar_is_too_heavy(limit) =>
       ui.text("Even the empty bar is too heavy for {limit_text(limit, app.goal())}.")
   })
@@ -61,6 +61,7 @@ fn suggested_point(next: Advice) -> Point? {
 }
 
 fn suggested_weight(suggestion: Suggestion, app: App) {
+  proved require if suggestion.basis is :work_set(at, _, _) { at < app.workout.todays_sets().size }
   claim weight_run called and plate_runs called
   claim before weight_run(total) { total == suggestion.loading.total }
   claim before plate_runs(loading) { loading == suggestion.loading }
@@ -68,8 +69,8 @@ fn suggested_weight(suggestion: Suggestion, app: App) {
   (remark, reason) = match suggestion.basis {
     :line(speed, limit) =>
       (" at about {motion.format(speed)} m/s", "held to {limit_text(limit, app.goal())}")
-    :work_set(load, best) => {
-      lifted = "set {work_set_number(app)}: {weight.format(load)} kg at {motion.format(best)} m/s"
+    :work_set(at, load, best) => {
+      lifted = "set {app.number_of(at)}: {weight.format(load)} kg at {motion.format(best)} m/s"
       (", {change_text(suggestion.loading.total - load)}", lifted)
     }
   }
@@ -77,10 +78,6 @@ fn suggested_weight(suggestion: Suggestion, app: App) {
   ui.styled_text([weight_run(suggestion.loading.total), Run { text: remark }])
   ui.label(reason, style: muted)
   ui.styled_text(plate_runs(suggestion.loading))
-}
-
-fn work_set_number(app: App) -> Int {
-  1 + (app.workout.latest_work_set() else panic("the advice came from one"))
 }
 
 fn change_text(change: Kg) -> Text {

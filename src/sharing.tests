@@ -1,6 +1,7 @@
 // Several lifters share the rack. These go through the whole screen, at 80 by 24.
 import ./advice { Advice }
 import ./gym { squat_sets, usual }
+import ./lift_set { Plan }
 import ./rig { Rig, left, right, tab }
 import ./roster { Settings }
 import ./set_list
@@ -344,9 +345,14 @@ fn Lifted.is_called(self) -> Bool {
 fn TurnModel.advice_alone(self) -> Advice {
   var alone = Rig.new(cap: weight.parse("{@own[@up].cap}"))
   for set in @sets {
-    if set.lifter != @up or set.under.load is none { continue }
-    alone.log("{set.under.kind} {set.under.load else 0}")
+    if set.lifter != @up { continue }
+    alone.log("{set.under.kind} {set.under.load else 20}")
     for up_ms in set.up_times { alone.squat(up_ms) }
+
+    // The log can't take a load away.
+    if set.under.load is none {
+      alone.app.workout.correct_plan(alone.sets().size - 1, Plan {})
+    }
   }
 
   alone.app.advice()

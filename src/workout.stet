@@ -126,26 +126,31 @@ pub fn Workout.bar_height(self) -> Height? { @detector?.latest().height }
 
 pub fn Workout.is_lifting(self) -> Bool { @detector is some(current) and current.is_lifting() }
 
-pub fn Workout.own_sets(self) -> List<LiftSet> { @sets.filter(set => set.lifter == @up) }
+// Where today's sets of whoever is up are, among everyone's sets.
+pub fn Workout.todays_places(self) -> List<Size> {
+  claim every at in result { at < @sets.size }
+  claim result.map(at => @sets[at]) == own_today(@sets, @up, @day)
 
-// Those of whoever is up.
-pub fn Workout.todays_sets(self) -> List<LiftSet> {
-  claim every set in result { not set.is_past }
+  var places = List<Size>()
+  for at, set in @sets {
+    invariant every place in places { place < @sets.size }
+    invariant places.map(place => @sets[place]) == own_today(@sets[..at], @up, @day)
 
-  @own_sets().filter(set => @day.has(set))
-}
-
-// Of those, the latest work set that has a load, as a position among everyone's sets.
-pub fn Workout.latest_work_set(self) -> Size? {
-  // It's the one that the suggestion comes from.
-  spec today = @todays_sets()
-  claim if today.find_last_where(set => set.is_work_with_load()) is some(own) {
-    result is some(at) and @sets[at] == today[own]
-  } else {
-    result is none
+    if set.lifter == @up and @day.has(set) { places.push(at) }
   }
 
-  @sets.find_last_where(set => set.lifter == @up and @day.has(set) and set.is_work_with_load())
+  places
+}
+
+spec fn own_today(sets: [LiftSet], who: Who, today: Day) -> [LiftSet] {
+  sets.filter(set => set.lifter == who).filter(set => today.has(set))
+}
+
+pub fn Workout.todays_sets(self) -> List<LiftSet> {
+  claim result == own_today(@sets, @up, @day)
+  claim every set in result { not set.is_past }
+
+  @todays_places().map(at => @sets[at])
 }
 
 // A load in the log ends the set, and is for the next one of whoever is up.
