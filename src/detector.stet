@@ -10,6 +10,7 @@ import ./dropouts { Dropout }
 import ./lowering
 import ./motion { Height, Reading, Rep, Rise }
 import ./strokes
+import ./turn { Turn }
 
 // Steps and grip adjustments are shorter than this.
 const fidget_mm = 100
@@ -37,14 +38,13 @@ type Ascent {
   // What `Detector.peak` was when this ascent began.
   peak_before: Reading?,
   is_counted: Bool = false,
-  // The lifter has changed since it was counted.
-  is_handed_over: Bool = false,
 }
 
 pub type Detector {
   pub readonly range: Range,
   finder: strokes.Finder,
   lowerings: lowering.Watcher,
+  turn: Turn = Turn.first(),
   ascent: Ascent? = none,
   // Those that are recent enough to be in a lift that's still to be measured.
   dropouts: List<Dropout> = [],
@@ -181,7 +181,8 @@ spec fn is_still_up(paused: Rise, stroke: Rise, range: Int) -> Bool {
 
 // Once the last lifter's repetition is back at the top and has stopped, the next rise isn't theirs.
 spec fn is_left_behind(paused: Ascent, stroke: Rise, detector: Detector) -> Bool {
-  paused.is_handed_over
+  paused.is_counted
+    and detector.turn.lockout is none
     and detector.lowerings.is_back_at_top(paused.rise)
     and stroke.start != paused.rise.end
 }
@@ -241,7 +242,7 @@ pub fn Detector.add(edit self, reading: Reading, ends_dropout: Bool = false) -> 
   finding = @advance(finder, stroke)
 
   // This comes last, so that a stroke is judged by the lowering before it and not the one after.
-  @lowerings.add(reading)
+  @lowerings.add(reading, @turn)
   finding
 }
 
@@ -260,14 +261,12 @@ pub fn Detector.judge_so_far(edit self) -> Finding? {
   if ascent.is_counted or ascent.is_repetition(@range) { @advance(finder, stroke) } else { none }
 }
 
-// Call it when the lifter changes, since people differ in height. A lift that's still under way is
-// followed to its end.
+// Call it when the lifter changes. A lift that's still under way is followed to its end.
 pub fn Detector.hand_over(edit self) {
   claim @range == old @range and @latest() == old @latest() and @seen == old @seen
-  claim @reps == old @reps
+  claim @reps == old @reps and @turn.lockout is none
 
-  @lowerings.hand_over()
-  if edit @ascent is some(ascent) { ascent.is_handed_over = ascent.is_counted }
+  @turn.hand_over(@latest().time)
 }
 
 // Moves on to the finder's next state, with the stroke that it found on the way there.
@@ -311,6 +310,9 @@ fn Detector.advance(edit self, finder: strokes.Finder, found: Rise?) -> Finding?
     result is not some(:extended(_))
   }
 
+  // A repetition is only left behind by a change of lifter, and is never taken over again.
+  claim (@turn.lockout is none) == (old @turn.lockout is none and result is not some(:counted(_)))
+
   var finding: Finding? = none
   if found is some(stroke) and @ascent_with(stroke) is some(joined) {
     var ascent = joined
@@ -318,16 +320,17 @@ fn Detector.advance(edit self, finder: strokes.Finder, found: Rise?) -> Finding?
       if ascent.is_counted {
         finding = :extended(rep)
         @reps = proof_only(@reps[..@reps.size - 1] + [rep])
+        @turn.extend_rep(stroke.end)
       } else if ascent.is_repetition(@range) {
         finding = :counted(rep)
         @reps = proof_only(@reps + [rep])
+        @turn.count_rep(stroke.end)
         ascent.is_counted = true
       }
     }
 
     if ascent.is_counted {
       (@peak, @highest) = (stroke.end, higher(stroke.end, finder.latest))
-      if not ascent.is_handed_over { @lowerings.lockout = stroke.end }
     }
 
     @ascent = ascent
@@ -340,12 +343,13 @@ fn Detector.advance(edit self, finder: strokes.Finder, found: Rise?) -> Finding?
 
 // Returns the ascent that a stroke belongs to, or none if it's to be ignored.
 fn Detector.ascent_with(self, stroke: Rise) -> Ascent? {
-  top = @lowerings.top_for(stroke.start)
+  top = @lowerings.top_for(stroke.start, @turn)
   fresh = Ascent { rise: stroke, timed: @part_to_time(stroke), top, peak_before: @peak }
   paused = @ascent else return fresh
 
   // After a finished repetition, a rise that doesn't run straight on from it is the next lifter's.
-  is_finished = paused.is_handed_over and @lowerings.has_reached_top(paused.rise)
+  is_finished =
+    paused.is_counted and not @turn.owns_last_rep() and @lowerings.has_reached_top(paused.rise)
   if is_finished and stroke.start != paused.rise.end { return fresh }
 
   match @link(paused.rise, stroke) {

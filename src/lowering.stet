@@ -1,7 +1,12 @@
-// Tells a bar that has stuck from an unrack or a grip adjustment. Each is a standstill with a short
-// rise beside it, but only a lift goes back up through heights that the bar has just come down.
+// Follows the bar's last *lowering*, which tells the detector two things about the lift after it:
+//
+// - Whether the bar has stuck, as opposed to being unracked or regripped. Each is a standstill with
+//   a short rise beside it, but only a lift goes back up through heights that the bar has just come
+//   down.
+// - Its *top end*, which it should come back up to. A repetition that ends well below is short.
 import ./motion { Height, Reading, Rise, Time }
 import ./strokes
+import ./turn { Turn }
 
 // A lift's ends vary a little from one repetition to the next.
 pub const margin_mm = 45
@@ -17,51 +22,36 @@ pub type Watcher {
   // A shorter drop may be the bar going into the rack, or coming back from a bounce.
   shortest_mm: Int,
   last: Lowering? = none,
-  // Where the last repetition ended, unless that was somebody else's.
-  pub lockout: Reading? = none,
-  // A lowering that began before this put down somebody else's lift.
-  mine_from: Int = 0,
 }
 
 pub fn Watcher.new(first: Reading, shortest_mm: Int) -> Watcher {
   Watcher { drops: strokes.Finder.new(flip(first)), shortest_mm }
 }
 
-pub fn Watcher.add(edit self, reading: Reading) {
-  if @drops.add(flip(reading)) is some(drop) { @note(drop) }
+pub fn Watcher.add(edit self, reading: Reading, turn: Turn) {
+  if @drops.add(flip(reading)) is some(drop) { @note(drop, turn) }
 }
 
-// Call it when the lifter changes, since people differ in height.
-pub fn Watcher.hand_over(edit self) {
-  lockout = @lockout.take() else return
-  @mine_from = min(@drops.latest.time, lockout.time + longest_stop_ms)
-}
-
-fn Watcher.note(edit self, drop: Rise) {
+fn Watcher.note(edit self, drop: Rise, turn: Turn) {
   (start, end) = (flip(drop.start), flip(drop.end))
   if edit @last is some(last) and last.bottom == start {
     last.bottom = end
   } else if drop.distance() >= @shortest_mm {
-    @last = Lowering { top: @top_before(start), began_at: start.time, bottom: end }
+    @last = Lowering { top: turn.top_before(start), began_at: start.time, bottom: end }
   }
 }
 
-// A drop may begin from a grip adjustment, a bounce or a pause on the way down, so a repetition
-// just before it is a better guide to the top of the lift.
-fn Watcher.top_before(self, start: Reading) -> Height {
-  lockout = @lockout else return start.height
-  if start.time - lockout.time <= longest_stop_ms { lockout.height } else { start.height }
-}
-
 // The top end of a lift that left the bottom at `start`, if its lifter had just lowered the bar.
-pub fn Watcher.top_for(self, start: Reading) -> Height? {
+pub fn Watcher.top_for(self, start: Reading, turn: Turn) -> Height? {
   // A quick bounce can be over before the drop that caused it is reported.
   var ended = copy self
-  if ended.drops.report_so_far() is some(drop) and drop.end.time <= start.time { ended.note(drop) }
+  if ended.drops.report_so_far() is some(drop) and drop.end.time <= start.time {
+    ended.note(drop, turn)
+  }
 
   last = try ended.last
   is_recent = start.time - last.bottom.time <= longest_stop_ms
-  if is_recent and last.began_at >= @mine_from { last.top } else { none }
+  if is_recent and turn.owns_lowering(last.began_at) { last.top } else { none }
 }
 
 // Whether `height` is one that the last lowering came down through, at least 4.5 cm from both ends.
