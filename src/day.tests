@@ -154,7 +154,7 @@ test "whatever happens to the log and its clock, a set stops being today's once,
       rig.log(log)
     }
 
-    expect rig.app.workout.todays_sets().map(set => set.last_rep().end.time / 1000) == today
+    expect rig.app.workout.todays_sets().map(set => set.last_rep().timed.end.time / 1000) == today
     expect rig.sets().size == count
   }
 }

@@ -31,7 +31,7 @@ pub type Finding =
 type Link = resumes | fidgets | starts_again
 
 type Ascent {
-  rise: Rise,
+  whole: Rise,
   // The part of it that was seen, once that has covered the range.
   timed: Rise?,
   top: Height?,
@@ -76,14 +76,14 @@ pub type Detector {
   // the last.
   claim if @ascent is some(ascent) and ascent.timed is not none {
     @reps.last() == ascent.rep()
-      or (ascent.peak_before is some(peak) and peak.height - ascent.rise.start.height < @range)
+      or (ascent.peak_before is some(peak) and peak.height - ascent.whole.start.height < @range)
   }
 
   // The rest are what the proofs need.
   claim @finder.is_within(@seen) and @finder.heeds_standstills() and @seen.has(@highest)
   claim every gap in @dropouts { @seen.has(gap.from) and @seen.has(gap.to) }
   claim if @ascent is some(ascent) and ascent.timed is some(part) {
-    is_part_of(part, ascent.rise)
+    is_part_of(part, ascent.whole)
       and @seen.has(part.start)
       and @seen.has(part.end)
       and part.end.height - part.start.height >= @range
@@ -92,12 +92,12 @@ pub type Detector {
   claim if @reps.last() is some(rep) { rep.whole.end.time <= @highest.time }
   claim is_peak_since(@peak, @reps, @finder.earliest_start(), @seen)
   claim if @ascent is some(ascent) {
-    @seen.has(ascent.rise.start)
-      and ascent.rise.end.time <= @finder.earliest_start().time
+    @seen.has(ascent.whole.start)
+      and ascent.whole.end.time <= @finder.earliest_start().time
       and if ascent.is_counted {
         ascent.timed is not none and @reps.last() == ascent.rep()
       } else {
-        is_peak_since(ascent.peak_before, @reps, ascent.rise.start, @seen)
+        is_peak_since(ascent.peak_before, @reps, ascent.whole.start, @seen)
       }
   }
 
@@ -105,9 +105,9 @@ spec fn is_part_of(part: Rise, whole: Rise) -> Bool {
   whole.start.time <= part.start.time and part.end.time <= whole.end.time
 }
 
-pub spec fn was_lowered(seen: [Reading], rep: Rise, bottom: Reading, range: Int) -> Bool {
+pub spec fn was_lowered(seen: [Reading], lift: Rise, bottom: Reading, range: Int) -> Bool {
   any top in seen {
-    rep.end.time <= top.time <= bottom.time and top.height - bottom.height >= range
+    lift.end.time <= top.time <= bottom.time and top.height - bottom.height >= range
   }
 }
 
@@ -138,11 +138,11 @@ spec fn is_remeasured(before: [Rep], rep: Rep, after: [Rep]) -> Bool {
 // A walk-out or a grip adjustment isn't timed. A lift only reaches back across a standstill if it
 // has 10 cm on each side of it, or if it stood midway up the last lowering and went 4.5 cm further.
 spec fn leaves_out_fidgets(before: Detector, after: Detector) -> Bool {
-  lift = after.ascent?.rise else return true
+  lift = after.ascent?.whole else return true
   stood_at = before.finder.stood_at
-  if lift.start.time >= stood_at or before.ascent?.rise == lift { return true }
+  if lift.start.time >= stood_at or before.ascent?.whole == lift { return true }
 
-  paused = before.ascent?.rise else return false
+  paused = before.ascent?.whole else return false
   (below, above) = (paused.end.height - paused.start.height, lift.end.height - paused.end.height)
   lift.start == paused.start
     and if paused.end.time < stood_at {
@@ -183,13 +183,13 @@ spec fn is_still_up(paused: Rise, stroke: Rise, range: Int) -> Bool {
 spec fn is_left_behind(paused: Ascent, stroke: Rise, detector: Detector) -> Bool {
   paused.is_counted
     and detector.turn.lockout is none
-    and detector.lowerings.is_back_at_top(paused.rise)
-    and stroke.start != paused.rise.end
+    and detector.lowerings.is_back_at_top(paused.whole)
+    and stroke.start != paused.whole.end
 }
 
 // Whatever is reported is the ascent that those rules are about.
 spec fn is_ascent(finding: Finding?, detector: Detector) -> Bool {
-  if finding is some(:counted(rep) | :extended(rep)) { detector.ascent?.rise == rep.whole }
+  if finding is some(:counted(rep) | :extended(rep)) { detector.ascent?.whole == rep.whole }
 }
 
 pub fn Detector.new(range: Range, first: Reading) -> Detector {
@@ -210,7 +210,7 @@ pub fn Detector.latest(self) -> Reading { @finder.latest }
 // Where the lift that may be under way began. Between lifts, it's a recent reading.
 pub fn Detector.lift_start(self) -> Reading {
   next = @finder.earliest_start()
-  Ascent { rise: paused, is_counted, .. } = @ascent else return next
+  Ascent { whole: paused, is_counted, .. } = @ascent else return next
   if is_too_long(paused, next) or not is_held(paused, next) { return next }
 
   is_unfinished = next == paused.end
@@ -281,26 +281,26 @@ fn Detector.advance(edit self, finder: strokes.Finder, found: Rise?) -> Finding?
   claim if found is some(stroke)
       and old @ascent is some(paused)
       and not is_left_behind(paused, stroke, old self)
-      and goes_on(paused.rise, stroke, old self) {
-    @ascent is some(whole)
-      and whole.rise.start == paused.rise.start
-      and whole.rise.end == stroke.end
+      and goes_on(paused.whole, stroke, old self) {
+    @ascent is some(joined)
+      and joined.whole.start == paused.whole.start
+      and joined.whole.end == stroke.end
   }
 
   // Nor does a short rise make it lose what it has done so far.
   claim if found is some(stroke)
       and old @ascent is some(paused)
       and not is_left_behind(paused, stroke, old self)
-      and is_still_up(paused.rise, stroke, @range) {
-    @ascent is some(kept) and kept.rise.start == paused.rise.start
+      and is_still_up(paused.whole, stroke, @range) {
+    @ascent is some(kept) and kept.whole.start == paused.whole.start
   }
 
   // With no dropout in it, all of an ascent is timed once it covers the range.
   claim if @ascent is some(ascent)
-      and (old @ascent)?.rise != ascent.rise
-      and ascent.rise.end.height - ascent.rise.start.height >= @range
-      and not @dropouts.any(gap => gap.is_during(ascent.rise)) {
-    ascent.timed == ascent.rise
+      and (old @ascent)?.whole != ascent.whole
+      and ascent.whole.end.height - ascent.whole.start.height >= @range
+      and not @dropouts.any(gap => gap.is_during(ascent.whole)) {
+    ascent.timed == ascent.whole
   }
 
   // The next lifter can't make a finished repetition slower.
@@ -344,26 +344,26 @@ fn Detector.advance(edit self, finder: strokes.Finder, found: Rise?) -> Finding?
 // Returns the ascent that a stroke belongs to, or none if it's to be ignored.
 fn Detector.ascent_with(self, stroke: Rise) -> Ascent? {
   top = @lowerings.top_for(stroke.start, @turn)
-  fresh = Ascent { rise: stroke, timed: @part_to_time(stroke), top, peak_before: @peak }
+  fresh = Ascent { whole: stroke, timed: @part_to_time(stroke), top, peak_before: @peak }
   paused = @ascent else return fresh
 
   // After a finished repetition, a rise that doesn't run straight on from it is the next lifter's.
   is_finished =
-    paused.is_counted and not @turn.owns_last_rep() and @lowerings.has_reached_top(paused.rise)
-  if is_finished and stroke.start != paused.rise.end { return fresh }
+    paused.is_counted and not @turn.owns_last_rep() and @lowerings.has_reached_top(paused.whole)
+  if is_finished and stroke.start != paused.whole.end { return fresh }
 
-  match @link(paused.rise, stroke) {
+  match @link(paused.whole, stroke) {
     :resumes => {
-      rise = Rise { start: paused.rise.start, end: stroke.end }
-      Ascent { ..paused, rise, timed: @part_to_time(rise) else paused.timed }
+      whole = Rise { start: paused.whole.start, end: stroke.end }
+      Ascent { ..paused, whole, timed: @part_to_time(whole) else paused.timed }
     }
     :fidgets => none
     :starts_again => fresh
   }
 }
 
-fn Detector.part_to_time(self, rise: Rise) -> Rise? {
-  part = try dropouts.seen_part(rise, @dropouts)
+fn Detector.part_to_time(self, whole: Rise) -> Rise? {
+  part = try dropouts.seen_part(whole, @dropouts)
   if part.distance() >= @range { part } else { none }
 }
 
@@ -401,12 +401,12 @@ fn is_too_long(paused: Rise, now: Reading) -> Bool {
 
 fn unrack_limit_mm(range: Range) -> Int { min(highest_unrack_mm, range / 2) }
 
-fn Ascent.rep(self) -> Rep? { Rep { whole: @rise, timed: try @timed, top: @top } }
+fn Ascent.rep(self) -> Rep? { Rep { whole: @whole, timed: try @timed, top: @top } }
 
 fn Ascent.is_repetition(self, range: Range) -> Bool {
   if @timed is none { return false }
   peak = @peak_before else return true
-  peak.height - @rise.start.height >= range
+  peak.height - @whole.start.height >= range
 }
 
 fn higher(a: Reading, b: Reading) -> Reading {

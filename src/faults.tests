@@ -155,7 +155,7 @@ test "noise beside a dropout doesn't pass for the end of the lift" (seed: u64) {
   var rig = Rig.working(with_dropout(readings, from, through))
   rig.app.workout.end_set()
   [set] = rig.sets() else panic("one set")
-  expect set.reps.size == 2 and set.timed().all(rep => 0.5 < rep.speed() < 0.63)
+  expect set.reps.size == 2 and set.timed().all(rise => 0.5 < rise.speed() < 0.63)
 }
 
 test "bad lines are noticed after a reading that had to wait for the next" {

@@ -27,7 +27,7 @@ pub fn LiftSet.timed(self) -> List<Rise> { @reps.map(rep => rep.timed) }
 pub fn LiftSet.stop_call(self) -> Size? { slowdown.stop_call(@timed(), @stop_percent) }
 
 pub fn LiftSet.best(self) -> Rise {
-  claim @timed().has(result) and every rep in @timed() { slowdown.is_slower_by(rep, result, 0) }
+  claim @timed().has(result) and every rise in @timed() { slowdown.is_slower_by(rise, result, 0) }
 
   slowdown.running_best(@timed())[@reps.size - 1]
 }
@@ -45,8 +45,8 @@ pub fn LiftSet.best_full(self) -> Rise? {
   slowdown.running_best(full.map(rep => rep.timed)).last()
 }
 
-pub fn LiftSet.last_rep(self) -> Rise { @reps[@reps.size - 1].timed }
+pub fn LiftSet.last_rep(self) -> Rep { @reps[@reps.size - 1] }
 
-pub fn LiftSet.ended_at(self) -> Time { @reps[@reps.size - 1].whole.end.time }
+pub fn LiftSet.ended_at(self) -> Time { @last_rep().whole.end.time }
 
 pub fn LiftSet.is_work_with_load(self) -> Bool { @plan.kind is :work and @plan.load is not none }

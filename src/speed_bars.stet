@@ -49,22 +49,22 @@ pub fn draw(edit frame: Frame, set: LiftSet) {
   }
 
   for at in first..set.reps.size {
-    (rep, left, width) = (timed[at], (at - first) * slot, slot - 1 - slot / 10)
-    lost = slowdown.percent_lost(rep, bests[at])
+    (rise, left, width) = (timed[at], (at - first) * slot, slot - 1 - slot / 10)
+    lost = slowdown.percent_lost(rise, bests[at])
     style = Style { color: color_for(lost, set.stop_percent) }
-    level = max(share(rep, best, 8 * rows), 1)
+    level = max(share(rise, best, 8 * rows), 1)
     for row in 0..level.ceil_div(8) {
       frame.put(left, rows - 1 - row, eighths[min(level - 8 * row, 8)].repeat(width), style)
     }
 
-    loss = if rep == best { "best" } else if lost > 0 { "-{lost}%" } else { "" }
+    loss = if rise == best { "best" } else if lost > 0 { "-{lost}%" } else { "" }
     indent = left + (width - 4) / 2
-    frame.put(indent, rows, motion.format(rep.speed()), Style { bold: true })
+    frame.put(indent, rows, motion.format(rise.speed()), Style { bold: true })
     frame.put(indent, rows + 1, loss.pad_start(4), style)
   }
 }
 
-// Scales `whole` by the speed of `rep` over that of `best`.
-fn share(rep: Rise, best: Rise, whole: Int) -> Int {
-  Int(i128(rep.distance() * best.duration()) * whole / (best.distance() * rep.duration()))
+// Scales `whole` by the speed of `rise` over that of `best`.
+fn share(rise: Rise, best: Rise, whole: Int) -> Int {
+  Int(i128(rise.distance() * best.duration()) * whole / (best.distance() * rise.duration()))
 }

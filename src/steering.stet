@@ -8,26 +8,26 @@ const step: Speed = 0.06
 const percent_per_step = 5
 const increment: Kg = 2.5
 
-// speed(rep) >= target + count * 0.06 m/s, with both sides multiplied out.
-pub spec fn is_too_fast_by(rep: Rise, target: Target, count: Int) -> Bool {
-  1000 * (rep.end.height - rep.start.height)
-    >= (target.units + 60 * count) * (rep.end.time - rep.start.time)
+// speed(rise) >= target + count * 0.06 m/s, with both sides multiplied out.
+pub spec fn is_too_fast_by(rise: Rise, target: Target, count: Int) -> Bool {
+  1000 * (rise.end.height - rise.start.height)
+    >= (target.units + 60 * count) * (rise.end.time - rise.start.time)
 }
 
-// speed(rep) <= target - count * 0.06 m/s, likewise.
-pub spec fn is_too_slow_by(rep: Rise, target: Target, count: Int) -> Bool {
-  1000 * (rep.end.height - rep.start.height)
-    <= (target.units - 60 * count) * (rep.end.time - rep.start.time)
+// speed(rise) <= target - count * 0.06 m/s, likewise.
+pub spec fn is_too_slow_by(rise: Rise, target: Target, count: Int) -> Bool {
+  1000 * (rise.end.height - rise.start.height)
+    <= (target.units - 60 * count) * (rise.end.time - rise.start.time)
 }
 
-// The whole steps by which `rep` was faster than the target. It's negative if it was slower.
-pub fn steps_from(rep: Rise, target: Target) -> Int {
-  claim if result >= 0 { not is_too_fast_by(rep, target, result + 1) }
-  claim if result <= 0 { not is_too_slow_by(rep, target, -result + 1) }
-  claim if result > 0 { is_too_fast_by(rep, target, result) }
-  claim if result < 0 { is_too_slow_by(rep, target, -result) }
+// The whole steps by which `rise` was faster than the target. It's negative if it was slower.
+pub fn steps_from(rise: Rise, target: Target) -> Int {
+  claim if result >= 0 { not is_too_fast_by(rise, target, result + 1) }
+  claim if result <= 0 { not is_too_slow_by(rise, target, -result + 1) }
+  claim if result > 0 { is_too_fast_by(rise, target, result) }
+  claim if result < 0 { is_too_slow_by(rise, target, -result) }
 
-  (1000 * rep.distance() - target.units * rep.duration()) / (step.units * rep.duration())
+  (1000 * rise.distance() - target.units * rise.duration()) / (step.units * rise.duration())
 }
 
 // What to add to `load`, before the jump, the cap and the plates limit it.

@@ -18,7 +18,7 @@ fn handed_over(from: Int, moves: Moves, at_ms: Int) -> Rig {
 
 // How many milliseconds each repetition took, in each set.
 fn Rig.durations(self) -> List<List<Int>> {
-  @sets().map(set => set.timed().map(rep => rep.duration()))
+  @sets().map(set => set.timed().map(rise => rise.duration()))
 }
 
 test "a taller lifter's unrack isn't timed with the last lifter's repetition" {
@@ -41,7 +41,7 @@ test "nor does a taller one's make my racking look like sticking" {
 test "a lift that's stuck when the lifter changes is still one, and is timed in full" {
   (before, at_ms) = each<(Moves, Int)>(([], 3000), (pull, 6000))
   rig = handed_over(225, before + [(400, 700), (0, 3000), (150, 300)], at_ms)
-  expect rig.sets().size == 1 and rig.sets()[0].last_rep().duration() == 4000
+  expect rig.sets().size == 1 and rig.sets()[0].last_rep().timed.duration() == 4000
 }
 
 test "a taller lifter's pull doesn't make mine short, if they put the bar down first" {

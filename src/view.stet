@@ -89,9 +89,9 @@ fn live_banner(set: LiftSet) {
     return stop_banner(at, lost)
   }
 
-  lost = slowdown.percent_lost(set.last_rep(), set.best())
+  lost = slowdown.percent_lost(set.last_rep().timed, set.best())
   caption = "m/s · rep {set.reps.size}" + if lost > 0 { " · {lost}% slower" } else { "" }
-  banner(motion.format(set.last_rep().speed()), caption, Style {
+  banner(motion.format(set.last_rep().timed.speed()), caption, Style {
     color: speed_bars.color_for(lost, set.stop_percent),
   })
 }

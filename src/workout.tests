@@ -114,7 +114,8 @@ test "a lift that sticks is measured again even if its set ends meanwhile" {
   }
 
   expect not rig.is_set_open() and rig.rep_counts() == [3]
-  expect rig.sets()[0].last_rep().duration() == stuck_ms + 1000 and rig.sets()[0].stop_call() == 2
+  expect rig.sets()[0].last_rep().timed.duration() == stuck_ms + 1000
+    and rig.sets()[0].stop_call() == 2
 }
 
 fn speeds(from: Int, moves: Moves) -> Text { Rig.after(steady.readings(from, moves)).speeds() }
