@@ -3,6 +3,7 @@ import extra/term_ui as ui
 import extra/tui { Run, Style }
 import ./app { App, Question }
 import ./motion
+import ./styles { muted, warning }
 import ./weight
 
 // A letter can be two columns wide, and the cursor needs one more.
@@ -10,7 +11,6 @@ const name_columns = 21
 const number_columns = 9
 
 const key_style = Style { color: :cyan, bold: true }
-const warning = Style { color: :yellow, bold: true }
 
 pub fn show(edit app: App) {
   ui.column(height: :fixed(3), () => {
@@ -48,7 +48,7 @@ fn lifter_row(app: App) {
 
     if app.prompt is none {
       for (key, title) in [("tab", "next lifter"), ("n", "name lifter"), ("N", "fix lifter")] {
-        hint(key, title, Style { dim: true })
+        hint(key, title, muted)
       }
     } else if app.prompt?.question is some(:setting(who, _)) and lifters.label(who) is some(asked) {
       ui.label("This answer is for {asked}", style: key_style)
@@ -69,7 +69,7 @@ fn keys(edit app: App) {
       ("W", "fix warm-up/work"),
       ("q", "quit"),
     ] {
-      hint(key, title, Style { dim: true })
+      hint(key, title, muted)
     }
   })
 
@@ -113,7 +113,7 @@ fn prompt_row(edit app: App) {
     if prompt.is_refused {
       ui.label(expected(prompt.question), style: warning)
     } else {
-      ui.label("Enter sets it, Esc cancels", style: Style { dim: true })
+      ui.label("Enter sets it, Esc cancels", style: muted)
     }
   })
 

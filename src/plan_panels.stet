@@ -8,9 +8,8 @@ import ./plates { Loading }
 import ./profile { Point }
 import ./profile_plot
 import ./set_list
+import ./styles { muted }
 import ./weight { Kg, Weight }
-
-const muted = Style { dim: true }
 
 pub fn show(app: App) {
   // The weight and the plates that are shown are the suggestion, which is what `a` accepts.

@@ -2,6 +2,7 @@
 import extra/tui { Frame, Style }
 import ./motion
 import ./profile { Point }
+import ./styles { muted }
 import ./weight { Kg }
 
 // This leaves room for a label such as "1.30".
@@ -41,7 +42,7 @@ pub fn draw(edit frame: Frame, warmups: [Point], suggested: Point?) {
 
     for (column, row), bits in cells {
       mark = Char.of(0x2800 + bits) else panic("any eight bits are a braille character")
-      put_cell(edit frame, column, row, "{mark}", Style { dim: true })
+      put_cell(edit frame, column, row, "{mark}", muted)
     }
   }
 
@@ -68,7 +69,7 @@ fn put_cell(edit frame: Frame, column: Int, row: Int, mark: Str, style: Style) {
 }
 
 fn draw_axes(edit frame: Frame, x: Axis, y: Axis) {
-  (style, bottom) = (Style { dim: true }, frame.rows - 1)
+  (style, bottom) = (muted, frame.rows - 1)
   frame.put(0, bottom - 1, motion.format(motion.Speed.units(y.low)), style)
   frame.put(0, 0, motion.format(motion.Speed.units(y.high)), style)
   for row in 0..bottom { frame.put(axis_column, row, "│", style) }

@@ -9,11 +9,9 @@ import ./motion
 import ./plan_panels
 import ./slowdown
 import ./speed_bars
+import ./styles { muted, warning }
 
 const side_columns = 35
-
-const muted = Style { dim: true }
-const warning = Style { color: :yellow, bold: true }
 
 // This runs again after every key or timer, so it only changes the state inside a handler.
 pub fn show(edit app: App) {
