@@ -7,7 +7,9 @@ import ./motion { Reading, Time }
 
 // A clock that goes back this far has been restarted, unless a lift goes straight on across it.
 const restart_ms = 2000
-const noise_mm = 20
+
+// Across a step, noise may move a lift this much further than its speed accounts for.
+const step_slack_mm = 20
 
 // At least this many readings are known if they're sent again.
 const remembered = 4096
@@ -83,7 +85,7 @@ fn LogClock.set_back_by(self, run: Behind, reading: Reading, is_lifting: Bool) -
   may_be_one_wrong = reading.time > @last.time or run.first.time > before.time
   if may_be_one_wrong and not @has_kept_pace(new_pace) { return none }
 
-  reach_mm = noise_mm + 2 * (@last.height - before.height).abs()
+  reach_mm = step_slack_mm + 2 * (@last.height - before.height).abs()
   lift_goes_on = is_lifting
     and (run.first.height - @last.height).abs() <= reach_mm
     and reading.height > @last.height

@@ -5,7 +5,7 @@ import ./motion { Reading, Rise, Time }
 const longest_ignored_ms = 250
 
 // Noise can carry a lift on by less than this, past where it really began or ended.
-const noise_mm = 20
+const overrun_mm = 20
 
 // The good readings on each side of it.
 pub data Dropout { from: Reading, to: Reading } where from.time < to.time
@@ -45,10 +45,11 @@ pub fn Dropout.is_during(self, lift: Rise) -> Bool {
 // Leaves off each end of a lift that a dropout hid. One in the middle costs no time, and stays.
 pub fn seen_part(lift: Rise, dropouts: [Dropout]) -> Rise? {
   over_start = dropouts.last_where(
-    gap => gap.is_during(lift) and gap.from.height - lift.start.height < noise_mm
+    gap => gap.is_during(lift) and gap.from.height - lift.start.height < overrun_mm
   )
-  over_end =
-    dropouts.first_where(gap => gap.is_during(lift) and lift.end.height - gap.to.height < noise_mm)
+  over_end = dropouts.first_where(
+    gap => gap.is_during(lift) and lift.end.height - gap.to.height < overrun_mm
+  )
   (start, end) = (over_start?.to else lift.start, over_end?.from else lift.end)
   if start.time < end.time and start.height < end.height { Rise { start, end } } else { none }
 }

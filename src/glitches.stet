@@ -4,7 +4,9 @@ import ./motion { Reading }
 
 // Even a bar that's dropped from overhead stays under 10 m/s.
 const fastest_mm_per_ms = 10
-const noise_mm = 50
+
+// Noise may put a reading this far beyond where the bar could have got to.
+const reach_slack_mm = 50
 
 // No lift leaves the bottom at over 2 m/s.
 const fastest_start_mm_per_ms = 2
@@ -69,7 +71,7 @@ fn Filter.is_believable(self, reading: Reading) -> Bool {
 }
 
 fn is_in_reach(from: Reading, to: Reading, mm_per_ms: Int = fastest_mm_per_ms) -> Bool {
-  gap(from, to) <= noise_mm + mm_per_ms * (to.time - from.time).abs()
+  gap(from, to) <= reach_slack_mm + mm_per_ms * (to.time - from.time).abs()
 }
 
 fn gap(a: Reading, b: Reading) -> Int { (a.height - b.height).abs() }

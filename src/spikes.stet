@@ -3,7 +3,8 @@
 // sharply.
 import ./motion { Reading, Time }
 
-const noise_mm = 20
+// Noise may part two neighbors by this much, however close in time they are.
+const jitter_mm = 20
 
 // At 4 g, a bar at rest moves 1 mm in the square root of this many milliseconds.
 const squared_ms_per_mm = 50
@@ -46,5 +47,5 @@ pub fn Filter.add(edit self, reading: Reading) -> Outcome {
 fn jump(from: Reading, to: Reading) -> Int {
   elapsed = i128(to.time - from.time)
   moved = to.height - from.height
-  if moved.abs() > noise_mm + elapsed * elapsed / squared_ms_per_mm { moved.sign() } else { 0 }
+  if moved.abs() > jitter_mm + elapsed * elapsed / squared_ms_per_mm { moved.sign() } else { 0 }
 }
