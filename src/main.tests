@@ -89,6 +89,19 @@ fn last_screen() -> Text {
   screen.frame(0).text()
 }
 
+const readme: [u8] = embed "../README.md"
+
+test "README.md's example runs as shown" {
+  run_as_written()
+  [_, log, command, screen, ..] =
+    readme.utf8_lossy().split_text("```\n").list() else panic("it has a log and a screen")
+  expect command.contains("tmp/main bar.log --cap 140\n")
+  Env.arguments = ["bar.log", "--cap", "140"]
+  Fs.files["bar.log"] = copy log.bytes
+  Stdin.after(1s, "q")
+  expect main() == 0 and last_screen().lines().map(line => line.trim_end()) == screen.lines()
+}
+
 test "each option reaches the screen" {
   run_as_written()
   (options, expected) = each(
