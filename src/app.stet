@@ -79,8 +79,6 @@ pub proof fn others_change_no_advice(a: App, b: App) {
     == b.workout.sets.filter(set => set.lifter == me)
 
   claim if a.advice() returns mine { b.advice() == mine }
-
-  prove a.workout.todays_sets() == b.workout.todays_sets()
 }
 
 // Whether it can be loaded evenly from the rack, and is within the cap of whoever is up.

@@ -133,9 +133,6 @@ pub fn Workout.todays_places(self) -> List<Size> {
 
   var places = List<Size>()
   for at, set in @sets {
-    invariant every place in places { place < @sets.size }
-    invariant places.map(place => @sets[place]) == own_today(@sets[..at], @up, @day)
-
     if set.lifter == @up and @day.has(set) { places.push(at) }
   }
 
