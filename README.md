@@ -1,6 +1,6 @@
 # When the Bar Slows
 
-This is a weight room display for a coach who ends a set when the lifter has slowed down. It runs in a terminal, and follows a log of the bar's height from a sensor. It shows how fast each repetition came up, says STOP when one is too much slower than the set's best, and suggests the next weight and its plates.
+This is a weight room display for a coach who ends a set when the lifter has slowed down. It runs in a terminal, and follows a log of the bar's height from a sensor. It shows how fast each repetition came up, says STOP when one is too much slower than the set's best, and suggests the next weight and its plates. Only the way up is timed, so it works for squats, presses and deadlifts.
 
 ## Try it
 Save this log as `bar.log`. It has two warm-ups and a work set of squats.
@@ -23,7 +23,7 @@ work 100
 125.0, 1.40
 ```
 
-Build the program, and run it in a terminal of at least 80 by 24.
+Build the program, and run it in a terminal of at least 80 by 24. The bars and numbers grow with a larger one.
 
     stet build
     tmp/main bar.log --cap 140
@@ -59,7 +59,7 @@ The last repetition was 20% slower than the one before it, so the set is called.
 
 ## Running a session
 1. **Start the sensor's logger on a new log.** It should append a line for each reading, with the time in seconds and the height in meters.
-2. **Start the program on that log.** Give it a `--cap`, the most that it may suggest, and your plates, as in `--plates 20x4,10x2,5x2,2.5x2`. A repetition has to rise 30 cm, which is the *range* (`--range`). `--help` lists every option.
+2. **Start the program on that log.** It suggests nothing without a `--cap`, which is the most that it may suggest. Give it your plates too, as in `--plates 20x4,10x2,5x2,2.5x2`. A repetition has to rise 30 cm, which is the *range* (`--range`). `--help` lists every option.
 3. **Warm up at two loads or more, at full effort.** Before each set, press `l` and type its load, or have the log say `warmup 60`. A set ends after 20 s of rest (`--rest`), or when you press Space.
 4. **Take the first work weight from the panel.** The program fits a line of speed against load through the warm-ups. It suggests the heaviest weight that should still move at the *target* of 0.5 m/s (`--target`), but at most one *jump* of 20 kg (`--jump`) above today's heaviest set. Press `a` to accept it, and `w` to make the next set work. A log line such as `work 100` sets both.
 5. **Lift until STOP.** It appears at the first repetition that's 20% (`--stop`) slower than the best before it.
@@ -92,9 +92,9 @@ These rules are about the repetitions as they were measured, and the loads as th
 - **Walk-outs and grip adjustments.** One adds nothing to a lift's time if the readings go 0.8 s without rising in between. Two exceptions look like sticking: the bar rose 10 cm both before and after the standstill, or it stood at least 4.5 cm from both ends of the last lowering and then rose 4.5 cm more.
 - **STOP.** A set is called at the first repetition that's slower than an earlier one by the lifter's percentage or more, with no rounding. The banner is up exactly when the set under way has one, unless you've turned to an earlier set, and a new call brings the screen back.
 - **Any suggestion** can be loaded evenly from the plates that there are. It's never over the cap of whoever is up, or more than one jump above their heaviest set today. It's the weight that the panel is given to show, and the one that `a` accepts.
-- **After a work set,** it's the heaviest loading that the steps, the jump and the cap allow, and the panel is given that set's number. If the set was a step or more too slow, it's lighter. It's only heavier if a repetition that isn't short was a step or more too fast. If all are short, there's none.
-- **Before one,** it's at least as heavy as any loading that the line, the jump and the cap allow. A new day leaves no earlier set among today's, and a set that's been put in an earlier day never returns.
-- **Sharing.** Each set belongs to just one lifter, a new repetition goes to whoever is up, and changing lifter ends the set. Correcting a finished set's lifter changes nothing else. A lifter's suggestion depends on nobody else's sets or settings, and changing their settings changes nobody else's settings, sets or calls.
+- **After a work set,** and given a cap, it's the heaviest loading that the steps, the jump and the cap allow. If the set was a step or more too slow, it's lighter. It's only heavier if a repetition that isn't short was a step or more too fast. If all are short, there's none.
+- **Before one,** and given a cap and a line, it's at least as heavy as any loading that the line, the jump and the cap allow. A new day leaves no earlier set among today's, and a set that's been put in an earlier day never returns.
+- **Sharing.** Each set belongs to just one lifter, a new repetition goes to whoever is up, and changing lifter ends the set. Correcting a finished set's lifter changes nothing else. At any given time on the log's clock, a lifter's suggestion depends on nobody else's sets or settings, and changing their settings changes nobody else's settings, sets or calls.
 
 ## What's only tested
 The tests use a simulated lifter, and not a real sensor. There, at 100 readings a second, a measured loss of speed is typically within two points of the true one.

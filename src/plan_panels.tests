@@ -139,7 +139,7 @@ data Lifted { is_work: Bool, load: Quarters, paces: [Pace; 2] }
 
 fn kg(quarters: Int) -> Text { "{F64(quarters) / 4.0}" }
 
-// README.md's rule for the next weight, with no code in common. The plates make each multiple of
+// The rule for the next weight, with no code in common. The plates make each multiple of
 // 2.5 kg to 267.5 kg.
 fn modeled(set: Lifted, target: Pace, cap: Quarters, jump: Jump) -> Text {
   best = max(set.paces[0], set.paces[1])
